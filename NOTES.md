@@ -1,0 +1,14 @@
+# Notes
+
+## Open questions
+- **May a download ever end?** The spec says that buyers resume days later, and gives no deadline. So a download never expires and can't be revoked, and every edition of a bundle is kept.
+- **What format is a bundle?** The spec only asks for a table of offsets and CRCs. A copy is a ZIP file without compression, so that buyers can open it with what they have.
+- **When has a download begun?** When the marketplace asks for its id, which may be before the buyer fetches a byte.
+
+## Rules that must always hold
+1. However I split my download into ranges, they join into the same bytes as my copy built in full.
+2. The checksum that I'm told, for a range or for the file, is the CRC-32 of those bytes.
+3. Every offset inside my copy points to the section that it's meant to.
+4. Once my download has begun it never changes, even if my details change, the bundle is published again or the server restarts.
+5. My copy is never stored or built in full.
+6. Only the marketplace can change bundles and details, and only someone with my download's id can read my copy.
