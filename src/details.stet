@@ -1,0 +1,33 @@
+// What makes a copy personal: a buyer's license text and chosen options.
+import server/store
+import ./rejection { Rejection }
+
+const max_fields = 256
+pub const max_details_size = 1 << 20
+
+// The name of a buyer, a bundle or a field.
+pub type Name = Text where is_name(it)
+
+fn is_name(text: Str) -> Bool {
+  1 <= text.size <= 64
+    and text.bytes.all(c => c is 'a'..='z' | 'A'..='Z' | '0'..='9' | '-' | '_' | '.')
+}
+
+pub type Details { pub readonly fields: Map<Name, List<u8>> = Map() }
+
+pub Details is store.Row
+
+pub fn Details.new() -> Details { Details {} }
+
+// Fails unless a field with this name and size can be added. Ask before reading its value.
+pub fn Details.check_room(self, name: Name, size: Int) {
+  if @fields.has(name) { fail Rejection.duplicate }
+  var used = 0
+  for _, value in @fields { used += value.size }
+  if @fields.size >= max_fields or size > max_details_size - used { fail Rejection.large }
+}
+
+pub fn Details.add(edit self, name: Name, take value: List<u8>) {
+  @check_room(name, value.size)
+  @fields[name] = value
+}

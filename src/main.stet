@@ -1,0 +1,41 @@
+// copies --listen HOST:PORT [--data DIR]
+//
+// Serves any range of a bundle that's personalized for a buyer. README.md has the protocol. The
+// variable TOKENS holds the marketplace's tokens, as comma-separated `name:token` pairs.
+
+import cli
+import net
+import system
+import tasks
+import server/config
+import server/listener
+import server/saved_state
+import ./state { database }
+import ./talk
+
+data Options is cli.Cli {
+  listen: net.Address,  // where clients connect
+  data: cli.File?,      // the folder for everything that's saved (data by default)
+}
+
+fn run_listener(address: net.Address, server: talk.Server) {
+  has_listened = listener.serve(
+    address.host,
+    address.port,
+    talk.options,
+    port => Console.line("listening on {address.line_with_port(port)}"),
+    connection => talk.handle_connection(edit connection, server),
+    talk.send_goodbye,
+  )
+  if not has_listened { tasks.quit(1) }
+}
+
+fn main() {
+  system.private_file_modes()  // so that this machine's other users can't read buyers' details
+  options = cli.read<Options>("copies")
+  data: Path = options.data?.path() else "data"
+  server = talk.Server { tokens: config.tokens_from_env("TOKENS") }
+  with saved_state.Store = database.open_in(data) {
+    database.upkeep().run(() => run_listener(options.listen, server))
+  }
+}

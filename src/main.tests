@@ -1,0 +1,76 @@
+// These tests run the real main on a simulated network, disk and clock.
+import server/scenarios { checkpoint, send_sigterm, write_bytes }
+
+with scenarios
+
+const token = "a-token-for-the-tests"
+
+fn with_server(scenario: fn()) {
+  scenarios.run(main, settings: ["--listen", "127.0.0.1:8090", "TOKENS=shop:{token}"], scenario)
+}
+
+// Sends bytes on the named connection, and returns what arrives.
+fn send(connection: Str, bytes: [u8]) -> Text {
+  write_bytes(connection, bytes, 10s).bytes().utf8_lossy()
+}
+
+// Sends a command on a new connection that has the marketplace's token, and returns the reply.
+fn manage(command: [u8], connection: Str = "shop") -> Text {
+  reply = send(connection, concat(["AUTH {token}\n", command]))
+  scenarios.close(connection)
+  reply.trim_prefix("OK\n").trim_end()
+}
+
+fn field(name: Str, value: Str) -> Text { "FIELD {name} {value.size}\n{value}\n" }
+
+test "the marketplace sets a buyer's details" {
+  with_server(() => {
+    expect manage("DETAILS ann aurora\n{field("license", "Ann\nEND\n")}END\n") == "OK"
+    expect manage("DETAILS ann aurora\r\nFIELD color 0\r\n\r\nEND\r\n") == "OK"
+  })
+}
+
+test "details that are malformed or too large are rejected" {
+  with_server(() => {
+    many_fields = List.filled_by(257, i => field("f{i}", "")).join("")
+    for (lines, reason) in [
+      ("FIELD a 1\nxy\n", "bad"),
+      ("FIELD a -1\n", "bad"),
+      ("FIELD a/b 1\nx\n", "bad"),
+      ("FIELD a 99999999999999999999\n", "bad"),
+      ("FIELD a 1\nx\nFIELD a 1\ny\n", "duplicate"),
+      ("FIELD a 1\nx\nFIELD b 1048576\n", "large"),
+      (many_fields[..], "large"),
+    ] {
+      expect manage("DETAILS ann aurora\n{lines}END\n") == "ERR {reason}"
+    }
+  })
+}
+
+test "only the marketplace may give commands" {
+  with_server(() => {
+    expect manage("") == ""
+    command = "DETAILS ann aurora\nEND\n"
+    expect send("stranger", command) == "ERR denied\n"
+    expect send("guesser", "AUTH not-the-right-token\n{command}") == "ERR denied\n"
+  })
+}
+
+test "an error closes the connection, and the lines after it aren't run" {
+  with_server(() => {
+    reply = write_bytes("stranger", "HELLO\nAUTH {token}\n", 1s)
+    expect reply.bytes() == "ERR bad\n"
+    expect reply.is_closed()
+    expect send("talker", "A".repeat(2_000)) == "ERR large\n"
+  })
+}
+
+test "a shutdown doesn't wait for an idle client" {
+  with_server(() => {
+    expect send("shop", "AUTH {token}\n") == "OK\n"
+    since = checkpoint()
+    send_sigterm()
+    expect since.exit_codes() == [0]
+    expect checkpoint().at - since.at < 1000
+  })
+}

@@ -1,0 +1,40 @@
+// Parses the lines that a client sends. README.md has the protocol.
+import ./details { Name }
+import ./rejection { Rejection }
+
+pub const max_line_size = 1_024
+
+pub type Request = auth(token: Text) | manage(Command)
+
+// What only the marketplace may ask for.
+pub type Command = set_details(buyer: Name, bundle: Name)
+
+// A line that follows DETAILS.
+pub type DetailsLine = field(name: Name, size: Int) | end
+
+pub fn parse_request(line: [u8]) -> Request {
+  match words_of(line)[..] {
+    ["AUTH", token] => :auth(token)
+    ["DETAILS", buyer, bundle] => :manage(:set_details(parse_name(buyer), parse_name(bundle)))
+    else => fail Rejection.bad
+  }
+}
+
+pub fn parse_details_line(line: [u8]) -> DetailsLine {
+  match words_of(line)[..] {
+    ["FIELD", name, size] => :field(parse_name(name), parse_size(size))
+    ["END"] => :end
+    else => fail Rejection.bad
+  }
+}
+
+fn words_of(line: [u8]) -> List<Str> {
+  text = line.utf8() else fail Rejection.bad
+  text.split(' ').list()
+}
+
+fn parse_name(word: Str) -> Name { Name.of(word) else fail Rejection.bad }
+
+fn parse_size(word: Str) -> Size {
+  Size.of(word.parse_digits(10) else fail Rejection.bad) else fail Rejection.bad
+}

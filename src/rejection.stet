@@ -1,0 +1,7 @@
+// Why a request was rejected. The client gets "ERR" and the case's name.
+pub type Rejection =
+  | bad        // The request is malformed.
+  | denied     // The token is wrong, or the command needs one.
+  | duplicate  // A field is given twice.
+  | large      // The request is over one of the server's limits.
+  | down       // The server can't do it now. A write may or may not have been saved.

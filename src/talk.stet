@@ -1,0 +1,65 @@
+// Handles one connection: it reads each request, decides whether the client may make it, and
+// passes it on.
+import error
+import net
+import server/auth_throttle
+import server/config
+import server/listener
+import ./marketplace
+import ./protocol
+import ./rejection { Rejection }
+
+pub const options: listener.Options = listener.Options { shutdown_timeout: 4s }
+
+// What all connections have in common.
+pub data Server { tokens: config.Tokens }
+
+// Any error closes the connection, since what follows a rejected line may be the bytes of a file,
+// which mustn't run as commands.
+pub fn handle_connection(edit connection: listener.Connection, server: Server) {
+  serve_requests(edit connection, server) catch e {
+    match e {
+      listener.EndReason(reason) => fail reason
+      Rejection(reason) => connection.send("ERR {reason.name}\n")
+      error.Error(failure) => {
+        Log.line("can't save a change: {failure}")
+        connection.send("ERR down\n")
+      }
+    }
+  }
+}
+
+fn serve_requests(edit connection: listener.Connection, server: Server) {
+  var is_marketplace = false
+  loop {
+    connection.mark_idle()  // A shutdown doesn't wait for a connection that is between requests.
+    match protocol.parse_request(connection.read_line(protocol.max_line_size)) {
+      :auth(token) => {
+        check_token(connection.socket, token, server.tokens)
+        is_marketplace = true
+        connection.send("OK\n")
+      }
+      :manage(command) => {
+        if not is_marketplace { fail Rejection.denied }
+        reply = marketplace.run(edit connection, command)
+        connection.send("{reply}\n")
+      }
+    }
+  }
+}
+
+fn check_token(socket: net.Conn, token: Str, tokens: config.Tokens) {
+  match auth_throttle.verify_token_text(socket, token, tokens) {
+    :valid(_) => {}
+    :invalid => fail Rejection.denied
+    :try_later => fail Rejection.down
+  }
+}
+
+pub fn send_goodbye(socket: net.Conn, reason: listener.EndReason) {
+  match reason {
+    :full => _ = Net.write(socket, "ERR down\n")
+    :too_long => _ = Net.write(socket, "ERR large\n")
+    :draining | :idle | :stopped(_) | :closed | :aborted => {}
+  }
+}
