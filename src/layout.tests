@@ -33,7 +33,7 @@ fn both_ways(pack: [u8], samples: [Sample]) -> (Layout, List<u8>) {
 }
 
 fn check_range(layout: Layout, pack: [u8], whole: [u8], from: Size, to: Size) {
-  var joined = List<u8>(), lookups = 0
+  var joined = List<u8>()
   for piece in layout.pieces(from, to) {
     match piece {
       :in_pack(at, size) => joined.extend(pack[at..at + size])
@@ -41,14 +41,10 @@ fn check_range(layout: Layout, pack: [u8], whole: [u8], from: Size, to: Size) {
     }
   }
 
-  sum = layout.crc_of_range(from, to, size => {
-    lookups += 1
-    crc.crc32(0, pack[..size])
-  })
-
+  pack_crcs = [from, to].map(offset => crc.crc32(0, pack[..layout.pack_prefix_at(offset)]))
+  sum = layout.crc_of_range(from, to, pack_crcs[0], pack_crcs[1])
   expect joined == whole[from..to]
   expect sum == crc.crc32(0, joined)
-  expect lookups <= 2
 }
 
 test "every range is right, even beside empty spans" {
