@@ -4,6 +4,7 @@
 // variable TOKENS holds the marketplace's tokens, as comma-separated `name:token` pairs.
 
 import cli
+import io
 import net
 import system
 import tasks
@@ -34,8 +35,9 @@ fn main() {
   system.private_file_modes()  // so that this machine's other users can't read buyers' details
   options = cli.read<Options>("copies")
   data: Path = options.data?.path() else "data"
-  server = talk.Server { tokens: config.tokens_from_env("TOKENS") }
+  server = talk.Server { tokens: config.tokens_from_env("TOKENS"), pack_folder: "{data}/packs" }
   with saved_state.Store = database.open_in(data) {
+    io.make_folders(server.pack_folder)
     database.upkeep().run(() => run_listener(options.listen, server))
   }
 }

@@ -23,6 +23,39 @@ fn manage(command: [u8], connection: Str = "shop") -> Text {
 
 fn field(name: Str, value: Str) -> Text { "FIELD {name} {value.size}\n{value}\n" }
 
+fn data(bytes: Str) -> Text { "DATA {bytes.size}\n{bytes}\n" }
+
+test "each bundle's editions are numbered from 1" {
+  with_server(() => {
+    files = "FILE my theme/é.css\n{data("a\nEND\n")}INSERT color\nFILE empty\nEND\n"
+    expect manage("PUBLISH aurora\n{files}") == "OK 1"
+    expect manage("PUBLISH aurora-pro\n{files}") == "OK 1"
+    expect manage("PUBLISH aurora\n{files}") == "OK 2"
+  })
+}
+
+test "a bundle that's malformed, too large or unsafe to unpack is rejected" {
+  with_server(() => {
+    for path in ["", "/etc/passwd", "../a", "a/../../b", "a/./b", "a/", "a\\b", "c:a", "a\tb"] {
+      expect manage("PUBLISH aurora\nFILE {path}\nEND\n") == "ERR bad"
+    }
+
+    for (lines, reason) in [
+      ("", "bad"),
+      ("INSERT license\n", "bad"),
+      ("DATA 1\nx\n", "bad"),
+      ("FILE a\nDATA 1\nxy\n", "bad"),
+      ("FILE a\nFILE a\n", "duplicate"),
+      ("FILE a/b/c\nFILE a/b\n", "duplicate"),
+      ("FILE a\nDATA 1\nx\nDATA 4000000000\n", "large"),
+    ] {
+      expect manage("PUBLISH aurora\n{lines}END\n") == "ERR {reason}"
+    }
+
+    expect manage("PUBLISH aurora\nFILE a\nEND\n") == "OK 1"
+  })
+}
+
 test "the marketplace sets a buyer's details" {
   with_server(() => {
     expect manage("DETAILS ann aurora\n{field("license", "Ann\nEND\n")}END\n") == "OK"
@@ -50,7 +83,7 @@ test "details that are malformed or too large are rejected" {
 test "only the marketplace may give commands" {
   with_server(() => {
     expect manage("") == ""
-    command = "DETAILS ann aurora\nEND\n"
+    command = each("PUBLISH aurora\nFILE a\nEND\n", "DETAILS ann aurora\nEND\n")
     expect send("stranger", command) == "ERR denied\n"
     expect send("guesser", "AUTH not-the-right-token\n{command}") == "ERR denied\n"
   })

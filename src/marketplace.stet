@@ -2,19 +2,45 @@
 import server/listener
 import server/rules
 import ./details { Details }
+import ./editions { Draft, Edition }
+import ./packs
 import ./protocol { Command }
 import ./rejection { Rejection }
 import ./state { database }
 
 // Reads the rest of the command, carries it out, and returns the reply.
-pub fn run(edit connection: listener.Connection, command: Command) -> Text {
+pub fn run(edit connection: listener.Connection, command: Command, pack_folder: Path) -> Text {
   match command {
+    :publish(bundle) => {
+      edition = read_edition(edit connection, pack_folder)
+      number = database.change(rules.no_caller(), (state, _) => state.publish(bundle, edition))
+      "OK {number}"
+    }
     :set_details(buyer, bundle) => {
       details = read_details(edit connection)
       database.change(rules.no_caller(), (state, _) => state.set_details(buyer, bundle, details))
       "OK"
     }
   }
+}
+
+// The shared bytes go to a new pack as they arrive, so only a block of them is ever in memory.
+fn read_edition(edit connection: listener.Connection, pack_folder: Path) -> Edition {
+  var draft = Draft(), writer = packs.Writer(pack_folder)
+  loop {
+    match protocol.parse_bundle_line(connection.read_line(protocol.max_line_size)) {
+      :file(path) => draft.add_file(path)
+      :bytes(size) => {
+        draft.add_part(:shared(writer.add(size, most => connection.read_some(most))))
+        read_end_of_bytes(edit connection)
+      }
+      :insert(field) => draft.add_part(:insert(field))
+      :end => break
+    }
+  }
+
+  files = draft.finish()
+  Edition { pack: writer.finish(), files }
 }
 
 fn read_details(edit connection: listener.Connection) -> Details {

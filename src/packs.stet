@@ -4,8 +4,10 @@ import codec
 import crc
 import io
 import ./layout { Extent }
+import ./rejection { Rejection }
 
 const block_size = 64 << 10
+const max_size = 4_000_000_000
 
 pub data Pack {
   name: Text,
@@ -37,6 +39,7 @@ pub fn Writer.new(folder: Path) -> Writer {
 
 // Adds `size` bytes, and returns where they are. `next(n)` supplies from 1 to n more of them.
 pub fn Writer.add<E>(edit self, size: Size, next: fn(Size) -> List<u8> fails E) -> Extent {
+  if size > max_size - @pack.size { fail Rejection.large }
   (at, crc_before) = (@pack.size, @crc)
   while @pack.size < at + size {
     bytes = next(min(at + size - @pack.size, block_size - @unwritten.size))

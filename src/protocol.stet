@@ -1,5 +1,6 @@
 // Parses the lines that a client sends. README.md has the protocol.
 import ./details { Name }
+import ./editions { FilePath }
 import ./rejection { Rejection }
 
 pub const max_line_size = 1_024
@@ -7,15 +8,31 @@ pub const max_line_size = 1_024
 pub type Request = auth(token: Text) | manage(Command)
 
 // What only the marketplace may ask for.
-pub type Command = set_details(buyer: Name, bundle: Name)
+pub type Command = publish(bundle: Name) | set_details(buyer: Name, bundle: Name)
+
+// A line that follows PUBLISH.
+pub type BundleLine = file(FilePath) | bytes(size: Size) | insert(field: Name) | end
 
 // A line that follows DETAILS.
-pub type DetailsLine = field(name: Name, size: Int) | end
+pub type DetailsLine = field(name: Name, size: Size) | end
 
 pub fn parse_request(line: [u8]) -> Request {
   match words_of(line)[..] {
     ["AUTH", token] => :auth(token)
+    ["PUBLISH", bundle] => :manage(:publish(parse_name(bundle)))
     ["DETAILS", buyer, bundle] => :manage(:set_details(parse_name(buyer), parse_name(bundle)))
+    else => fail Rejection.bad
+  }
+}
+
+pub fn parse_bundle_line(line: [u8]) -> BundleLine {
+  words = words_of(line)
+  match words[..] {
+    // A path is the rest of the line, so it may have spaces.
+    ["FILE", ..] => :file(FilePath.of(words[1..].join(" ")) else fail Rejection.bad)
+    ["DATA", size] => :bytes(parse_size(size))
+    ["INSERT", field] => :insert(parse_name(field))
+    ["END"] => :end
     else => fail Rejection.bad
   }
 }

@@ -1,6 +1,7 @@
 // Handles one connection: it reads each request, decides whether the client may make it, and
 // passes it on.
 import error
+import io
 import net
 import server/auth_throttle
 import server/config
@@ -12,7 +13,7 @@ import ./rejection { Rejection }
 pub const options: listener.Options = listener.Options { shutdown_timeout: 4s }
 
 // What all connections have in common.
-pub data Server { tokens: config.Tokens }
+pub data Server { tokens: config.Tokens, pack_folder: Path }
 
 // Any error closes the connection, since what follows a rejected line may be the bytes of a file,
 // which mustn't run as commands.
@@ -21,6 +22,10 @@ pub fn handle_connection(edit connection: listener.Connection, server: Server) {
     match e {
       listener.EndReason(reason) => fail reason
       Rejection(reason) => connection.send("ERR {reason.name}\n")
+      io.Error(failure) => {
+        Log.line("can't use a pack: {failure}")
+        connection.send("ERR down\n")
+      }
       error.Error(failure) => {
         Log.line("can't save a change: {failure}")
         connection.send("ERR down\n")
@@ -41,7 +46,7 @@ fn serve_requests(edit connection: listener.Connection, server: Server) {
       }
       :manage(command) => {
         if not is_marketplace { fail Rejection.denied }
-        reply = marketplace.run(edit connection, command)
+        reply = marketplace.run(edit connection, command, server.pack_folder)
         connection.send("{reply}\n")
       }
     }

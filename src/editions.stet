@@ -1,0 +1,54 @@
+// An edition is one version of a bundle: its files, and where a buyer's details go in them.
+import ./details { Name }
+import ./layout { Extent }
+import ./packs { Pack }
+import ./rejection { Rejection }
+
+pub const max_files = 20_000
+const max_parts = 100_000
+
+// A file's name inside a copy. Unpacking it can't write outside the buyer's chosen folder.
+pub type FilePath = Text where 1 <= it.size <= 255 and is_relative_path(it)
+
+fn is_relative_path(text: Str) -> Bool {
+  text.bytes.all(c => c >= ' ' and c is not '\\' | ':' | 0x7f)
+    and text.split('/').all(name => name is not "" | "." | "..")
+}
+
+// Bytes that all buyers get, or the value of one of a buyer's fields.
+pub type Part = shared(Extent) | insert(Name)
+
+pub data File { path: FilePath, parts: List<Part> }
+
+pub data Edition { pack: Pack, files: List<File> }
+
+// An edition's files, as they arrive.
+pub type Draft { files: List<File> = [], paths: Set<Text> = Set(), part_count: Size = 0 }
+
+pub fn Draft.new() -> Draft { Draft {} }
+
+pub fn Draft.add_file(edit self, path: FilePath) {
+  if @files.size >= max_files { fail Rejection.large }
+  if not @paths.add(path) { fail Rejection.duplicate }
+  @files.push(File { path, parts: [] })
+}
+
+// Adds a part to the end of the latest file.
+pub fn Draft.add_part(edit self, take part: Part) {
+  if @files.is_empty() { fail Rejection.bad }
+  if @part_count >= max_parts { fail Rejection.large }
+  @files[@files.size - 1].parts.push(part)
+  @part_count += 1
+}
+
+// Fails if there are no files, or if one has the name of another's folder.
+pub fn Draft.finish(take self) -> List<File> {
+  if @files.is_empty() { fail Rejection.bad }
+  for file in @files {
+    for at, byte in file.path.bytes {
+      if byte == '/' and @paths.has(file.path[..at]) { fail Rejection.duplicate }
+    }
+  }
+
+  @files
+}
