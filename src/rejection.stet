@@ -3,5 +3,6 @@ pub type Rejection =
   | bad        // The request is malformed.
   | denied     // The token is wrong, or the command needs one.
   | duplicate  // A field or a path is given twice.
+  | unfilled   // The bundle inserts a field that the buyer's details lack.
   | large      // The request is over one of the server's limits.
   | down       // The server can't do it now. A write may or may not have been saved.

@@ -1,0 +1,68 @@
+import crc
+import ./layout { Extent }
+import ./plain
+
+type Field = license | color
+type SamplePart = bytes(List<u8>) | insert(Field)
+
+fn details_of(license: [u8], color: [u8]) -> Details {
+  var details = Details()
+  details.add("license", copy license)
+  details.add("color", copy color)
+  details
+}
+
+test "a described copy is the ZIP file that's built in full" (
+  samples: List<List<SamplePart>>,
+  license: List<u8>,
+  color: List<u8>,
+) {
+  var pack = List<u8>(), files = List<File>(), unpacked = List<(Text, List<u8>)>()
+  for i, sample in samples {
+    var parts = List<Part>(), contents = List<u8>()
+    for part in sample {
+      match part {
+        :bytes(bytes) => {
+          (at, crc_before) = (pack.size, crc.crc32(0, pack))
+          pack.extend(bytes)
+          crc_after = crc.crc32(0, pack)
+          parts.push(:shared(Extent { at, size: bytes.size, crc_before, crc_after }))
+          contents.extend(bytes)
+        }
+        :insert(field) => {
+          parts.push(:insert(field.name))
+          contents.extend(if field is :license { license } else { color })
+        }
+      }
+    }
+
+    files.push(File { path: "thème/{i}", parts })
+    unpacked.push(("thème/{i}", contents))
+  }
+
+  archive = describe(files, details_of(license, color))
+  var joined = List<u8>()
+  for piece in archive.pieces(0, archive.size) {
+    match piece {
+      :in_pack(at, size) => joined.extend(pack[at..at + size])
+      :in_memory(bytes) => joined.extend(bytes)
+    }
+  }
+
+  expect joined == plain.zip_of(unpacked)
+  expect archive.crc == crc.crc32(0, joined)
+}
+
+test "a copy isn't described without every field that it inserts" {
+  files = [File { path: "a", parts: [:insert("license"), :insert("font")] }]
+  expect describe(files, details_of("Ann", "red")) fails :unfilled
+}
+
+test "a copy may have 4,000,000,000 bytes, and no more" {
+  // The records of one file with a name of one letter take 100 bytes.
+  extent = Extent { at: 0, size: 4_000_000_000 - 103, crc_before: 0, crc_after: 0 }
+  file = File { path: "a", parts: [:shared(extent), :insert("license")] }
+  expect describe([file], details_of("Ann", "")).size == 4_000_000_000
+  expect describe([file], details_of("Anne", "")) fails :large
+  expect describe([file, file, file], details_of("Ann", "")) fails :large
+}
