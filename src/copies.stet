@@ -30,6 +30,18 @@ pub fn describe(files: [File], details: Details) -> Layout fails Rejection {
   archive
 }
 
+// Fails if no buyer could have a copy of these files, however short their details were.
+pub fn check_possible(files: [File]) fails Rejection {
+  var blank = Details()
+  for file in files {
+    for part in file.parts {
+      if part is :insert(name) and not blank.fields.has(name) { blank.add(name, []) }
+    }
+  }
+
+  _ = describe(files, blank)
+}
+
 fn values_of(details: Details) -> Values {
   var values = Values()
   for name, bytes in details.fields { values[name] = Generated(bytes) }

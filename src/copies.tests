@@ -66,3 +66,12 @@ test "a copy may have 4,000,000,000 bytes, and no more" {
   expect describe([file], details_of("Anne", "")) fails :large
   expect describe([file, file, file], details_of("Ann", "")) fails :large
 }
+
+test "files are refused if no details could make a copy of them" {
+  extent = Extent { at: 0, size: 4_000_000_000 - 100, crc_before: 0, crc_after: 0 }
+  check_possible([File { path: "a", parts: [:shared(extent), :insert("license")] }])
+  expect check_possible([File { path: "ab", parts: [:shared(extent)] }]) fails :large
+
+  inserts = List.filled_by(257, i => Part.insert("field-{i}"))
+  expect check_possible([File { path: "a", parts: inserts }]) fails :large
+}

@@ -1,5 +1,7 @@
 // These tests run the real main on a simulated network, disk and clock.
+import crc
 import server/scenarios { checkpoint, send_sigterm, write_bytes }
+import ./plain
 
 with scenarios
 
@@ -24,6 +26,73 @@ fn manage(command: [u8], connection: Str = "shop") -> Text {
 fn field(name: Str, value: Str) -> Text { "FIELD {name} {value.size}\n{value}\n" }
 
 fn data(bytes: Str) -> Text { "DATA {bytes.size}\n{bytes}\n" }
+
+// Publishes a small bundle, which has the license in two files and an option in one.
+fn publish(edition: Str) -> Text {
+  manage(concat([
+    "PUBLISH aurora\n",
+    "FILE LICENSE\nINSERT license\n",
+    "FILE notes.txt\n{data(edition)}",
+    "FILE css/site.css\n{data("/* ")}INSERT license\n{data(" */ color: ")}INSERT color\n{data(";")}",
+    "END\n",
+  ]))
+}
+
+// The copy that a buyer should get of that bundle.
+fn full_copy(edition: Str, license: Str, color: Str) -> List<u8> {
+  plain.zip_of([
+    ("LICENSE", copy license.bytes),
+    ("notes.txt", copy edition.bytes),
+    ("css/site.css", concat(["/* {license} */ color: {color};"])),
+  ])
+}
+
+fn set_details(buyer: Str, license: Str, color: Str, connection: Str = "shop") -> Text {
+  manage(
+    "DETAILS {buyer} aurora\n{field("license", license)}{field("color", color)}END\n",
+    connection,
+  )
+}
+
+fn size_and_crc(bytes: [u8]) -> Text { "{bytes.size} {crc.crc32(0, bytes).hex(8)}" }
+
+// Begins a download, checks that it's announced as the expected copy, and returns its id.
+fn begin(buyer: Str, expected: [u8]) -> Text {
+  reply = manage("BEGIN {buyer} aurora\n")
+  id = reply.words().get(1) else panic("the reply has no id")
+  expect reply == "OK {id} {size_and_crc(expected)}"
+  id
+}
+
+test "BEGIN gives the same download until the details or the bundle change" {
+  with_server(() => {
+    expect publish("one") == "OK 1"
+    for buyer in ["ann", "bob"] { expect set_details(buyer, "MIT", "red") == "OK" }
+    first = begin("ann", full_copy("one", "MIT", "red"))
+    expect begin("bob", full_copy("one", "MIT", "red")) != first
+    expect set_details("ann", "MIT", "red") == "OK"
+    expect begin("ann", full_copy("one", "MIT", "red")) == first
+
+    expect set_details("ann", "MIT", "green") == "OK"
+    second = begin("ann", full_copy("one", "MIT", "green"))
+    expect publish("two") == "OK 2"
+    third = begin("ann", full_copy("two", "MIT", "green"))
+    expect Set.of([first, second, third]).size == 3
+  })
+}
+
+test "BEGIN needs a bundle, a purchase and every field" {
+  with_server(() => {
+    expect set_details("ann", "MIT", "red") == "OK"
+    expect manage("BEGIN ann aurora\n") == "ERR missing"
+    expect publish("one") == "OK 1"
+    expect manage("BEGIN bob aurora\n") == "ERR missing"
+
+    // DETAILS replaces all of the fields, so this drops the color.
+    expect manage("DETAILS ann aurora\n{field("license", "MIT")}END\n") == "OK"
+    expect manage("BEGIN ann aurora\n") == "ERR unfilled"
+  })
+}
 
 test "each bundle's editions are numbered from 1" {
   with_server(() => {
@@ -83,7 +152,8 @@ test "details that are malformed or too large are rejected" {
 test "only the marketplace may give commands" {
   with_server(() => {
     expect manage("") == ""
-    command = each("PUBLISH aurora\nFILE a\nEND\n", "DETAILS ann aurora\nEND\n")
+    command =
+      each("PUBLISH aurora\nFILE a\nEND\n", "DETAILS ann aurora\nEND\n", "BEGIN ann aurora\n")
     expect send("stranger", command) == "ERR denied\n"
     expect send("guesser", "AUTH not-the-right-token\n{command}") == "ERR denied\n"
   })

@@ -1,12 +1,14 @@
 // The marketplace's commands. Each gets its reply only once its change is safely on disk.
+import codec
 import server/listener
 import server/rules
+import ./copies
 import ./details { Details }
 import ./editions { Draft, Edition }
 import ./packs
 import ./protocol { Command }
 import ./rejection { Rejection }
-import ./state { database }
+import ./state { database, DownloadId }
 
 // Reads the rest of the command, carries it out, and returns the reply.
 pub fn run(edit connection: listener.Connection, command: Command, pack_folder: Path) -> Text {
@@ -20,6 +22,14 @@ pub fn run(edit connection: listener.Connection, command: Command, pack_folder: 
       details = read_details(edit connection)
       database.change(rules.no_caller(), (state, _) => state.set_details(buyer, bundle, details))
       "OK"
+    }
+    :begin(buyer, bundle) => {
+      new_id = DownloadId(codec.hex(Random.bytes(16)))
+      database.change(rules.no_caller(), (state, _) => {
+        id = state.begin(buyer, bundle, new_id)
+        download = state.download(id)
+        "OK {id} {download.size} {download.crc.hex(8)}"
+      })
     }
   }
 }
@@ -40,6 +50,7 @@ fn read_edition(edit connection: listener.Connection, pack_folder: Path) -> Edit
   }
 
   files = draft.finish()
+  copies.check_possible(files)
   Edition { pack: writer.finish(), files }
 }
 

@@ -2,13 +2,17 @@
 import ./details { Name }
 import ./editions { FilePath }
 import ./rejection { Rejection }
+import ./state { DownloadId }
 
 pub const max_line_size = 1_024
 
 pub type Request = auth(token: Text) | manage(Command)
 
 // What only the marketplace may ask for.
-pub type Command = publish(bundle: Name) | set_details(buyer: Name, bundle: Name)
+pub type Command =
+  | publish(bundle: Name)
+  | set_details(buyer: Name, bundle: Name)
+  | begin(buyer: Name, bundle: Name)
 
 // A line that follows PUBLISH.
 pub type BundleLine = file(FilePath) | bytes(size: Size) | insert(field: Name) | end
@@ -21,6 +25,7 @@ pub fn parse_request(line: [u8]) -> Request {
     ["AUTH", token] => :auth(token)
     ["PUBLISH", bundle] => :manage(:publish(parse_name(bundle)))
     ["DETAILS", buyer, bundle] => :manage(:set_details(parse_name(buyer), parse_name(bundle)))
+    ["BEGIN", buyer, bundle] => :manage(:begin(parse_name(buyer), parse_name(bundle)))
     else => fail Rejection.bad
   }
 }

@@ -2,6 +2,7 @@
 pub type Rejection =
   | bad        // The request is malformed.
   | denied     // The token is wrong, or the command needs one.
+  | missing    // There's no such bundle, purchase or download.
   | duplicate  // A field or a path is given twice.
   | unfilled   // The bundle inserts a field that the buyer's details lack.
   | large      // The request is over one of the server's limits.

@@ -1,19 +1,28 @@
 // The saved data, and the rules that every change to it has to follow.
 import server/saved_state
 import server/store
+import ./copies
 import ./details { Details, Name }
 import ./editions { Edition }
+import ./rejection { Rejection }
 
 // A bundle, and the number of one of its editions. They count from 1.
 pub type EditionKey = (Name, Int)
 
+// Whoever knows a download's id can read it, so it's random.
+pub type DownloadId = distinct Text
+
 // One buyer's right to one bundle.
-pub data Purchase { details: Details }
+pub data Purchase { details: Details, latest_download: DownloadId? }
+
+// All that's kept of a copy. It has its own details, so it doesn't depend on the purchase.
+pub data Download { edition: EditionKey, details: Details, size: Size, crc: u32 }
 
 pub type State {
   pub readonly editions: store.Table<EditionKey, Edition> = store.Table(),
   // The key is the buyer and the bundle.
   pub readonly purchases: store.Table<(Name, Name), Purchase> = store.Table(),
+  pub readonly downloads: store.Table<DownloadId, Download> = store.Table(),
 }
 
 pub State is store.Tables
@@ -25,6 +34,9 @@ pub State is saved_state.Stored {
   fn rules(before: State, after: State, edit tx: saved_state.Tx) {
     editions_are_fixed = after.editions.all_old_rows(before.editions, _ => false)
     tx.guard_rule("an edition is never changed or removed", editions_are_fixed)
+
+    downloads_are_fixed = after.downloads.all_old_rows(before.downloads, _ => false)
+    tx.guard_rule("a download is never changed or removed", downloads_are_fixed)
   }
 }
 
@@ -36,5 +48,34 @@ pub fn State.publish(edit self, bundle: Name, take edition: Edition) -> Int {
 }
 
 pub fn State.set_details(edit self, buyer: Name, bundle: Name, take details: Details) {
-  @purchases.put((buyer, bundle), Purchase { details })
+  latest_download = @purchases.get((buyer, bundle))?.latest_download
+  @purchases.put((buyer, bundle), Purchase { details, latest_download })
+}
+
+// Begins a download of the bundle's latest edition with the buyer's present details, and returns
+// its id. If the buyer's last download is of just that, it's used again, so a retry saves nothing.
+pub fn State.begin(edit self, buyer: Name, bundle: Name, new_id: DownloadId) -> DownloadId {
+  purchase = @purchases.get((buyer, bundle)) else fail Rejection.missing
+  key: EditionKey = (bundle, @editions.count_under(bundle))
+  if purchase.latest_download is some(id) {
+    latest = @download(id)
+    if latest.edition == key and latest.details == purchase.details { return id }
+  }
+
+  layout = @editions.read(key, edition => copies.describe(edition.files, purchase.details))
+    else fail Rejection.missing
+  download = Download {
+    edition: key,
+    details: purchase.details,
+    size: layout.size,
+    crc: layout.crc,
+  }
+
+  @downloads.insert(new_id, download)
+  @purchases.put((buyer, bundle), Purchase { ..purchase, latest_download: new_id })
+  new_id
+}
+
+pub fn State.download(self, id: DownloadId) -> Download {
+  @downloads.get(id) else fail Rejection.missing
 }
