@@ -1,6 +1,7 @@
 // These tests run the real main on a simulated network, disk and clock.
 import crc
-import server/scenarios { checkpoint, send_sigterm, write_bytes }
+import tasks
+import server/scenarios { checkpoint, power_loss, send_sigterm, start, wait, write_bytes }
 import ./plain
 
 with scenarios
@@ -62,6 +63,113 @@ fn begin(buyer: Str, expected: [u8]) -> Text {
   id = reply.words().get(1) else panic("the reply has no id")
   expect reply == "OK {id} {size_and_crc(expected)}"
   id
+}
+
+// Fetches a range, and checks that its checksum and its bytes are those of the expected copy.
+fn check_range(connection: Str, id: Str, expected: [u8], from: Int, to: Int) {
+  reply = write_bytes(connection, "GET {id} {from} {to - from}\n", 10s).bytes()
+  expect reply == concat(["OK {size_and_crc(expected[from..to])}\n", expected[from..to]])
+}
+
+// Publishes the bundle and begins Ann's download. Returns its id, and the copy that she should get.
+fn begin_for_ann(edition: Str = "one") -> (Text, List<u8>) {
+  expect publish(edition) == "OK 1"
+  expect set_details("ann", "Licensed to Ann", "red") == "OK"
+  expected = full_copy(edition, "Licensed to Ann", "red")
+  (begin("ann", expected), expected)
+}
+
+test "ranges of any length join into the copy that's built in full" {
+  with_server(() => {
+    (id, expected) = begin_for_ann()
+    expect send("ann", "STAT {id}\n") == "OK {size_and_crc(expected)}\n"
+    step = each(3, 50, 1_000)
+    for from in 0..expected.size by step {
+      check_range("ann", id, expected, from, min(from + step, expected.size))
+    }
+
+    check_range("ann", id, expected, 0, 0)
+    check_range("ann", id, expected, expected.size, expected.size)
+  })
+}
+
+test "a range can span several blocks and windows" {
+  with_server(() => {
+    (id, expected) = begin_for_ann(List.filled_by(60_000, i => "{i}").join(""))
+    check_range("ann", id, expected, 0, expected.size)
+    check_range("ann", id, expected, 65_000, 200_001)
+  })
+}
+
+test "a query needs a download's id, and a range inside it" {
+  with_server(() => {
+    (id, expected) = begin_for_ann()
+    for i, (request, reason) in [
+      ("STAT {"0".repeat(32)}", "missing"),
+      ("GET {id[..31]} 0 1", "missing"),
+      ("GET {id} 0 {expected.size + 1}", "range"),
+      ("GET {id} {expected.size} 1", "range"),
+      ("GET {id} {expected.size + 1} 0", "range"),
+      ("GET {id} {1 << 56} {1 << 56}", "range"),
+      ("GET {id} 0 {Int.max_value()}", "bad"),
+      ("GET {id} -1 1", "bad"),
+      ("GET {id} 0", "bad"),
+    ] {
+      expect send("client-{i}", "{request}\n") == "ERR {reason}\n"
+    }
+  })
+}
+
+test "a download resumes days later, after new details, a new edition and a power failure" {
+  with_server(() => {
+    (id, expected) = begin_for_ann()
+    check_range("monday", id, expected, 0, 40)
+    expect set_details("ann", "Licensed to Ann's company", "green") == "OK"
+    expect publish("the second edition") == "OK 2"
+    changed = full_copy("the second edition", "Licensed to Ann's company", "green")
+    new_id = begin("ann", changed)
+
+    power_loss()
+    scenarios.move_clock(scenarios.day * 4)
+    start([])
+    check_range("friday", id, expected, 40, expected.size)
+    check_range("friday", new_id, changed, 0, changed.size)
+  })
+}
+
+test "parallel ranges stay consistent while the details change" {
+  with_server(() => {
+    (id, expected) = begin_for_ann()
+    edges = [0, 45, 200, expected.size]
+    simulate(only: [], () => {
+      _ = tasks.map_index(4, i => {
+        if i == 3 {
+          expect set_details("ann", "Another license", "blue") == "OK"
+        } else {
+          check_range("part-{i}", id, expected, edges[i], edges[i + 1])
+        }
+      })
+    })
+  })
+}
+
+test "a download that begins while the details change has all of the old or all of the new" {
+  with_server(() => {
+    (_, before) = begin_for_ann()
+    after = full_copy("one", "Another license", "blue")
+    (_, reply) = simulate(
+      only: [],
+      () => tasks.all(
+        () => set_details("ann", "Another license", "blue", connection: "editor"),
+        () => manage("BEGIN ann aurora\n"),
+      ),
+    )
+
+    id = reply.words().get(1) else panic("the reply has no id")
+    expected = if reply == "OK {id} {size_and_crc(before)}" { before } else { after }
+    expect reply == "OK {id} {size_and_crc(expected)}"
+    check_range("ann", id, expected, 0, expected.size)
+  })
 }
 
 test "BEGIN gives the same download until the details or the bundle change" {

@@ -71,6 +71,10 @@ pub fn Writer.finish(edit self) -> Pack {
 // A pack's file no longer has the bytes that were written to it.
 pub data Damaged { pack: Text, block: Size }
 
+pub Damaged is Shown {
+  fn text(self) -> LogLine { "block {@block} of pack {@pack} is damaged" }
+}
+
 // It keeps the latest block, since neighboring spans are often in the same one.
 pub type Reader { file: io.File, pack: read Pack, block_index: Size? = none, block: List<u8> = [] }
 

@@ -6,13 +6,18 @@ import ./state { DownloadId }
 
 pub const max_line_size = 1_024
 
-pub type Request = auth(token: Text) | manage(Command)
+pub type Request = auth(token: Text) | manage(Command) | query(Query)
 
 // What only the marketplace may ask for.
 pub type Command =
   | publish(bundle: Name)
   | set_details(buyer: Name, bundle: Name)
   | begin(buyer: Name, bundle: Name)
+
+pub data Range { offset: Size, size: Size }
+
+// What anyone who has a download's id may ask for.
+pub type Query = stat(DownloadId) | get(DownloadId, Range)
 
 // A line that follows PUBLISH.
 pub type BundleLine = file(FilePath) | bytes(size: Size) | insert(field: Name) | end
@@ -26,6 +31,8 @@ pub fn parse_request(line: [u8]) -> Request {
     ["PUBLISH", bundle] => :manage(:publish(parse_name(bundle)))
     ["DETAILS", buyer, bundle] => :manage(:set_details(parse_name(buyer), parse_name(bundle)))
     ["BEGIN", buyer, bundle] => :manage(:begin(parse_name(buyer), parse_name(bundle)))
+    ["STAT", id] => :query(:stat(DownloadId(id)))
+    ["GET", id, offset, size] => :query(:get(DownloadId(id), parse_range(offset, size)))
     else => fail Rejection.bad
   }
 }
@@ -56,6 +63,10 @@ fn words_of(line: [u8]) -> List<Str> {
 }
 
 fn parse_name(word: Str) -> Name { Name.of(word) else fail Rejection.bad }
+
+fn parse_range(offset: Str, size: Str) -> Range {
+  Range { offset: parse_size(offset), size: parse_size(size) }
+}
 
 fn parse_size(word: Str) -> Size {
   Size.of(word.parse_digits(10) else fail Rejection.bad) else fail Rejection.bad

@@ -5,5 +5,6 @@ pub type Rejection =
   | missing    // There's no such bundle, purchase or download.
   | duplicate  // A field or a path is given twice.
   | unfilled   // The bundle inserts a field that the buyer's details lack.
+  | range      // The range goes past the end of the copy.
   | large      // The request is over one of the server's limits.
   | down       // The server can't do it now. A write may or may not have been saved.

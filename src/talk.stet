@@ -6,7 +6,9 @@ import net
 import server/auth_throttle
 import server/config
 import server/listener
+import ./downloads
 import ./marketplace
+import ./packs
 import ./protocol
 import ./rejection { Rejection }
 
@@ -19,19 +21,21 @@ pub data Server { tokens: config.Tokens, pack_folder: Path }
 // which mustn't run as commands.
 pub fn handle_connection(edit connection: listener.Connection, server: Server) {
   serve_requests(edit connection, server) catch e {
-    match e {
+    reason = match e {
       listener.EndReason(reason) => fail reason
-      Rejection(reason) => connection.send("ERR {reason.name}\n")
-      io.Error(failure) => {
-        Log.line("can't use a pack: {failure}")
-        connection.send("ERR down\n")
-      }
-      error.Error(failure) => {
-        Log.line("can't save a change: {failure}")
-        connection.send("ERR down\n")
-      }
+      Rejection(reason) => reason
+      io.Error(failure) => log_as_down("can't use a pack: {failure}")
+      packs.Damaged(failure) => log_as_down("can't read a pack: {failure}")
+      error.Error(failure) => log_as_down("can't save a change: {failure}")
     }
+
+    connection.send("ERR {reason.name}\n")
   }
+}
+
+fn log_as_down(line: LogLine) -> Rejection {
+  Log.line(line)
+  :down
 }
 
 fn serve_requests(edit connection: listener.Connection, server: Server) {
@@ -49,6 +53,7 @@ fn serve_requests(edit connection: listener.Connection, server: Server) {
         reply = marketplace.run(edit connection, command, server.pack_folder)
         connection.send("{reply}\n")
       }
+      :query(query) => downloads.answer(edit connection, query, server.pack_folder)
     }
   }
 }
