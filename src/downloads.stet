@@ -25,6 +25,11 @@ pub fn answer(edit connection: listener.Connection, query: Query, pack_folder: P
       connection.send(range_header(description.layout, range, edit reader))
       send_bytes(edit connection, description.layout, range, edit reader)
     }
+    :crc(id, range) => {
+      description = describe(id)
+      var reader = packs.Reader(pack_folder, description.pack)
+      connection.send(range_header(description.layout, range, edit reader))
+    }
   }
 }
 

@@ -69,6 +69,8 @@ fn begin(buyer: Str, expected: [u8]) -> Text {
 fn check_range(connection: Str, id: Str, expected: [u8], from: Int, to: Int) {
   reply = write_bytes(connection, "GET {id} {from} {to - from}\n", 10s).bytes()
   expect reply == concat(["OK {size_and_crc(expected[from..to])}\n", expected[from..to]])
+  expect send(connection, "CRC {id} {from} {to - from}\n")
+    == "OK {size_and_crc(expected[from..to])}\n"
 }
 
 // Publishes the bundle and begins Ann's download. Returns its id, and the copy that she should get.
@@ -112,6 +114,8 @@ test "a query needs a download's id, and a range inside it" {
       ("GET {id} {expected.size + 1} 0", "range"),
       ("GET {id} {1 << 56} {1 << 56}", "range"),
       ("GET {id} 0 {Int.max_value()}", "bad"),
+      ("CRC {id[..31]} 0 1", "missing"),
+      ("CRC {id} 1 {expected.size}", "range"),
       ("GET {id} -1 1", "bad"),
       ("GET {id} 0", "bad"),
     ] {

@@ -17,7 +17,7 @@ pub type Command =
 pub data Range { offset: Size, size: Size }
 
 // What anyone who has a download's id may ask for.
-pub type Query = stat(DownloadId) | get(DownloadId, Range)
+pub type Query = stat(DownloadId) | get(DownloadId, Range) | crc(DownloadId, Range)
 
 // A line that follows PUBLISH.
 pub type BundleLine = file(FilePath) | bytes(size: Size) | insert(field: Name) | end
@@ -33,6 +33,7 @@ pub fn parse_request(line: [u8]) -> Request {
     ["BEGIN", buyer, bundle] => :manage(:begin(parse_name(buyer), parse_name(bundle)))
     ["STAT", id] => :query(:stat(DownloadId(id)))
     ["GET", id, offset, size] => :query(:get(DownloadId(id), parse_range(offset, size)))
+    ["CRC", id, offset, size] => :query(:crc(DownloadId(id), parse_range(offset, size)))
     else => fail Rejection.bad
   }
 }
