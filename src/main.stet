@@ -11,6 +11,7 @@ import tasks
 import server/config
 import server/listener
 import server/saved_state
+import ./packs
 import ./state { database }
 import ./talk
 
@@ -38,6 +39,7 @@ fn main() {
   server = talk.Server { tokens: config.tokens_from_env("TOKENS"), pack_folder: "{data}/packs" }
   with saved_state.Store = database.open_in(data) {
     io.make_folders(server.pack_folder)
+    packs.remove_unused(server.pack_folder, database.state().pack_names())
     database.upkeep().run(() => run_listener(options.listen, server))
   }
 }

@@ -176,6 +176,52 @@ test "a download that begins while the details change has all of the old or all 
   })
 }
 
+// These run many times, each with a different fault inside `simulate`: a crash, a power loss, a
+// full disk or a failed sync, at each write and sync in turn.
+test "whatever fails, an edition is published whole or not at all, and older downloads go on" {
+  with_server(() => {
+    (id, first) = begin_for_ann()
+    reply = simulate(() => publish("two"))
+
+    second = full_copy("two", "Licensed to Ann", "red")
+    begun = manage("BEGIN ann aurora\n")
+    power_loss()
+    start([])
+    check_range("ann", id, first, 0, first.size)
+    if reply == "OK 2" or begun != "OK {id} {size_and_crc(first)}" {
+      check_range("ann", begin("ann", second), second, 0, second.size)
+    }
+  })
+}
+
+test "whatever fails, details and a download that were confirmed are kept" {
+  with_server(() => {
+    (_, before) = begin_for_ann()
+    after = full_copy("one", "Another license", "blue")
+    (saved, begun) = simulate(() => {
+      (set_details("ann", "Another license", "blue"), manage("BEGIN ann aurora\n"))
+    })
+
+    power_loss()
+    start([])
+    if saved == "OK" { _ = begin("ann", after) }
+    if begun.words().list() is ["OK", id, _, _] {
+      is_new = saved == "OK" or begun != "OK {id} {size_and_crc(before)}"
+      expected = if is_new { after } else { before }
+      check_range("ann", id, expected, 0, expected.size)
+    }
+  })
+}
+
+test "an upload that's abandoned changes nothing" {
+  with_server(() => {
+    (id, expected) = begin_for_ann()
+    expect manage("PUBLISH aurora\nFILE a\nDATA 9\nhalf") == ""
+    wait(1s)
+    expect begin("ann", expected) == id
+  })
+}
+
 test "BEGIN gives the same download until the details or the bundle change" {
   with_server(() => {
     expect publish("one") == "OK 1"

@@ -7,6 +7,7 @@ import ./layout { Extent }
 import ./rejection { Rejection }
 
 const block_size = 64 << 10
+const name_bytes = 16
 const max_size = 4_000_000_000
 
 pub data Pack {
@@ -23,16 +24,21 @@ fn Pack.crc_before_block(self, index: Size) -> u32 {
 
 // ## Writing
 
-pub type Writer {
+// If it's dropped before it's finished, its file is removed.
+pub unique type Writer {
   file: io.File,
   path: Path,
   pack: Pack,
   crc: u32 = 0,              // The CRC-32 of all that has been added.
   unwritten: List<u8> = [],  // The block that isn't full yet.
+} cleanup discard(path)
+
+fn discard(path: Path) {
+  io.remove(path) catch e { Log.line("can't remove an unfinished pack: {e}") }
 }
 
 pub fn Writer.new(folder: Path) -> Writer {
-  name = codec.hex(Random.bytes(16))
+  name = codec.hex(Random.bytes(name_bytes))
   path: Path = "{folder}/{name}"
   Writer { file: io.create_new(path, none), path, pack: Pack { name, size: 0, running_crcs: [] } }
 }
@@ -59,12 +65,23 @@ fn Writer.write_block(edit self) {
 }
 
 // Returns the pack once all of it would survive a power failure.
-pub fn Writer.finish(edit self) -> Pack {
+pub fn Writer.finish(take self) -> Pack {
   if not @unwritten.is_empty() { @write_block() }
   @file.sync()
   io.sync_parent(@path)
-  @pack
+  pack = copy @pack
+  @cancel_cleanup()
+  pack
 }
+
+// Removes what a crash or a failed save left behind. No upload may be under way.
+pub fn remove_unused(folder: Path, used: Set<Text>) {
+  for name in io.list_names(folder) {
+    if is_pack_name(name) and not used.has(name) { io.remove("{folder}/{name}") }
+  }
+}
+
+fn is_pack_name(name: Str) -> Bool { codec.from_hex(name)?.size == name_bytes }
 
 // ## Reading
 

@@ -63,3 +63,20 @@ test "a block that's changed or cut short is never returned" {
   expect reader.crc_of_prefix(block_size + 1) fails Damaged { block: 1, .. }
   expect read_run(edit reader, 0, block_size) == bytes[..block_size]
 }
+
+test "a pack that isn't finished is removed" {
+  io.make_folders("packs")
+  var writer = Writer("packs")
+  _ = writer.add(3, _ => [1, 2, 3])
+  expect io.list_names("packs").size == 1
+  _ = take writer
+  expect io.list_names("packs").is_empty()
+}
+
+test "only packs that nothing uses are swept away" {
+  used = write_pack("used")
+  _ = write_pack("unused")
+  io.save("packs/readme", "not a pack")
+  remove_unused("packs", Set.of([used.name]))
+  expect io.list_names("packs") == [used.name, "readme"]
+}

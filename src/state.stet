@@ -47,6 +47,12 @@ pub fn State.publish(edit self, bundle: Name, take edition: Edition) -> Int {
   number
 }
 
+pub fn State.pack_names(self) -> Set<Text> {
+  var names = Set<Text>()
+  for row in @editions.all() { names.add(row.value().pack.name) }
+  names
+}
+
 pub fn State.set_details(edit self, buyer: Name, bundle: Name, take details: Details) {
   latest_download = @purchases.get((buyer, bundle))?.latest_download
   @purchases.put((buyer, bundle), Purchase { details, latest_download })
