@@ -1,0 +1,97 @@
+"""Starts the built server, and speaks its protocol over real sockets."""
+import os
+import socket
+import subprocess
+import zlib
+from concurrent.futures import ThreadPoolExecutor
+
+PORT = int(os.environ["PORT"])
+TOKEN = "a-token-for-the-scripts"
+
+
+class Server:
+    """Runs the server for the length of a `with` block, and then kills it."""
+
+    def __enter__(self):
+        self.process = subprocess.Popen(
+            [os.environ["PROGRAM"], "--listen", f"127.0.0.1:{PORT}"],
+            env={**os.environ, "TOKENS": f"shop:{TOKEN}"},
+            stdout=subprocess.PIPE,
+        )
+        assert self.process.stdout.readline().startswith(b"listening"), "the server didn't start"
+        return self
+
+    def __exit__(self, *_):
+        self.process.kill()
+        self.process.wait()
+
+
+class Client:
+    def __init__(self):
+        self.socket = socket.create_connection(("127.0.0.1", PORT), timeout=120)
+        self.stream = self.socket.makefile("rwb")
+
+    def write(self, line, body=None):
+        self.stream.write(f"{line}\n".encode())
+        if body is not None:
+            self.stream.write(body + b"\n")
+
+    def ask(self, line):
+        """Returns the words of the reply."""
+        self.write(line)
+        self.stream.flush()
+        return self.stream.readline().decode().split()
+
+    def ok(self, line):
+        """Returns the words that follow OK."""
+        words = self.ask(line)
+        assert words[:1] == ["OK"], (line, words)
+        return words[1:]
+
+    def get(self, download, offset, size):
+        """Returns a range, after checking it against the checksum that came with it."""
+        told_size, crc = self.ok(f"GET {download} {offset} {size}")
+        data = self.stream.read(size)
+        assert (int(told_size), len(data), int(crc, 16)) == (size, size, zlib.crc32(data))
+        return data
+
+
+class Marketplace(Client):
+    def __init__(self):
+        super().__init__()
+        self.ok(f"AUTH {TOKEN}")
+
+    def publish(self, bundle, files):
+        """`files` maps each path to its parts, which are bytes or the names of fields."""
+        self.write(f"PUBLISH {bundle}")
+        for path, parts in files.items():
+            self.write(f"FILE {path}")
+            for part in parts:
+                if isinstance(part, str):
+                    self.write(f"INSERT {part}")
+                else:
+                    self.write(f"DATA {len(part)}", part)
+        self.ok("END")
+
+    def set_details(self, buyer, bundle, fields):
+        self.write(f"DETAILS {buyer} {bundle}")
+        for name, value in fields.items():
+            self.write(f"FIELD {name} {len(value)}", value)
+        self.ok("END")
+
+    def begin(self, buyer, bundle):
+        download, size, crc = self.ok(f"BEGIN {buyer} {bundle}")
+        return download, int(size), int(crc, 16)
+
+
+def in_parallel(work, items, threads=16):
+    with ThreadPoolExecutor(threads) as pool:
+        return list(pool.map(work, items))
+
+
+def size_on_disk(folder):
+    return sum(
+        os.path.getsize(os.path.join(parent, name))
+        for parent, _, names in os.walk(folder)
+        for name in names
+    )
