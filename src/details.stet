@@ -19,12 +19,17 @@ pub Details is store.Row
 
 pub fn Details.new() -> Details { Details {} }
 
+// The number of bytes in all of the values.
+pub fn Details.size(self) -> Size {
+  var total = 0
+  for _, value in @fields { total += value.size }
+  total
+}
+
 // Fails unless a field with this name and size can be added. Ask before reading its value.
 pub fn Details.check_room(self, name: Name, size: Int) {
   if @fields.has(name) { fail Rejection.duplicate }
-  var used = 0
-  for _, value in @fields { used += value.size }
-  if @fields.size >= max_fields or size > max_details_size - used { fail Rejection.large }
+  if @fields.size >= max_fields or size > max_details_size - @size() { fail Rejection.large }
 }
 
 pub fn Details.add(edit self, name: Name, take value: List<u8>) {

@@ -1,17 +1,14 @@
 // The buyers' queries, which need nothing but a download's id.
 import server/listener
-import ./copies
+import ./descriptions
 import ./layout { Layout }
-import ./packs { Pack }
+import ./packs
 import ./protocol { Query, Range }
 import ./rejection { Rejection }
-import ./state { database, DownloadId }
+import ./state { database }
 
 // A connection has this much of a range in memory at a time.
 const window_size = 128 << 10
-
-// All that's needed to serve a copy.
-data Description { layout: Layout, pack: Pack }
 
 pub fn answer(edit connection: listener.Connection, query: Query, pack_folder: Path) {
   match query {
@@ -20,32 +17,17 @@ pub fn answer(edit connection: listener.Connection, query: Query, pack_folder: P
       connection.send("OK {download.size} {download.crc.hex(8)}\n")
     }
     :get(id, range) => {
-      description = describe(id)
+      description = descriptions.of(id)
       var reader = packs.Reader(pack_folder, description.pack)
       connection.send(range_header(description.layout, range, edit reader))
       send_bytes(edit connection, description.layout, range, edit reader)
     }
     :crc(id, range) => {
-      description = describe(id)
+      description = descriptions.of(id)
       var reader = packs.Reader(pack_folder, description.pack)
       connection.send(range_header(description.layout, range, edit reader))
     }
   }
-}
-
-fn describe(id: DownloadId) -> Description {
-  saved = database.state()
-  download = saved.download(id)
-  edition = saved.editions.get(download.edition) else panic("editions are never removed")
-  layout = copies.describe(edition.files, download.details)
-
-  // Only a build that lays out copies differently could cause this, and it mustn't serve the rest
-  // of a download that another began.
-  if layout.size != download.size or layout.crc != download.crc {
-    panic("a download isn't the file that it was when it began")
-  }
-
-  Description { layout, pack: edition.pack }
 }
 
 // Fails unless all of the range is inside the copy.

@@ -11,6 +11,7 @@ import tasks
 import server/config
 import server/listener
 import server/saved_state
+import ./descriptions { Descriptions }
 import ./packs
 import ./state { database }
 import ./talk
@@ -37,7 +38,7 @@ fn main() {
   options = cli.read<Options>("copies")
   data: Path = options.data?.path() else "data"
   server = talk.Server { tokens: config.tokens_from_env("TOKENS"), pack_folder: "{data}/packs" }
-  with saved_state.Store = database.open_in(data) {
+  with saved_state.Store = database.open_in(data), Descriptions = descriptions.Cache() {
     io.make_folders(server.pack_folder)
     packs.remove_unused(server.pack_folder, database.state().pack_names())
     database.upkeep().run(() => run_listener(options.listen, server))

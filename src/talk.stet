@@ -12,7 +12,10 @@ import ./packs
 import ./protocol
 import ./rejection { Rejection }
 
-pub const options: listener.Options = listener.Options { shutdown_timeout: 4s }
+pub const options: listener.Options = listener.Options {
+  shutdown_timeout: 4s,
+  memory_per_connection: 512 << 10,  // A window of a range, its pieces, and a block of the pack.
+}
 
 // What all connections have in common.
 pub data Server { tokens: config.Tokens, pack_folder: Path }

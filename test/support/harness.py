@@ -21,6 +21,11 @@ class Server:
         assert self.process.stdout.readline().startswith(b"listening"), "the server didn't start"
         return self
 
+    def peak_memory(self):
+        with open(f"/proc/{self.process.pid}/status") as status:
+            line = next(line for line in status if line.startswith("VmHWM"))
+        return int(line.split()[1]) * 1024
+
     def __exit__(self, *_):
         self.process.kill()
         self.process.wait()
