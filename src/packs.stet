@@ -76,6 +76,8 @@ pub fn Writer.finish(take self) -> Pack {
 
 // Removes what a crash or a failed save left behind. No upload may be under way.
 pub fn remove_unused(folder: Path, used: Set<Text>) {
+  // A store with no editions may have been mislaid, and would need its packs once it's restored.
+  if used.is_empty() { return }
   for name in io.list_names(folder) {
     if is_pack_name(name) and not used.has(name) { io.remove("{folder}/{name}") }
   }

@@ -80,3 +80,9 @@ test "only packs that nothing uses are swept away" {
   remove_unused("packs", Set.of([used.name]))
   expect io.list_names("packs") == [used.name, "readme"]
 }
+
+test "nothing is swept away when the store is empty" {
+  pack = write_pack("of a store that's missing")
+  remove_unused("packs", Set())
+  expect io.list_names("packs") == [pack.name]
+}
