@@ -33,10 +33,14 @@ pub State is saved_state.Stored {
   // This runs after every change, and nothing is saved if a rule is broken.
   fn rules(before: State, after: State, edit tx: saved_state.Tx) {
     editions_are_fixed = after.editions.all_old_rows(before.editions, _ => false)
-    tx.guard_rule("an edition is never changed or removed", editions_are_fixed)
+    kept_editions_are_fixed =
+      tx.keeps_rule("an edition is never changed or removed", editions_are_fixed)
+    proved require kept_editions_are_fixed
 
     downloads_are_fixed = after.downloads.all_old_rows(before.downloads, _ => false)
-    tx.guard_rule("a download is never changed or removed", downloads_are_fixed)
+    kept_downloads_are_fixed =
+      tx.keeps_rule("a download is never changed or removed", downloads_are_fixed)
+    proved require kept_downloads_are_fixed
   }
 }
 

@@ -42,6 +42,8 @@ fn log_as_down(line: LogLine) -> Rejection {
 }
 
 fn serve_requests(edit connection: listener.Connection, server: Server) {
+  claim before marketplace.run(_, _, _) { check_token returned _ }
+
   var is_marketplace = false
   loop {
     connection.mark_idle()  // A shutdown doesn't wait for a connection that is between requests.
@@ -62,6 +64,8 @@ fn serve_requests(edit connection: listener.Connection, server: Server) {
 }
 
 fn check_token(socket: net.Conn, token: Str, tokens: config.Tokens) {
+  claim if succeeds { auth_throttle.verify_token_text returned :valid(_) }
+
   match auth_throttle.verify_token_text(socket, token, tokens) {
     :valid(_) => {}
     :invalid => fail Rejection.denied
