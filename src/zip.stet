@@ -3,6 +3,7 @@
 // Downloads that have begun are described again from these functions, so what they write must
 // never change.
 import ./editions { FilePath }
+import ./full_copy as format
 
 const version: u16 = 20  // 2.0, which every reader supports.
 const made_on_unix: u16 = 0x0300
@@ -17,6 +18,8 @@ pub data Entry { path: FilePath, size: u32, crc: u32, offset: u32 }
 
 // Comes just before a file's contents.
 pub fn local_header(entry: Entry) -> List<u8> {
+  claim result == format.local_header(entry.path, entry.size, entry.crc)
+
   var record = List<u8>()
   record.put_le32(0x0403_4b50)
   put_common_fields(edit record, entry)
@@ -26,6 +29,8 @@ pub fn local_header(entry: Entry) -> List<u8> {
 
 // A file's row in the central directory, which is the archive's table of offsets.
 pub fn directory_record(entry: Entry) -> List<u8> {
+  claim result == format.directory_record(entry.path, entry.size, entry.crc, entry.offset)
+
   var record = List<u8>()
   record.put_le32(0x0201_4b50)
   record.put_le16(made_on_unix | version)
@@ -41,6 +46,8 @@ pub fn directory_record(entry: Entry) -> List<u8> {
 
 // Ends the archive, and says where its central directory is.
 pub fn end_record(file_count: u16, directory_size: u32, directory_offset: u32) -> List<u8> {
+  claim result == format.end_record(file_count, directory_size, directory_offset)
+
   var record = List<u8>()
   record.put_le32(0x0605_4b50)
   record.put_le16(0)           // this disk
@@ -54,6 +61,8 @@ pub fn end_record(file_count: u16, directory_size: u32, directory_offset: u32) -
 }
 
 fn put_common_fields(edit record: List<u8>, entry: Entry) {
+  claim record == old record + format.common_fields(entry.path, entry.size, entry.crc)
+
   record.put_le16(version)
   record.put_le16(utf8_names)
   record.put_le16(no_compression)

@@ -1,0 +1,96 @@
+// What a copy is meant to be: a ZIP file built in full, as PKWARE's APPNOTE describes it. This is
+// only for claims. It never runs, and it shares no code with what does.
+import crc { crc32_of }
+import ./details { Details }
+import ./editions { File, Part }
+
+pub spec fn built(files: [File], details: Details, pack: [u8]) -> [u8] {
+  sections = body(files, files.size, details, pack)
+  records = directory(files, files.size, details, pack)
+  sections + records + end_record(files.size, records.size, sections.size)
+}
+
+// The sections of the first `count` files.
+pub spec fn body(files: [File], count: Int, details: Details, pack: [u8]) -> [u8] {
+  decreases count
+
+  if count <= 0 or count > files.size { return [] }
+  body(files, count - 1, details, pack) + section(files[count - 1], details, pack)
+}
+
+// A file's header, and then its contents.
+pub spec fn section(file: File, details: Details, pack: [u8]) -> [u8] {
+  bytes = contents(file.parts, file.parts.size, details, pack)
+  local_header(file.path, bytes.size, crc32_of(0, bytes)) + bytes
+}
+
+// The directory's records for the first `count` files.
+pub spec fn directory(files: [File], count: Int, details: Details, pack: [u8]) -> [u8] {
+  decreases count
+
+  if count <= 0 or count > files.size { return [] }
+  offset = body(files, count - 1, details, pack).size
+  directory(files, count - 1, details, pack) + record_of(files[count - 1], offset, details, pack)
+}
+
+pub spec fn record_of(file: File, offset: Int, details: Details, pack: [u8]) -> [u8] {
+  bytes = contents(file.parts, file.parts.size, details, pack)
+  directory_record(file.path, bytes.size, crc32_of(0, bytes), offset)
+}
+
+// The bytes of a file's first `count` parts.
+pub spec fn contents(parts: [Part], count: Int, details: Details, pack: [u8]) -> [u8] {
+  decreases count
+
+  if count <= 0 or count > parts.size { return [] }
+  contents(parts, count - 1, details, pack) + part_bytes(parts[count - 1], details, pack)
+}
+
+pub spec fn part_bytes(part: Part, details: Details, pack: [u8]) -> [u8] {
+  match part {
+    :shared(extent) => if extent.at + extent.size <= pack.size {
+      pack[extent.at..extent.at + extent.size]
+    } else {
+      []
+    }
+    :insert(name) => details.fields.get(name) else []
+  }
+}
+
+// ## Records
+
+pub spec fn local_header(path: [u8], size: Int, crc: u32) -> [u8] {
+  ['P', 'K', 3, 4] + common_fields(path, size, crc) + path
+}
+
+pub spec fn directory_record(path: [u8], size: Int, crc: u32, offset: Int) -> [u8] {
+  ['P', 'K', 1, 2, 20, 3]
+    + common_fields(path, size, crc)
+    + [0, 0, 0, 0, 0, 0, 0, 0, 0xa4, 0x81]
+    + four_bytes(offset)
+    + path
+}
+
+pub spec fn end_record(file_count: Int, directory_size: Int, directory_offset: Int) -> [u8] {
+  ['P', 'K', 5, 6, 0, 0, 0, 0]
+    + two_bytes(file_count)
+    + two_bytes(file_count)
+    + four_bytes(directory_size)
+    + four_bytes(directory_offset)
+    + [0, 0]
+}
+
+pub spec fn common_fields(path: [u8], size: Int, crc: u32) -> [u8] {
+  [20, 0, 0, 8, 0, 0, 0, 0, 33, 0]
+    + four_bytes(crc)
+    + four_bytes(size)
+    + four_bytes(size)
+    + two_bytes(path.size)
+    + [0, 0]
+}
+
+spec fn two_bytes(n: Int) -> [u8] { [u8.wrap(n), u8.wrap(n / 256)] }
+
+spec fn four_bytes(n: Int) -> [u8] {
+  [u8.wrap(n), u8.wrap(n / 256), u8.wrap(n / 65_536), u8.wrap(n / 16_777_216)]
+}
