@@ -1,5 +1,7 @@
 // What a copy is meant to be: a ZIP file built in full, as PKWARE's APPNOTE describes it. This is
 // only for claims. It never runs, and it shares no code with what does.
+part proofs/full_copy
+
 import crc { crc32_of }
 import ./details { Details }
 import ./editions { File, Part }
@@ -93,4 +95,31 @@ spec fn two_bytes(n: Int) -> [u8] { [u8.wrap(n), u8.wrap(n / 256)] }
 
 spec fn four_bytes(n: Int) -> [u8] {
   [u8.wrap(n), u8.wrap(n / 256), u8.wrap(n / 65_536), u8.wrap(n / 16_777_216)]
+}
+
+// ## What a reader finds
+
+spec fn number_at(bytes: [u8], at: Int) -> Int {
+  if at < 0 or at + 4 > bytes.size { return -1 }
+  bytes[at] + 256 * bytes[at + 1] + 65_536 * bytes[at + 2] + 16_777_216 * bytes[at + 3]
+}
+
+// A reader takes the directory's offset from the end of the copy, steps over the earlier records,
+// and takes a file's offset from its record. There it finds that file's own header and contents.
+pub proof fn offsets_lead_to_sections(files: [File], index: Int, details: Details, pack: [u8]) {
+  spec whole = built(files, details, pack)
+
+  require 0 <= index < files.size, whole.size < 1 << 32
+
+  spec directory_at = number_at(whole, whole.size - 6)
+  spec record_at = directory_at + directory(files, index, details, pack).size
+  spec section_at = number_at(whole, record_at + 42)
+  claim appears_at(whole, directory(files, files.size, details, pack), directory_at)
+  claim appears_at(whole, record_of(files[index], section_at, details, pack), record_at)
+  claim appears_at(whole, section(files[index], details, pack), section_at)
+
+  directory_is_found(files, details, pack)
+  file_is_in_place(files, index, details, pack)
+  spec offset = body(files, index, details, pack).size
+  record_has_offset(whole, record_at, files[index], offset, details, pack)
 }
