@@ -72,10 +72,9 @@ const powers: Powers = Powers.new()
 
 fn Powers.new() -> Powers {
   var items = List<u32>(), square = one >> 8
-  prove square == shifted(one, 8) by { crc.shift_byte_splits(one, generator) }
+  prove square == shifted(one, 8)
   for level in 0..57 {
     invariant items.size == level and square == shifted(one, 8 * (1 << level))
-    invariant every i in 0..level { items[i] == shifted(one, 8 * (1 << i)) }
 
     proof multiplying_shifts(square, 8 * (1 << level))
     proof crc.shift_bits_add(one, generator, 8 * (1 << level), 8 * (1 << level))

@@ -118,7 +118,6 @@ pub proof fn offsets_lead_to_sections(files: [File], index: Int, details: Detail
   claim appears_at(whole, record_of(files[index], section_at, details, pack), record_at)
   claim appears_at(whole, section(files[index], details, pack), section_at)
 
-  directory_is_found(files, details, pack)
   file_is_in_place(files, index, details, pack)
   spec offset = body(files, index, details, pack).size
   record_has_offset(whole, record_at, files[index], offset, details, pack)

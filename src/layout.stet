@@ -116,17 +116,11 @@ pub fn Layout.add(edit self, take span: Span) {
       and @in_full(pack) == (old self).in_full(pack) + (old span).bytes(pack)
   }
 
-  spec before = @spans
   start = @size
   crc_before = @crc
   @size += span.size()
   @crc = checksum.combine(crc_before, span.crc(), span.size())
   @spans.push(PlacedSpan { start, crc_before, span })
-  prove every pack: [u8] {
-    built(@spans, before.size, pack) == built(before, before.size, pack)
-  } by {
-    later_spans_are_ignored(before, @spans, before.size, pack)
-  }
 }
 
 // The size and the checksum that a layout reports are those of the file built in full.
@@ -158,6 +152,7 @@ pub fn Layout.pieces(self, from: Size, to: Size) -> List<Piece> {
 
   var pieces = List<Piece>(), at: Size = from
   while at < to {
+    // The pieces so far join into the part of the range that's done.
     invariant from <= at <= to
     invariant every pack: [u8] {
       if @suits(pack) {
@@ -166,7 +161,6 @@ pub fn Layout.pieces(self, from: Size, to: Size) -> List<Piece> {
     }
 
     (piece, end) = @piece_at(at, to)
-    spec before = pieces
     pieces.push(piece)
     prove every pack: [u8] {
       if @suits(pack) {
@@ -174,7 +168,6 @@ pub fn Layout.pieces(self, from: Size, to: Size) -> List<Piece> {
       }
     } by {
       totals_are_right(self, pack)
-      prove pieces[..pieces.size - 1] == before
     }
 
     at = end

@@ -14,7 +14,6 @@ proof fn product_with_one(a: u32, bits: Int) {
   decreases bits
 
   if bits > 1 { product_with_one(a, bits - 1) }
-  prove partial_product(a, one, bits) == a <<% (32 - bits) by { cases bits }
 }
 
 proof fn product_follows_shift(a: u32, b: u32, bits: Int) {
@@ -23,19 +22,7 @@ proof fn product_follows_shift(a: u32, b: u32, bits: Int) {
     == Crc.shift_one_bit(partial_product(a, b, bits), generator)
   decreases bits
 
-  if bits > 0 {
-    product_follows_shift(a, b, bits - 1)
-    step_follows_shift(partial_product(a, b, bits - 1), b, (a >> (bits - 1)) & 1)
-  }
-}
-
-proof fn step_follows_shift(product: u32, b: u32, bit: u32) {
-  require bit <= 1
-  claim Crc.shift_one_bit(Crc.shift_one_bit(product, generator) ^ (b *% bit), generator)
-    == Crc.shift_one_bit(Crc.shift_one_bit(product, generator), generator)
-      ^ (Crc.shift_one_bit(b, generator) *% bit)
-
-  crc.shift_bits_xor(Crc.shift_one_bit(product, generator), b, generator, 1)
+  if bits > 0 { product_follows_shift(a, b, bits - 1) }
 }
 
 // Multiplying by x^n is the same as n shifts.
@@ -67,7 +54,6 @@ proof fn register_is_linear(difference: u32, start: u32, data: [u8], n: Int) {
     xor_regroups(moved, rest, u32(data[n - 1]))
     prove Crc.register_after(difference ^ start, generator, data, n) == shifted(moved ^ fed, 8)
     prove Crc.register_after(start, generator, data, n) == shifted(fed, 8)
-    crc.shift_bits_xor(moved, fed, generator, 8)
     crc.shift_bits_add(difference, generator, 8 * (n - 1), 8)
   }
 }

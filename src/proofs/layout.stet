@@ -37,14 +37,6 @@ spec fn built(spans: [PlacedSpan], count: Int, pack: [u8]) -> [u8] {
   built(spans, count - 1, pack) + spans[count - 1].span.bytes(pack)
 }
 
-proof fn later_spans_are_ignored(a: [PlacedSpan], b: [PlacedSpan], count: Int, pack: [u8]) {
-  require 0 <= count <= a.size <= b.size, every i in 0..count { identical(a[i], b[i]) }
-  claim built(a, count, pack) == built(b, count, pack)
-  decreases count
-
-  if count > 0 { later_spans_are_ignored(a, b, count - 1, pack) }
-}
-
 proof fn checksum_of_run(bytes: [u8], at: Int, size: Int) {
   claim if 0 <= at <= at + size <= bytes.size {
     crc32_of(0, run_of(bytes, at, size))
@@ -77,14 +69,6 @@ proof fn chain_is_right(spans: [PlacedSpan], count: Int, pack: [u8]) {
   }
 }
 
-proof fn built_grows(spans: [PlacedSpan], few: Int, more: Int, pack: [u8]) {
-  require 0 <= few <= more <= spans.size
-  claim built(spans, few, pack).is_prefix_of(built(spans, more, pack))
-  decreases more
-
-  if few < more { built_grows(spans, few, more - 1, pack) }
-}
-
 proof fn span_is_in_place(spans: [PlacedSpan], index: Int, count: Int, pack: [u8]) {
   require is_chain(spans), all_suit(spans, pack), 0 <= index < count <= spans.size
 
@@ -95,8 +79,6 @@ proof fn span_is_in_place(spans: [PlacedSpan], index: Int, count: Int, pack: [u8
   claim whole[placed.start..placed.start + placed.span.size()] == placed.span.bytes(pack)
 
   chain_is_right(spans, index, pack)
-  span_is_right(placed.span, pack)
-  built_grows(spans, index + 1, count, pack)
 }
 
 // The checksum of a file up to `size` bytes into one of its spans.
@@ -117,7 +99,6 @@ proof fn checksum_inside_span(spans: [PlacedSpan], index: Int, size: Int, pack: 
   span_is_in_place(spans, index, spans.size, pack)
   chain_is_right(spans, index, pack)
   spec part = placed.span.bytes(pack)[..size]
-  prove prefix == built(spans, index, pack) + part
   if placed.span is :shared(extent) {
     checksum_of_run(pack, extent.at, size)
     prove part == run_of(pack, extent.at, size)
