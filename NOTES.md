@@ -12,3 +12,12 @@
 4. Once my download has begun it never changes, even if my details change, the bundle is published again or the server restarts.
 5. My copy is never stored or built in full.
 6. Only the marketplace can change bundles and details, and only someone with my download's id can read my copy.
+
+## Other rules
+- `BEGIN` returns the buyer's last download again if it has the same edition and details, so it's safe to retry. A repeated `PUBLISH` adds another edition.
+- Details may be set before their bundle is published, and fields that it doesn't insert are ignored.
+- A field's value is inserted exactly as given. Escaping it for CSS or HTML is up to the marketplace.
+- An edition needs at least one file, and is refused if no details could make a copy of it within the limits.
+- Files appear in the order that they were published, dated 1980-01-01, with the mode rw-r--r--.
+- A range may be empty. One that goes past the end is refused, and not shortened.
+- At startup, packs that no edition uses are removed, unless the store has no editions at all.

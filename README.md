@@ -1,3 +1,85 @@
 # Personal copies never stored
 
-A TCP server that serves any range of a download personalized with the buyer's license details. SPEC.md describes it.
+A TCP server for a theme marketplace. Each buyer gets a ZIP file with their own license text and options inserted into it, and can fetch it in any ranges, in parallel or days apart. The server never builds that file. It stores a bundle's bytes once, describes each copy as shared spans and generated spans, and works out CRC-32s by arithmetic. The checksum of any range, however long, takes at most two 64 KB reads.
+
+## Running it
+
+    stet build
+    TOKENS=shop:a-long-random-secret tmp/main --listen 127.0.0.1:9000 --data data
+
+`TOKENS` holds the marketplace's tokens, as comma-separated `name:token` pairs. There's no TLS, so put a proxy in front of it on a network that you don't trust. A backup needs all of the data folder, including `packs/`.
+
+This publishes a bundle, personalizes it, and fetches the copy in two ranges. Run it in bash:
+
+    exec 3<>/dev/tcp/127.0.0.1/9000
+    ask() { printf '%s\n' "$@" >&3; read -r ok id size crc <&3; }
+    get() { printf 'GET %s %s %s\n' "$id" "$1" "$2" >&3; read -r _ <&3; head -c "$2" <&3; }
+
+    ask 'AUTH a-long-random-secret'
+    ask 'PUBLISH aurora' 'FILE LICENSE' 'INSERT license' \
+      'FILE site.css' 'DATA 11' 'a { color: ' 'INSERT color' 'DATA 2' ' }' END
+    ask 'DETAILS ann aurora' 'FIELD license 15' 'Licensed to Ann' 'FIELD color 4' teal END
+    ask 'BEGIN ann aurora'
+
+    { get 0 100; get 100 $((size - 100)); } > aurora.zip
+    unzip -p aurora.zip site.css    # a { color: teal }
+
+## The protocol
+A request is a line of words with one space between them, ending in LF or CR LF. Numbers are decimal, and a CRC is 8 hex digits. Requests may be pipelined.
+
+**Buyers** need only a download's id, which the marketplace hands them.
+
+| Request | Reply |
+|-|-|
+| `STAT id` | `OK size crc`, for the whole copy |
+| `GET id offset size` | `OK size crc`, and then exactly that range's bytes |
+| `CRC id offset size` | `OK size crc`, without the bytes. Use it to check a partial file before resuming |
+
+**The marketplace** sends `AUTH` first. A reply means that the change is on disk.
+
+| Request | Reply | What it does |
+|-|-|-|
+| `AUTH token` | `OK` | Lets this connection give the commands below |
+| `PUBLISH bundle` … `END` | `OK edition` | Adds an edition, which later downloads use |
+| `DETAILS buyer bundle` … `END` | `OK` | Records a purchase, or replaces all of its fields |
+| `BEGIN buyer bundle` | `OK id size crc` | Begins a download of the latest edition with the present details |
+
+After `PUBLISH`, `FILE path` starts each file. Its contents are the parts that follow it: `DATA size` for bytes that everyone gets, and `INSERT field` for one of the buyer's fields. After `DETAILS`, `FIELD name size` gives each field. `DATA` and `FIELD` lines are followed by that many raw bytes, and then a line ending.
+
+A name has 1 to 64 ASCII letters, digits, `-`, `_` and `.`. A path is relative, uses `/`, and has up to 255 bytes of UTF-8. It can't have an ASCII control character, `\` or `:`, or a part that's empty, `.` or `..`.
+
+An error is `ERR word`, and **closes the connection**:
+
+| Word | Meaning |
+|-|-|
+| `bad` | The request is malformed |
+| `denied` | The token is wrong, or the command needs one |
+| `missing` | There's no such bundle, purchase or download |
+| `duplicate` | A field or a path is given twice, or a file has a folder's name |
+| `unfilled` | The bundle inserts a field that the buyer's details lack |
+| `range` | The range goes past the end of the copy |
+| `large` | It's over a limit: 4,000,000,000 bytes in a copy, 20,000 files and 100,000 parts in an edition, 256 fields and 1 MiB in a buyer's details, or 1,024 bytes in a line |
+| `down` | The server is full, or its disk has failed. A write may or may not have been saved |
+
+If the disk fails after `GET` has said `OK`, the connection is reset.
+
+## What's proved
+The first three suppose that the checksums which were saved or read for the shared bytes are the true ones.
+- **Ranges.** When a copy is described, its spans add up to the ZIP file built in full, which src/full_copy.stet defines. The pieces that are chosen for any range join into exactly that range of it.
+- **Checksums.** The CRC that's worked out for a range, for each file in the ZIP and for the whole copy is the CRC-32 of those bytes.
+- **Offsets.** The offset at the end of a copy leads to its directory, and each file's offset in the directory leads to that file's own header and contents.
+- **Downloads.** No command changes or removes what was saved for a download or an edition. The store also checks this at every change.
+- **Access.** A connection runs the marketplace's commands only after the token check has accepted it.
+
+## What's checked at run time
+- Each block of shared bytes is compared with its saved checksum when it's read, and isn't sent if they differ.
+- Whenever a download is described again, it's served only if it has the size and the CRC that it began with.
+
+## What's only tested
+That includes parsing, writing and reading packs and their checksums, sending the pieces, the cache of descriptions, that `BEGIN` takes the right edition and details, that valid requests are accepted, and recovery from crashes and power failures. The scripts in test/ check the built server against Python's ZIP reader and CRC, measure its use of disk and memory, and serve a copy that's at every limit.
+
+## The code
+- **checksum.stet** joins and splits CRCs, and **layout.stet** finds a range's pieces and checksum.
+- **copies.stet** lays out a copy from an edition (**editions.stet**) and details (**details.stet**), with the records in **zip.stet**.
+- **packs.stet** keeps the shared bytes in files, and **state.stet** has everything else that's saved.
+- **talk.stet** handles a connection. It parses with **protocol.stet**, and passes requests to **marketplace.stet** or **downloads.stet**, which gets layouts from **descriptions.stet**.
