@@ -12,11 +12,15 @@ TOKEN = "a-token-for-the-scripts"
 class Server:
     """Runs the server for the length of a `with` block, and then kills it."""
 
+    def __init__(self, log=None):
+        self.log = log
+
     def __enter__(self):
         self.process = subprocess.Popen(
             [os.environ["PROGRAM"], "--listen", f"127.0.0.1:{PORT}"],
             env={**os.environ, "TOKENS": f"shop:{TOKEN}"},
             stdout=subprocess.PIPE,
+            stderr=self.log,
         )
         assert self.process.stdout.readline().startswith(b"listening"), "the server didn't start"
         return self
