@@ -1,0 +1,36 @@
+#!/usr/bin/env python3
+"""Checks that the cache of descriptions stays near its 128 MiB, whatever makes a description large."""
+import shutil
+
+from support.harness import Client, Marketplace, Server
+
+# The cache, the description that's being made, and what the allocator holds on to.
+MAX_GROWTH = 190_000_000
+
+# Each has enough downloads that keeping all of their descriptions would take over 250 MB.
+bundles = {
+    "long-paths": ({f"{i:0255}": ["license"] for i in range(20_000)}, b"", 24),
+    "short-paths": ({f"{i}": [] for i in range(20_000)}, b"", 70),
+    "many-parts": ({"a": [b"x", "license"] * 50_000}, b"", 70),
+    "long-license": ({"a": ["license"]}, bytes(1_000_000), 300),
+}
+
+for name, (files, license, count) in bundles.items():
+    with Server():
+        shop = Marketplace()
+        shop.publish(name, files)
+        downloads = []
+        for i in range(count):
+            shop.set_details("ann", name, {"license": license + b"%d" % i})
+            downloads.append(shop.begin("ann", name))
+
+    with Server() as server:
+        client, before = Client(), server.peak_memory()
+        # The first is asked for again, once it has been evicted.
+        for download, size, crc in downloads + downloads[:1]:
+            assert client.ok(f"CRC {download} 0 {size}") == [str(size), f"{crc:08x}"]
+        growth = server.peak_memory() - before
+        print(f"{name}: {growth / 1e6:.0f} MB", flush=True)
+        assert growth < MAX_GROWTH, name
+
+    shutil.rmtree("data")
