@@ -1,0 +1,32 @@
+import sim
+import tasks
+import ./details { Details }
+import ./editions { File }
+
+fn edition() -> Edition {
+  Edition {
+    pack: Pack { name: "p", size: 0, running_crcs: [] },
+    files: [File { path: "LICENSE", parts: [:insert("license")] }],
+  }
+}
+
+fn download_for(license: Str) -> Download {
+  var details = Details()
+  details.add("license", copy license.bytes)
+  layout = copies.describe(edition().files, details)
+  Download { edition: ("aurora", 1), details, size: layout.size, crc: layout.crc }
+}
+
+fn is_served(download: Download) -> Bool {
+  _ = tasks.isolated(() => describe(download, edition()).layout.size) catch _ { return false }
+  true
+}
+
+test "a download is served only if it has both the size and the CRC that it began with" {
+  sim.allow_panics(3)
+  ann = download_for("Ann")
+  expect is_served(ann)
+  expect not is_served(Download { ..ann, details: download_for("Bob").details })
+  expect not is_served(Download { ..ann, size: ann.size + 1 })
+  expect not is_served(Download { ..ann, details: download_for("Annabel").details })
+}
