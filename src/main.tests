@@ -176,6 +176,25 @@ test "a download that begins while the details change has all of the old or all 
   })
 }
 
+test "a transfer that's under way isn't altered by new details, a new edition or other buyers" {
+  with_server(() => {
+    (id, expected) = begin_for_ann(List.filled_by(60_000, i => "{i}").join(""))
+
+    // She reads nothing yet, so the server has to wait partway through her copy.
+    var received = write_bytes("ann", "GET {id} 0 {expected.size}\n", 0s).bytes()
+    expect received.size < expected.size / 2
+    expect publish("two") == "OK 2"
+    for buyer in ["ann", "bob"] {
+      expect set_details(buyer, "For {buyer}", "blue") == "OK"
+      other = full_copy("two", "For {buyer}", "blue")
+      check_range("other", begin(buyer, other), other, 0, other.size)
+    }
+
+    received.extend(write_bytes("ann", "", 10s).bytes())
+    expect received == concat(["OK {size_and_crc(expected)}\n", expected])
+  })
+}
+
 // These run many times, each with a different fault inside `simulate`: a crash, a power loss, a
 // full disk or a failed sync, at each write and sync in turn.
 test "whatever fails, an edition is published whole or not at all, and older downloads go on" {
@@ -333,5 +352,88 @@ test "a shutdown doesn't wait for an idle client" {
     send_sigterm()
     expect since.exit_codes() == [0]
     expect checkpoint().at - since.at < 1000
+  })
+}
+
+// ## The server beside a model that stores every copy in full
+
+type Buyer = ann | bob
+type Bundle = aurora | aurora_pro  // One name begins with the other, so their keys are neighbors.
+type License = mit | gpl | custom  // The first two are equally long.
+type Action = publish(Bundle) | set_details(Buyer, Bundle, License) | begin(Buyer, Bundle) | restart
+type Actions = List<Action> where it.size <= 12
+
+type Model {
+  editions: Map<Bundle, Int> = Map(),
+  licenses: Map<(Buyer, Bundle), License> = Map(),
+  latest_ids: Map<(Buyer, Bundle), Text> = Map(),
+  copies: Map<Text, List<u8>> = Map(),
+}
+
+// Has the server take the action too, and checks its reply.
+fn Model.act(edit self, action: Action) {
+  match action {
+    :publish(bundle) => {
+      number = (@editions.get(bundle) else 0) + 1
+      @editions[bundle] = number
+      parts = "{data("{bundle} {number} for ")}INSERT license\n"
+      expect manage("PUBLISH {bundle}\nFILE a\n{parts}END\n") == "OK {number}"
+    }
+    :set_details(buyer, bundle, license) => {
+      @licenses[(buyer, bundle)] = license
+      expect manage("DETAILS {buyer} {bundle}\n{field("license", license.name)}END\n") == "OK"
+    }
+    :begin(buyer, bundle) => @begin(buyer, bundle)
+    :restart => {
+      power_loss()
+      start([])
+    }
+  }
+}
+
+fn Model.begin(edit self, buyer: Buyer, bundle: Bundle) {
+  reply = manage("BEGIN {buyer} {bundle}\n")
+  (some(number), some(license)) = (@editions.get(bundle), @licenses.get((buyer, bundle))) else {
+    expect reply == "ERR missing"
+    return
+  }
+
+  expected = plain.zip_of([("a", concat(["{bundle} {number} for {license}"]))])
+  id = reply.words().get(1) else panic("the reply has no id")
+  expect reply == "OK {id} {size_and_crc(expected)}"
+  if @latest_ids.get((buyer, bundle)) is some(latest) and @copies.get(latest) == expected {
+    expect id == latest
+  } else {
+    expect not @copies.has(id)
+  }
+
+  @latest_ids[(buyer, bundle)] = id
+  @copies[id] = expected
+}
+
+fn Model.begin_all(edit self) {
+  for buyer in Buyer.all {
+    for bundle in Bundle.all { @begin(buyer, bundle) }
+  }
+}
+
+test "buyers of several bundles each get their own copy, and keep it" (actions: Actions, cut: u8) {
+  with_server(() => {
+    // Few random lists would get as far as a download, so two have begun already.
+    var model = Model {}
+    model.act(:publish(:aurora))
+    model.act(:set_details(:ann, :aurora, :mit))
+    model.act(:set_details(:bob, :aurora, :gpl))
+    model.act(:set_details(:ann, :aurora_pro, :custom))
+    model.begin_all()
+    for action in actions { model.act(action) }
+    model.begin_all()
+
+    for id, expected in model.copies {
+      at = Int(cut) % expected.size
+      expect send("buyer", "STAT {id}\n") == "OK {size_and_crc(expected)}\n"
+      check_range("buyer", id, expected, at, expected.size)
+      check_range("buyer", id, expected, 0, at)
+    }
   })
 }
