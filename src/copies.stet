@@ -31,7 +31,7 @@ pub spec fn files_suit(files: [File], pack: [u8]) -> Bool {
 
 spec fn parts_suit(parts: [Part], pack: [u8]) -> Bool {
   every part in parts {
-    if part is :shared(extent) { Span.shared(extent).suits(pack) }
+    if part is :shared(extent) { extent.suits(pack) }
   }
 }
 

@@ -9,6 +9,13 @@ import ./checksum { carried }
 // A run of a pack's bytes, with the CRC-32 of the pack up to each end of it.
 pub data Extent { at: Size, size: Size, crc_before: u32, crc_after: u32 }
 
+// Whether the extent is within this pack, and was given the pack's true checksums.
+pub spec fn Extent.suits(self, pack: [u8]) -> Bool {
+  @at + @size <= pack.size
+    and @crc_before == crc32_of(0, pack[..@at])
+    and @crc_after == crc32_of(0, pack[..@at + @size])
+}
+
 // Bytes that are made for one copy. A value that's inserted in many places is held only once.
 pub type Generated { pub readonly bytes: Frozen<List<u8>>, pub readonly crc: u32 }
   claim @crc == crc32_of(0, @bytes.value)
@@ -22,12 +29,9 @@ pub fn Generated.new(take bytes: List<u8>) -> Generated {
 
 pub type Span = shared(Extent) | generated(Generated)
 
-// Whether the span is within this pack, and was given the pack's true checksums.
 pub spec fn Span.suits(self, pack: [u8]) -> Bool {
   match self {
-    :shared(extent) => extent.at + extent.size <= pack.size
-      and extent.crc_before == crc32_of(0, pack[..extent.at])
-      and extent.crc_after == crc32_of(0, pack[..extent.at + extent.size])
+    :shared(extent) => extent.suits(pack)
     :generated(_) => true
   }
 }

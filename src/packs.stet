@@ -1,7 +1,7 @@
 // A pack is a file that holds the shared bytes of one edition of a bundle. It's written once, and
 // checked against its saved checksums whenever it's read.
 import codec
-import crc
+import crc { crc32_of }
 import io
 import ./layout { Extent }
 import ./rejection { Rejection }
@@ -18,58 +18,132 @@ pub data Pack {
   running_crcs: List<u32>,
 }
 
+// Whether the pack's size and checksums are the true ones for these bytes.
+pub spec fn Pack.suits(self, bytes: [u8]) -> Bool {
+  @size == bytes.size
+    and @running_crcs.size == (bytes.size + block_size - 1) / block_size
+    and every i, sum in @running_crcs { sum == crc_up_to(bytes, (i + 1) * block_size) }
+}
+
+spec fn crc_up_to(bytes: [u8], end: Int) -> u32 {
+  crc32_of(0, bytes[..max(0, min(end, bytes.size))])
+}
+
 fn Pack.crc_before_block(self, index: Size) -> u32 {
   if index == 0 { 0 } else { @running_crcs[index - 1] }
 }
 
 // ## Writing
 
+// A new file, and for proofs, all that has been written to it.
+type Output { file: io.File, written: ProofOnly<List<u8>> = proof_only([]) }
+
+fn Output.append(edit self, bytes: [u8]) {
+  claim before io.File.add(file, data) { file.name == old @file.name and data == bytes }
+  claim if succeeds { io.File.add.calls.size == 1 and io.File.add never failed }
+  claim @written == if succeeds { old @written + bytes } else { old @written }
+
+  @file.add(bytes)
+  @written = proof_only(@written + bytes)
+}
+
+// Writes the file's last bytes, and then syncs it.
+fn Output.finish(self, last: [u8]) {
+  claim before io.File.add(file, data) {
+    file.name == @file.name and data == last and io.File.sync never called
+  }
+
+  claim if succeeds { io.File.add.calls.size == 1 and io.File.add never failed }
+  claim if succeeds { io.File.sync returned _ }
+
+  @file.add(last)
+  @file.sync()
+}
+
 // If it's dropped before it's finished, its file is removed.
 pub unique type Writer {
-  file: io.File,
+  output: Output,
   path: Path,
   pack: Pack,
-  crc: u32 = 0,              // The CRC-32 of all that has been added.
+  pub readonly added: ProofOnly<List<u8>> = proof_only([]),
+  crc: u32 = 0,
   unwritten: List<u8> = [],  // The block that isn't full yet.
 } cleanup discard(path)
+  claim @pack.size == @added.size and @crc == crc32_of(0, @added)
+  claim @added == @output.written + @unwritten and @unwritten.size <= block_size
+  claim @output.written.size == @pack.running_crcs.size * block_size
+  claim every i, sum in @pack.running_crcs { sum == crc_up_to(@added, (i + 1) * block_size) }
 
 fn discard(path: Path) {
   io.remove(path) catch e { Log.line("can't remove an unfinished pack: {e}") }
 }
 
 pub fn Writer.new(folder: Path) -> Writer {
+  claim if succeeds { result.added == [] }
+
   name = codec.hex(Random.bytes(name_bytes))
   path: Path = "{folder}/{name}"
-  Writer { file: io.create_new(path, none), path, pack: Pack { name, size: 0, running_crcs: [] } }
+  output = Output { file: io.create_new(path, none) }
+  Writer { output, path, pack: Pack { name, size: 0, running_crcs: [] } }
 }
 
 // Adds `size` bytes, and returns where they are. `next(n)` supplies from 1 to n more of them.
 pub fn Writer.add<E>(edit self, size: Size, next: fn(Size) -> List<u8> fails E) -> Extent {
+  claim (old @added).is_prefix_of(@added)
+  claim if succeeds {
+    result.at == old @added.size and result.size == size and @added.size == result.at + size
+  }
+
+  claim if succeeds { result.suits(@added) }
+
   if size > max_size - @pack.size { fail Rejection.large }
   (at, crc_before) = (@pack.size, @crc)
   while @pack.size < at + size {
-    bytes = next(min(at + size - @pack.size, block_size - @unwritten.size))
-    @crc = crc.crc32(@crc, bytes)
-    @pack.size += bytes.size
-    @unwritten.extend(bytes)
+    invariant (old @added).is_prefix_of(@added) and @added.size <= at + size
+
+    most = min(at + size - @pack.size, block_size - @unwritten.size)
+    bytes = next(most)
+    if bytes.size > most { panic("`next` supplied more than it was asked for") }
+    @add_to_block(bytes)
     if @unwritten.size == block_size { @write_block() }
   }
 
   Extent { at, size, crc_before, crc_after: @crc }
 }
 
+fn Writer.add_to_block(edit self, bytes: [u8]) {
+  require @unwritten.size + bytes.size <= block_size
+  claim @added == old @added + bytes
+
+  proof crc.crc32_of_concatenation(0, @added, bytes)
+  @crc = crc.crc32(@crc, bytes)
+  @pack.size += bytes.size
+  @unwritten.extend(bytes)
+  @added = proof_only(@added + bytes)
+}
+
 fn Writer.write_block(edit self) {
-  @file.add(@unwritten)
+  require @unwritten.size == block_size
+  claim @added == old @added
+
+  @output.append(@unwritten)
   @pack.running_crcs.push(@crc)
   @unwritten.clear()
 }
 
 // Returns the pack once all of it would survive a power failure.
 pub fn Writer.finish(take self) -> Pack {
-  if not @unwritten.is_empty() { @write_block() }
-  @file.sync()
+  claim if succeeds { result.suits((old self).added) }
+  claim if succeeds {
+    any Output.finish(output, last) returned _ { output.written + last == (old self).added }
+  }
+
+  claim if succeeds { io.sync_parent returned _ }
+
+  var pack = copy @pack
+  if not @unwritten.is_empty() { pack.running_crcs.push(@crc) }
+  @output.finish(@unwritten)
   io.sync_parent(@path)
-  pack = copy @pack
   @cancel_cleanup()
   pack
 }
