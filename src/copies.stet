@@ -1,7 +1,7 @@
 // Describes a buyer's copy of an edition as spans, without reading any of the shared bytes.
 import crc { crc32_of }
 import ./details { Details, Name }
-import ./editions { File, Part }
+import ./editions { File, files_suit, Part, parts_suit }
 import ./full_copy { contents }
 import ./layout { Generated, Layout, Span }
 import ./rejection { Rejection }
@@ -22,17 +22,6 @@ fn Values.new(details: Details) -> Values {
   var fields = Map<Name, Generated>()
   for name, bytes in details.fields { fields[name] = Generated(bytes) }
   Values { details: proof_only(details), fields }
-}
-
-// Whether every shared part was given this pack's true checksums.
-pub spec fn files_suit(files: [File], pack: [u8]) -> Bool {
-  every file in files { parts_suit(file.parts, pack) }
-}
-
-spec fn parts_suit(parts: [Part], pack: [u8]) -> Bool {
-  every part in parts {
-    if part is :shared(extent) { extent.suits(pack) }
-  }
 }
 
 // Fails if the details lack a field that a file inserts, or if the copy would be too large.

@@ -22,8 +22,33 @@ pub data File { path: FilePath, parts: List<Part> }
 
 pub data Edition { pack: Pack, files: List<File> }
 
+// Whether all of the edition's checksums are the true ones for a pack of these bytes.
+pub spec fn Edition.suits(self, pack: [u8]) -> Bool {
+  @pack.suits(pack) and files_suit(@files, pack)
+}
+
+// Whether every shared part was given this pack's true checksums.
+pub spec fn files_suit(files: [File], pack: [u8]) -> Bool {
+  every file in files { parts_suit(file.parts, pack) }
+}
+
+pub spec fn parts_suit(parts: [Part], pack: [u8]) -> Bool {
+  every part in parts {
+    if part is :shared(extent) { extent.suits(pack) }
+  }
+}
+
+pub proof fn files_still_suit(files: [File], pack: [u8], longer: [u8]) {
+  require files_suit(files, pack), pack.is_prefix_of(longer)
+  claim files_suit(files, longer)
+}
+
 // An edition's files, as they arrive.
-pub type Draft { files: List<File> = [], paths: Set<Text> = Set(), part_count: Size = 0 }
+pub type Draft {
+  pub readonly files: List<File> = [],
+  paths: Set<Text> = Set(),
+  part_count: Size = 0,
+}
 
 pub fn Draft.new() -> Draft { Draft {} }
 

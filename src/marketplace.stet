@@ -4,7 +4,8 @@ import server/listener
 import server/rules
 import ./copies
 import ./details { Details }
-import ./editions { Draft, Edition }
+import ./editions { Draft, Edition, files_suit }
+import ./layout { Extent }
 import ./packs
 import ./protocol { Command }
 import ./rejection { Rejection }
@@ -36,12 +37,21 @@ pub fn run(edit connection: listener.Connection, command: Command, pack_folder: 
 
 // The shared bytes go to a new pack as they arrive, so only a block of them is ever in memory.
 fn read_edition(edit connection: listener.Connection, pack_folder: Path) -> Edition {
+  claim if succeeds {
+    any packs.Writer.finish(finished) returned _ { result.suits(finished.added) }
+  }
+
   var draft = Draft(), writer = packs.Writer(pack_folder)
   loop {
+    invariant files_suit(draft.files, writer.added)
+
     match protocol.parse_bundle_line(connection.read_line(protocol.max_line_size)) {
       :file(path) => draft.add_file(path)
       :bytes(size) => {
-        draft.add_part(:shared(writer.add(size, most => connection.read_some(most))))
+        spec before = writer.added
+        extent = read_shared_bytes(edit connection, size, edit writer)
+        proof editions.files_still_suit(draft.files, before, writer.added)
+        draft.add_part(:shared(extent))
         read_end_of_bytes(edit connection)
       }
       :insert(field) => draft.add_part(:insert(field))
@@ -52,6 +62,23 @@ fn read_edition(edit connection: listener.Connection, pack_folder: Path) -> Edit
   files = draft.finish()
   copies.check_possible(files)
   Edition { pack: writer.finish(), files }
+}
+
+// Passes the connection's next `size` bytes to the pack, and returns where they are.
+fn read_shared_bytes(
+  edit connection: listener.Connection,
+  size: Size,
+  edit writer: packs.Writer,
+) -> Extent {
+  claim if succeeds {
+    result.suits(writer.added)
+      and result.size == size
+      and writer.added[..result.at] == old writer.added
+      and connection.consumed == old connection.consumed + writer.added[result.at..]
+      and writer.added.size == result.at + size
+  }
+
+  writer.add(size, most => connection.read_some(most))
 }
 
 fn read_details(edit connection: listener.Connection) -> Details {
