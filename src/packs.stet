@@ -169,28 +169,69 @@ pub Damaged is Shown {
 }
 
 // It keeps the latest block, since neighboring spans are often in the same one.
-pub type Reader { file: io.File, pack: read Pack, block_index: Size? = none, block: List<u8> = [] }
+pub type Reader {
+  pub readonly file: io.File,
+  pack: read Pack,
+  block_index: Size? = none,
+  block: List<u8> = [],
+}
+
+// Whether the reader's checksums, and any block that it has kept, are those of these bytes.
+pub spec fn Reader.suits(self, bytes: [u8]) -> Bool {
+  @pack.suits(bytes)
+    and if @block_index is some(index) { @block == block_of(bytes, index) } else { true }
+}
+
+spec fn block_of(bytes: [u8], index: Int) -> [u8] {
+  at = index * block_size
+  if 0 <= at <= bytes.size { bytes[at..min(at + block_size, bytes.size)] } else { [] }
+}
 
 pub fn Reader.new(folder: Path, pack: Pack) -> Reader {
+  claim if succeeds {
+    every bytes: [u8] { result.suits(bytes) == pack.suits(bytes) }
+  }
+
   Reader { file: io.open("{folder}/{pack.name}"), pack }
 }
 
 // Appends `size` of the pack's bytes to `output`, starting with the one at `at`.
 pub fn Reader.copy_to(edit self, edit output: List<u8>, at: Size, size: Size) {
   require at + size <= @pack.size
+  claim @file.name == old @file.name
+  claim every bytes: [u8] {
+    if succeeds and (old self).suits(bytes) and io.holds(@file.name, bytes) {
+      @suits(bytes) and output == old output + bytes[at..at + size]
+    }
+  }
 
   var done = 0
   while done < size {
+    invariant 0 <= done <= size and @file.name == old @file.name
+    invariant every bytes: [u8] {
+      if (old self).suits(bytes) and io.holds(@file.name, bytes) {
+        @suits(bytes) and output == old output + bytes[at..at + done]
+      }
+    }
+
     @load_block((at + done) / block_size)
-    bytes = @block[(at + done) % block_size..].first_items(size - done)
-    output.extend(bytes)
-    done += bytes.size
+    run = @block[(at + done) % block_size..].first_items(size - done)
+    output.extend(run)
+    done += run.size
   }
 }
 
 // Returns the CRC-32 of the pack's first `size` bytes. It reads one block at most.
 pub fn Reader.crc_of_prefix(edit self, size: Size) -> u32 {
   require size <= @pack.size
+  claim @file.name == old @file.name
+  claim every bytes: [u8] {
+    if succeeds and (old self).suits(bytes) and io.holds(@file.name, bytes) {
+      @suits(bytes) and result == crc32_of(0, bytes[..size])
+    }
+  } by {
+    checksum_continues(bytes, size / block_size * block_size, size)
+  }
 
   (index, rest) = (size / block_size, size % block_size)
   if rest == 0 { return @pack.crc_before_block(index) }
@@ -198,15 +239,37 @@ pub fn Reader.crc_of_prefix(edit self, size: Size) -> u32 {
   crc.crc32(@pack.crc_before_block(index), @block[..rest])
 }
 
+proof fn checksum_continues(bytes: [u8], from: Int, to: Int) {
+  claim if 0 <= from <= to <= bytes.size {
+    crc32_of(crc_up_to(bytes, from), bytes[from..to]) == crc_up_to(bytes, to)
+  }
+
+  if 0 <= from <= to <= bytes.size {
+    crc.crc32_of_concatenation(0, bytes[..from], bytes[from..to])
+    prove bytes[..from] + bytes[from..to] == bytes[..to]
+  }
+}
+
 fn Reader.load_block(edit self, index: Size) {
+  require index * block_size < @pack.size
+  claim @file.name == old @file.name
+  claim every bytes: [u8] {
+    if (old self).suits(bytes) and io.holds(@file.name, bytes) {
+      // An intact block is never taken for a damaged one.
+      fails io.Error or (succeeds and @suits(bytes) and @block == block_of(bytes, index))
+    }
+  } by {
+    checksum_continues(bytes, index * block_size, min((index + 1) * block_size, bytes.size))
+  }
+
   if @block_index == index { return }
   at = index * block_size
-  bytes = @file.read_exact(at, min(block_size, @pack.size - at))
+  block = @file.read_exact(at, min(block_size, @pack.size - at))
     else fail Damaged { pack: @pack.name, block: index }
-  if crc.crc32(@pack.crc_before_block(index), bytes) != @pack.running_crcs[index] {
+  if crc.crc32(@pack.crc_before_block(index), block) != @pack.running_crcs[index] {
     fail Damaged { pack: @pack.name, block: index }
   }
 
-  @block = bytes
+  @block = block
   @block_index = index
 }
