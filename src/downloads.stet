@@ -1,7 +1,9 @@
 // The buyers' queries, which need nothing but a download's id.
+import crc { crc32_of }
+import io
 import server/listener
 import ./descriptions
-import ./layout { Layout }
+import ./layout { joined, Layout, Piece, totals_are_right }
 import ./packs
 import ./protocol { Query, Range }
 import ./rejection { Rejection }
@@ -10,33 +12,70 @@ import ./state { database }
 // A connection has this much of a range in memory at a time.
 const window_size = 128 << 10
 
+// For proofs, all that has been sent in reply to one query.
+type Sent = ProofOnly<List<u8>>
+
 pub fn answer(edit connection: listener.Connection, query: Query, pack_folder: Path) {
+  var sent: Sent = proof_only([])
   match query {
     :stat(id) => {
       download = database.state().download(id)
-      connection.send("OK {download.size} {download.crc.hex(8)}\n")
+      send(edit connection, header(download.size, download.crc), edit sent)
     }
     :get(id, range) => {
       description = descriptions.of(id)
       var reader = packs.Reader(pack_folder, description.pack)
-      connection.send(range_header(description.layout, range, edit reader))
-      send_bytes(edit connection, description.layout, range, edit reader)
+      send(edit connection, range_header(description.layout, range, edit reader), edit sent)
+      send_bytes(edit connection, description.layout, range, edit reader, edit sent)
     }
     :crc(id, range) => {
       description = descriptions.of(id)
       var reader = packs.Reader(pack_folder, description.pack)
-      connection.send(range_header(description.layout, range, edit reader))
+      send(edit connection, range_header(description.layout, range, edit reader), edit sent)
     }
   }
 }
 
+fn send(edit connection: listener.Connection, bytes: [u8], edit sent: Sent) {
+  claim before listener.Connection.send(_, data) { data == bytes }
+  claim listener.Connection.send.calls.size == 1
+  claim if succeeds { listener.Connection.send never failed }
+  claim sent == old sent + bytes
+
+  sent = proof_only(sent + bytes)
+  connection.send(bytes)
+}
+
+fn header(size: Size, crc: u32) -> Text { "OK {size} {crc.hex(8)}\n" }
+
+// The bytes that a range asks for, if it's inside the file.
+spec fn bytes_in(range: Range, file: [u8]) -> [u8] {
+  end = range.offset + range.size
+  if end <= file.size { file[range.offset..end] } else { [] }
+}
+
+// Whether the layout and the reader were given the true checksums of `pack`, and the reader's file
+// has agreed with `pack` at every read.
+spec fn both_suit(layout: Layout, reader: packs.Reader, pack: [u8]) -> Bool {
+  layout.suits(pack) and reader.suits(pack) and io.holds(reader.file.name, pack)
+}
+
 // Fails unless all of the range is inside the copy.
 fn range_header(layout: Layout, range: Range, edit reader: packs.Reader) -> Text {
+  claim (fails Rejection) == (range.offset + range.size > layout.size)
+  claim reader.file.name == old reader.file.name
+  claim every pack: [u8] {
+    if succeeds and both_suit(layout, old reader, pack) {
+      reader.suits(pack)
+        and result == header(range.size, crc32_of(0, bytes_in(range, layout.in_full(pack))))
+    }
+  }
+
   if range.size > layout.size - range.offset { fail Rejection.range }
   (from, to) = (range.offset, range.offset + range.size)
   pack_crc_from = reader.crc_of_prefix(layout.pack_prefix_at(from))
   pack_crc_to = reader.crc_of_prefix(layout.pack_prefix_at(to))
-  "OK {range.size} {layout.crc_of_range(from, to, pack_crc_from, pack_crc_to).hex(8)}\n"
+  header(range.size, layout.crc_of_range(from, to, pack_crc_from, pack_crc_to))
 }
 
 fn send_bytes(
@@ -44,22 +83,69 @@ fn send_bytes(
   layout: Layout,
   range: Range,
   edit reader: packs.Reader,
+  edit sent: Sent,
 ) fails listener.EndReason {
+  require range.offset + range.size <= layout.size
+
+  // A transfer that's cut short has sent only the right bytes.
+  claim every pack: [u8] {
+    if both_suit(layout, old reader, pack) {
+      whole = old sent + bytes_in(range, layout.in_full(pack))
+      if succeeds { sent == whole } else { sent.is_prefix_of(whole) }
+    }
+  }
+
   end = range.offset + range.size
-  var window = List<u8>()
-  for from in range.offset..end by window_size {
-    window.clear()
-    for piece in layout.pieces(from, min(from + window_size, end)) {
-      match piece {
-        :in_memory(bytes) => window.extend(bytes)
-        :in_pack(at, size) => reader.copy_to(edit window, at, size) catch e {
-          // The client would take an error message for the file's next bytes.
-          Log.line("can't read a pack: {e}")
-          fail listener.EndReason.aborted
-        }
+  prove every pack: [u8] {
+    if layout.suits(pack) { layout.in_full(pack).size == layout.size }
+  } by {
+    totals_are_right(layout, pack)
+  }
+
+  var window = List<u8>(), from: Size = range.offset
+  while from < end {
+    invariant range.offset <= from <= end and reader.file.name == old reader.file.name
+    invariant every pack: [u8] {
+      if both_suit(layout, old reader, pack) {
+        reader.suits(pack)
+          and end <= layout.in_full(pack).size
+          and sent == old sent + layout.in_full(pack)[range.offset..from]
       }
     }
 
-    connection.send(window)
+    to = min(from + window_size, end)
+    fill(edit window, layout.pieces(from, to), edit reader) catch e {
+      // The client would take an error message for the file's next bytes.
+      Log.line("can't read a pack: {e}")
+      fail listener.EndReason.aborted
+    }
+
+    send(edit connection, window, edit sent)
+    from = to
+  }
+}
+
+// Replaces the window's bytes with those of the pieces.
+fn fill(edit window: List<u8>, pieces: [Piece], edit reader: packs.Reader) {
+  claim reader.file.name == old reader.file.name
+  claim every pack: [u8] {
+    if succeeds and (old reader).suits(pack) and io.holds(reader.file.name, pack) {
+      reader.suits(pack) and window == joined(pieces, pack)
+    }
+  }
+
+  window.clear()
+  for index, piece in pieces {
+    invariant reader.file.name == old reader.file.name
+    invariant every pack: [u8] {
+      if (old reader).suits(pack) and io.holds(reader.file.name, pack) {
+        reader.suits(pack) and window == joined(pieces[..index], pack)
+      }
+    }
+
+    match piece {
+      :in_memory(bytes) => window.extend(bytes)
+      :in_pack(at, size) => reader.copy_to(edit window, at, size)
+    }
   }
 }
