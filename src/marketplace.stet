@@ -9,10 +9,36 @@ import ./layout { Extent }
 import ./packs
 import ./protocol { Command }
 import ./rejection { Rejection }
-import ./state { database, DownloadId }
+import ./state { database, DownloadId, State }
 
 // Reads the rest of the command, carries it out, and returns the reply.
 pub fn run(edit connection: listener.Connection, command: Command, pack_folder: Path) -> Text {
+  // Each change is for the names in the command, and saves what was read.
+  claim before State.publish(_, bundle, edition) {
+    command == :publish(bundle) and any read_edition returned received { received == edition }
+  }
+
+  claim before State.set_details(_, buyer, bundle, details) {
+    command == :set_details(buyer, bundle)
+      and any read_details returned received { identical(received, details) }
+  }
+
+  // Nobody can guess an id, since all of it is random.
+  claim before State.begin(_, buyer, bundle, new_id) {
+    command == :begin(buyer, bundle)
+      and any Random.bytes(count) returned random {
+        count >= 16 and Text(new_id) == codec.hex(random)
+      }
+  }
+
+  claim if succeeds and command is :begin(_, _) {
+    any State.begin returned id {
+      any State.download(_, asked) returned download {
+        asked == id and result == "OK {id} {download.size} {download.crc.hex(8)}"
+      }
+    }
+  }
+
   match command {
     :publish(bundle) => {
       edition = read_edition(edit connection, pack_folder)

@@ -44,8 +44,30 @@ pub State is saved_state.Stored {
   }
 }
 
+// `publish` claims that this is the edition that was published last.
+spec fn State.latest_edition(self, bundle: Name) -> Edition? {
+  count = @editions.count_in(:under(bundle))
+  if count <= Int.max_value() { @editions.row((bundle, count)) } else { none }
+}
+
+// `set_details` claims that these are the details that were set last.
+spec fn State.present_details(self, buyer: Name, bundle: Name) -> Details? {
+  @purchases.row((buyer, bundle))?.details
+}
+
+spec fn State.latest_download(self, buyer: Name, bundle: Name) -> DownloadId? {
+  @purchases.row((buyer, bundle))?.latest_download
+}
+
 // Adds an edition of the bundle, and returns its number.
 pub fn State.publish(edit self, bundle: Name, take edition: Edition) -> Int {
+  claim @latest_edition(bundle) == old edition and @editions.row((bundle, result)) == old edition
+  claim every other: Name {
+    other == bundle or @latest_edition(other) == (old self).latest_edition(other)
+  }
+
+  claim identical(self, State { ..old self, editions: @editions })
+
   number = @editions.count_under(bundle) + 1
   @editions.insert((bundle, number), edition)
   number
@@ -58,6 +80,11 @@ pub fn State.pack_names(self) -> Set<Text> {
 }
 
 pub fn State.set_details(edit self, buyer: Name, bundle: Name, take details: Details) {
+  claim identical(@present_details(buyer, bundle), some(old details))
+  claim @latest_download(buyer, bundle) == (old self).latest_download(buyer, bundle)
+  claim @purchases.differs_only_at(old @purchases, (buyer, bundle))
+  claim identical(self, State { ..old self, purchases: @purchases })
+
   latest_download = @purchases.get((buyer, bundle))?.latest_download
   @purchases.put((buyer, bundle), Purchase { details, latest_download })
 }
@@ -65,6 +92,25 @@ pub fn State.set_details(edit self, buyer: Name, bundle: Name, take details: Det
 // Begins a download of the bundle's latest edition with the buyer's present details, and returns
 // its id. If the buyer's last download is of just that, it's used again, so a retry saves nothing.
 pub fn State.begin(edit self, buyer: Name, bundle: Name, new_id: DownloadId) -> DownloadId {
+  claim if succeeds {
+    @downloads.row(result) is some(download)
+      and download.details == (old self).present_details(buyer, bundle)
+      and download.edition.0 == bundle
+      and @editions.row(download.edition) == (old self).latest_edition(bundle)
+  }
+
+  // A buyer is never handed the id of someone else's download.
+  claim if succeeds {
+    result == (old self).latest_download(buyer, bundle)
+      or (result == new_id and (old @downloads).row(new_id) is none)
+  }
+
+  claim if succeeds { @latest_download(buyer, bundle) == result }
+  claim identical(@present_details(buyer, bundle), (old self).present_details(buyer, bundle))
+  claim identical(@purchases, old @purchases)
+    or @purchases.differs_only_at(old @purchases, (buyer, bundle))
+  claim identical(@editions, old @editions)
+
   purchase = @purchases.get((buyer, bundle)) else fail Rejection.missing
   key: EditionKey = (bundle, @editions.count_under(bundle))
   if purchase.latest_download is some(id) {
