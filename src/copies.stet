@@ -31,7 +31,11 @@ pub fn describe(files: [File], details: Details) -> Layout fails Rejection {
   claim if succeeds {
     every pack: [u8] {
       if files_suit(files, pack) {
-        result.suits(pack) and result.in_full(pack) == full_copy.built(files, details, pack)
+        whole = full_copy.built(files, details, pack)
+        result.suits(pack)
+          and result.in_full(pack) == whole
+          and result.size == whole.size
+          and result.crc == crc32_of(0, whole)
       }
     }
   }
@@ -51,6 +55,15 @@ pub fn describe(files: [File], details: Details) -> Layout fails Rejection {
   }
 
   add_directory(edit archive, directory, u16(files.size))
+  prove every pack: [u8] {
+    if archive.suits(pack) {
+      archive.size == archive.in_full(pack).size
+        and archive.crc == crc32_of(0, archive.in_full(pack))
+    }
+  } by {
+    layout.totals_are_right(archive, pack)
+  }
+
   archive
 }
 

@@ -1,9 +1,11 @@
 // The saved data, and the rules that every change to it has to follow.
+import crc { crc32_of }
 import server/saved_state
 import server/store
 import ./copies
 import ./details { Details, Name }
-import ./editions { Edition }
+import ./editions { Edition, files_suit }
+import ./full_copy
 import ./rejection { Rejection }
 
 // A bundle, and the number of one of its editions. They count from 1.
@@ -17,6 +19,16 @@ pub data Purchase { details: Details, latest_download: DownloadId? }
 
 // All that's kept of a copy. It has its own details, so it doesn't depend on the purchase.
 pub data Download { edition: EditionKey, details: Details, size: Size, crc: u32 }
+
+// Whether the download's size and CRC are those of its copy, built in full from this edition.
+pub spec fn Download.totals_match(self, edition: Edition) -> Bool {
+  every pack: [u8] {
+    if files_suit(edition.files, pack) {
+      whole = full_copy.built(edition.files, @details, pack)
+      @size == whole.size and @crc == crc32_of(0, whole)
+    }
+  }
+}
 
 pub type State {
   pub readonly editions: store.Table<EditionKey, Edition> = store.Table(),
@@ -41,8 +53,23 @@ pub State is saved_state.Stored {
     kept_downloads_are_fixed =
       tx.keeps_rule("a download is never changed or removed", downloads_are_fixed)
     proved require kept_downloads_are_fixed
+
+    if not tx.skips_proof {
+      proved require if before.is_valid() { after.is_valid() }
+    }
   }
 }
+
+// Every download has its edition, and the size and the CRC that BEGIN and STAT announce are true.
+spec fn State.is_valid(self) -> Bool {
+  every id: DownloadId {
+    if @downloads.row(id) is some(download) {
+      @editions.row(download.edition) is some(edition) and download.totals_match(edition)
+    }
+  }
+}
+
+pub proof fn new_state_is_valid() { claim State {}.is_valid() }
 
 // `publish` claims that this is the edition that was published last.
 spec fn State.latest_edition(self, bundle: Name) -> Edition? {
