@@ -2,40 +2,83 @@
 // file, so the latest results are kept, and a buyer's connections all share one. A download never
 // changes, so they can't go stale.
 import lru
+import server/saved_state
 import ./copies
 import ./editions { Edition }
+import ./full_copy
 import ./layout { Layout }
 import ./packs { Pack }
-import ./state { database, Download, DownloadId }
+import ./state { database, Download, DownloadId, State }
 
-// All that's needed to serve a copy.
-pub data Description { layout: Layout, pack: Pack }
+// All that's needed to serve a copy. The last three fields say which copy, and are only for proofs.
+pub type Description {
+  pub readonly layout: Layout,
+  pub readonly pack: Pack,
+  pub readonly id: ProofOnly<DownloadId>,
+  pub readonly download: ProofOnly<Download>,
+  pub readonly edition: ProofOnly<Edition>,
+}
+  claim @layout.size == @download.size and @layout.crc == @download.crc
+  claim @pack == @edition.pack
+  claim every pack: [u8] {
+    if @edition.suits(pack) {
+      @layout.suits(pack)
+        and @layout.in_full(pack) == full_copy.built(@edition.files, @download.details, pack)
+    }
+  }
 
-pub shared port Descriptions = Cache { get, put }
+pub port Descriptions {
+  get(id: DownloadId) -> Frozen<Description>?
+    claim if result is some(description) { description.id == id }
 
-pub type Cache { recent: lru.Lru<DownloadId, Frozen<Description>> }
+  put(id: DownloadId, take description: Frozen<Description>, memory: Size)
+    proved require description.id == id
+}
+
+pub shared type Cache { recent: lru.Lru<DownloadId, Frozen<Description>> }
+  // A description is only ever kept under its own download's id.
+  claim every entry in @recent.entries { entry.value.id == entry.key }
+  claim lru.is_well_formed(@recent)
+  // The estimates of what's kept add up to 128 MiB at most. test/cache_memory.py checks them.
+  claim lru.is_within_limits(@recent) and @recent.max_weight <= 128 << 20
 
 pub fn Cache.new() -> Cache {
   Cache { recent: lru.Lru.new(max_entries: 10_000, max_weight: 128 << 20) }
 }
 
-fn Cache.get(edit self, id: DownloadId) -> Frozen<Description>? { @recent.get(id) }
+pub Cache is Descriptions {
+  fn get(edit self, id: DownloadId) -> Frozen<Description>? { @recent.get(id) }
 
-fn Cache.put(edit self, id: DownloadId, take description: Frozen<Description>, memory: Size) {
-  _ = @recent.put(id, description, weight: memory)
+  fn put(edit self, id: DownloadId, take description: Frozen<Description>, memory: Size) {
+    _ = @recent.put(id, description, weight: memory)
+  }
 }
 
 pub fn of(id: DownloadId) -> Frozen<Description> {
+  claim if succeeds { result.id == id }
+
+  // What's described is the download that's saved under this id, with its own edition.
+  claim before describe(described, download, edition) {
+    any saved_state.Database<State>.state returned saved {
+      identical(saved.downloads.row(described), some(download))
+        and identical(saved.editions.row(download.edition), some(edition))
+    }
+  }
+
   if Descriptions.get(id) is some(description) { return description }
   saved = database.state()
   download = saved.download(id)
   edition = saved.editions.get(download.edition) else panic("editions are never removed")
-  description = Frozen.of(describe(download, edition))
+  description = Frozen.of(describe(id, download, edition))
   Descriptions.put(id, description, estimated_memory(download, edition))
   description
 }
 
-fn describe(download: Download, edition: Edition) -> Description {
+fn describe(id: DownloadId, download: Download, edition: Edition) -> Description {
+  claim if succeeds {
+    result.id == id and identical(result.download, download) and identical(result.edition, edition)
+  }
+
   layout = copies.describe(edition.files, download.details)
 
   // Only a build that lays out copies differently could cause this, and it mustn't serve the rest
@@ -44,7 +87,13 @@ fn describe(download: Download, edition: Edition) -> Description {
     panic("a download isn't the file that it was when it began")
   }
 
-  Description { layout, pack: edition.pack }
+  Description {
+    layout,
+    pack: edition.pack,
+    id: proof_only(id),
+    download: proof_only(download),
+    edition: proof_only(edition),
+  }
 }
 
 // Each file has two ZIP records, and each part has a span.

@@ -18,7 +18,10 @@ fn download_for(license: Str) -> Download {
 }
 
 fn is_served(download: Download) -> Bool {
-  _ = tasks.isolated(() => describe(download, edition()).layout.size) catch _ { return false }
+  _ = tasks.isolated(() => describe(DownloadId("id"), download, edition()).layout.size) catch _ {
+    return false
+  }
+
   true
 }
 
