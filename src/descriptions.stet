@@ -27,6 +27,11 @@ pub type Description {
     }
   }
 
+// The buyer's copy, built in full.
+pub spec fn Description.in_full(self, pack: [u8]) -> [u8] {
+  full_copy.built(@edition.files, @download.details, pack)
+}
+
 pub port Descriptions {
   get(id: DownloadId) -> Frozen<Description>?
     claim if result is some(description) { description.id == id }

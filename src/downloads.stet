@@ -2,21 +2,61 @@
 import crc { crc32_of }
 import io
 import server/listener
-import ./descriptions
+import server/saved_state
+import ./descriptions { Description }
 import ./layout { joined, Layout, Piece, totals_are_right }
 import ./packs
 import ./protocol { Query, Range }
 import ./rejection { Rejection }
-import ./state { database }
+import ./state { database, State }
 
 // A connection has this much of a range in memory at a time.
 const window_size = 128 << 10
 
-// For proofs, all that has been sent in reply to one query.
-type Sent = ProofOnly<List<u8>>
+// For proofs, all that has been sent in reply to queries.
+pub type Sent = ProofOnly<List<u8>>
 
-pub fn answer(edit connection: listener.Connection, query: Query, pack_folder: Path) {
-  var sent: Sent = proof_only([])
+pub fn answer(
+  edit connection: listener.Connection,
+  query: Query,
+  pack_folder: Path,
+  edit sent: Sent,
+) {
+  // A copy is never stored, and `sent` misses nothing.
+  claim never uses files except [files.read]
+  claim never uses listener.Connection.send except [send]
+
+  claim if succeeds and query is :stat(id) {
+    any saved_state.Database<State>.state returned saved {
+      saved.downloads.row(id) is some(download)
+        and sent == old sent + header(download.size, download.crc)
+    }
+  }
+
+  claim if succeeds and query is :get(id, _) | :crc(id, _) {
+    any descriptions.of returned description { description.id == id }
+  }
+
+  claim every descriptions.of returned description {
+    if query is :get(_, range) | :crc(_, range) {
+      (fails Rejection.range) == (range.offset + range.size > description.download.size)
+        or fails io.Error
+    }
+  }
+
+  // A reply that's cut short is still right as far as it goes.
+  claim every descriptions.of returned description {
+    every pack: [u8] {
+      if is_intact(description, pack_folder, pack) {
+        whole = old sent + reply_to(query, description.in_full(pack))
+        if succeeds { sent == whole } else { sent.is_prefix_of(whole) }
+      }
+    }
+  }
+
+  // An error message never follows part of a reply, where it would be taken for the file's bytes.
+  claim succeeds or fails listener.EndReason or sent == old sent
+
   match query {
     :stat(id) => {
       download = database.state().download(id)
@@ -52,6 +92,25 @@ fn header(size: Size, crc: u32) -> Text { "OK {size} {crc.hex(8)}\n" }
 spec fn bytes_in(range: Range, file: [u8]) -> [u8] {
   end = range.offset + range.size
   if end <= file.size { file[range.offset..end] } else { [] }
+}
+
+// What a buyer is owed for a range of this file.
+spec fn reply_to(query: Query, file: [u8]) -> [u8] {
+  match query {
+    :get(_, range) => header_for(range, file) + bytes_in(range, file)
+    :crc(_, range) => header_for(range, file)
+    :stat(_) => []
+  }
+}
+
+spec fn header_for(range: Range, file: [u8]) -> [u8] {
+  header(range.size, crc32_of(0, bytes_in(range, file)))
+}
+
+// Whether the edition has the true checksums of `pack`, and its file has agreed with `pack` at
+// every read.
+spec fn is_intact(description: Description, folder: Path, pack: [u8]) -> Bool {
+  description.edition.suits(pack) and io.holds(description.pack.path_in(folder).display(), pack)
 }
 
 // Whether the layout and the reader were given the true checksums of `pack`, and the reader's file

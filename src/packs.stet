@@ -29,6 +29,8 @@ spec fn crc_up_to(bytes: [u8], end: Int) -> u32 {
   crc32_of(0, bytes[..max(0, min(end, bytes.size))])
 }
 
+pub fn Pack.path_in(self, folder: Path) -> Path { "{folder}/{@name}" }
+
 fn Pack.crc_before_block(self, index: Size) -> u32 {
   if index == 0 { 0 } else { @running_crcs[index - 1] }
 }
@@ -81,10 +83,9 @@ fn discard(path: Path) {
 pub fn Writer.new(folder: Path) -> Writer {
   claim if succeeds { result.added == [] }
 
-  name = codec.hex(Random.bytes(name_bytes))
-  path: Path = "{folder}/{name}"
-  output = Output { file: io.create_new(path, none) }
-  Writer { output, path, pack: Pack { name, size: 0, running_crcs: [] } }
+  pack = Pack { name: codec.hex(Random.bytes(name_bytes)), size: 0, running_crcs: [] }
+  path = pack.path_in(folder)
+  Writer { output: Output { file: io.create_new(path, none) }, path, pack }
 }
 
 // Adds `size` bytes, and returns where they are. `next(n)` supplies from 1 to n more of them.
@@ -188,11 +189,12 @@ spec fn block_of(bytes: [u8], index: Int) -> [u8] {
 }
 
 pub fn Reader.new(folder: Path, pack: Pack) -> Reader {
+  claim if succeeds { result.file.name == pack.path_in(folder).display() }
   claim if succeeds {
     every bytes: [u8] { result.suits(bytes) == pack.suits(bytes) }
   }
 
-  Reader { file: io.open("{folder}/{pack.name}"), pack }
+  Reader { file: io.open(pack.path_in(folder)), pack }
 }
 
 // Appends `size` of the pack's bytes to `output`, starting with the one at `at`.

@@ -44,7 +44,7 @@ fn log_as_down(line: LogLine) -> Rejection {
 fn serve_requests(edit connection: listener.Connection, server: Server) {
   claim before marketplace.run(_, _, _) { check_token returned _ }
 
-  var is_marketplace = false
+  var is_marketplace = false, sent: downloads.Sent = proof_only([])
   loop {
     connection.mark_idle()  // A shutdown doesn't wait for a connection that is between requests.
     match protocol.parse_request(connection.read_line(protocol.max_line_size)) {
@@ -58,7 +58,7 @@ fn serve_requests(edit connection: listener.Connection, server: Server) {
         reply = marketplace.run(edit connection, command, server.pack_folder)
         connection.send("{reply}\n")
       }
-      :query(query) => downloads.answer(edit connection, query, server.pack_folder)
+      :query(query) => downloads.answer(edit connection, query, server.pack_folder, edit sent)
     }
   }
 }
