@@ -8,7 +8,7 @@ import ./layout { joined, Layout, Piece, totals_are_right }
 import ./packs
 import ./protocol { Query, Range }
 import ./rejection { Rejection }
-import ./state { database, State }
+import ./state { database, DownloadId, State }
 
 // A connection has this much of a range in memory at a time.
 const window_size = 128 << 10
@@ -25,6 +25,13 @@ pub fn answer(
   // A copy is never stored, and `sent` misses nothing.
   claim never uses files except [files.read]
   claim never uses listener.Connection.send except [send]
+
+  // An id that isn't saved gets the same refusal, whatever else is saved.
+  claim every saved_state.Database<State>.state returned saved {
+    if saved.downloads.row(id_in(query)) is none { fails Rejection.missing and sent == old sent }
+  }
+
+  claim before send(_, _, _) { State.download returned _ or descriptions.of returned _ }
 
   claim if succeeds and query is :stat(id) {
     any saved_state.Database<State>.state returned saved {
@@ -92,6 +99,12 @@ fn header(size: Size, crc: u32) -> Text { "OK {size} {crc.hex(8)}\n" }
 spec fn bytes_in(range: Range, file: [u8]) -> [u8] {
   end = range.offset + range.size
   if end <= file.size { file[range.offset..end] } else { [] }
+}
+
+spec fn id_in(query: Query) -> DownloadId {
+  match query {
+    :stat(id) | :get(id, _) | :crc(id, _) => id
+  }
 }
 
 // What a buyer is owed for a range of this file.

@@ -12,9 +12,15 @@ import server/config
 import server/listener
 import server/saved_state
 import ./descriptions { Descriptions }
+import ./marketplace
 import ./packs
 import ./state { database }
 import ./talk
+
+// Nothing is saved, and no pack is written, except by a command that has passed the token check.
+claim never uses saved_state.Database.change except [marketplace.run]
+claim never uses packs.Writer.new except [marketplace.run]
+claim never uses marketplace.run except [talk.serve_requests]
 
 data Options is cli.Cli {
   listen: net.Address,  // where clients connect

@@ -336,6 +336,47 @@ test "only the marketplace may give commands" {
   })
 }
 
+// What Bob is told about his own download, and when he tries these ids and Ann's name.
+fn replies_to_bob(own_id: Str, guesses: [Text]) -> List<Text> {
+  var requests: List<Text> = ["BEGIN ann aurora", "DETAILS ann aurora\nEND", "STAT ann"]
+  for id in [copy own_id] + guesses {
+    requests.append(["STAT {id}", "GET {id} 0 100", "CRC {id} 0 100", "CRC {id} 0 9999"])
+  }
+
+  requests.map(request => {
+    reply = send("bob", "{request}\n")
+    scenarios.close("bob")
+    reply
+  })
+}
+
+test "no reply shows Bob that Ann has a download, or that he has nearly guessed its id" {
+  with_server(() => {
+    expect publish("one") == "OK 1"
+    expect set_details("bob", "Licensed to Bob", "red") == "OK"
+    bobs = begin("bob", full_copy("one", "Licensed to Bob", "red"))
+    before = replies_to_bob(bobs, List.filled(4, "x"))
+
+    expect set_details("ann", "Licensed to Ann", "red") == "OK"
+    expected = full_copy("one", "Licensed to Ann", "red")
+    id = begin("ann", expected)
+    check_range("ann", id, expected, 0, expected.size)
+    last_digit = if id.ends_with("0") { "1" } else { "0" }
+    guesses: List<Text> = ["{id[..31]}{last_digit}", id[..31], id[1..], "{id}0"]
+    expect replies_to_bob(bobs, guesses) == before
+  })
+}
+
+test "one connection's token doesn't let another give commands" {
+  with_server(() => {
+    expect send("shop", "AUTH {token}\n") == "OK\n"
+    expect send("stranger", "DETAILS ann aurora\nEND\n") == "ERR denied\n"
+    for i, guess in ["", "shop", "shop:{token}", token[1..], "{token}x"] {
+      expect send("guesser-{i}", "AUTH {guess}\n") == "ERR denied\n"
+    }
+  })
+}
+
 test "an error closes the connection, and the lines after it aren't run" {
   with_server(() => {
     reply = write_bytes("stranger", "HELLO\nAUTH {token}\n", 1s)
