@@ -14,13 +14,18 @@ import server/saved_state
 import ./descriptions { Descriptions }
 import ./marketplace
 import ./packs
-import ./state { database }
+import ./state { database, State }
 import ./talk
 
 // Nothing is saved, and no pack is written, except by a command that has passed the token check.
 claim never uses saved_state.Database.change except [marketplace.run]
 claim never uses packs.Writer.new except [marketplace.run]
 claim never uses marketplace.run except [talk.serve_requests]
+
+// Packs are swept away only before any upload can begin, and by the list of those that are in use.
+claim before packs.remove_unused(_, used) {
+  run_listener never called and any State.pack_names returned names { identical(names, used) }
+}
 
 data Options is cli.Cli {
   listen: net.Address,  // where clients connect

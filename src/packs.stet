@@ -29,7 +29,9 @@ spec fn crc_up_to(bytes: [u8], end: Int) -> u32 {
   crc32_of(0, bytes[..max(0, min(end, bytes.size))])
 }
 
-pub fn Pack.path_in(self, folder: Path) -> Path { "{folder}/{@name}" }
+pub fn Pack.path_in(self, folder: Path) -> Path { path_of(folder, @name) }
+
+fn path_of(folder: Path, name: Str) -> Path { "{folder}/{name}" }
 
 fn Pack.crc_before_block(self, index: Size) -> u32 {
   if index == 0 { 0 } else { @running_crcs[index - 1] }
@@ -151,10 +153,16 @@ pub fn Writer.finish(take self) -> Pack {
 
 // Removes what a crash or a failed save left behind. No upload may be under way.
 pub fn remove_unused(folder: Path, used: Set<Text>) {
+  claim before io.remove(path, _) {
+    any io.list_names returned names {
+      any name in names { path == path_of(folder, name) and not used.has(name) }
+    }
+  }
+
   // A store with no editions may have been mislaid, and would need its packs once it's restored.
   if used.is_empty() { return }
   for name in io.list_names(folder) {
-    if is_pack_name(name) and not used.has(name) { io.remove("{folder}/{name}") }
+    if is_pack_name(name) and not used.has(name) { io.remove(path_of(folder, name)) }
   }
 }
 

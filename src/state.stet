@@ -101,6 +101,10 @@ pub fn State.publish(edit self, bundle: Name, take edition: Edition) -> Int {
 }
 
 pub fn State.pack_names(self) -> Set<Text> {
+  claim every key: EditionKey {
+    if @editions.row(key) is some(edition) { result.has(edition.pack.name) }
+  }
+
   var names = Set<Text>()
   for row in @editions.all() { names.add(row.value().pack.name) }
   names
