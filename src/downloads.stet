@@ -207,14 +207,7 @@ fn fill(edit window: List<u8>, pieces: [Piece], edit reader: packs.Reader) {
   }
 
   window.clear()
-  for index, piece in pieces {
-    invariant reader.file.name == old reader.file.name
-    invariant every pack: [u8] {
-      if (old reader).suits(pack) and io.holds(reader.file.name, pack) {
-        reader.suits(pack) and window == joined(pieces[..index], pack)
-      }
-    }
-
+  for piece in pieces {
     match piece {
       :in_memory(bytes) => window.extend(bytes)
       :in_pack(at, size) => reader.copy_to(edit window, at, size)

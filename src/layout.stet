@@ -156,8 +156,9 @@ pub fn Layout.pieces(self, from: Size, to: Size) -> List<Piece> {
 
   var pieces = List<Piece>(), at: Size = from
   while at < to {
-    // The pieces so far join into the part of the range that's done.
     invariant from <= at <= to
+
+    // The pieces so far join into the part of the range that's done.
     invariant every pack: [u8] {
       if @suits(pack) {
         joined(pieces, pack) == run_of(@in_full(pack), from, at - from)

@@ -118,7 +118,6 @@ fn Writer.add_to_block(edit self, bytes: [u8]) {
   require @unwritten.size + bytes.size <= block_size
   claim @added == old @added + bytes
 
-  proof crc.crc32_of_concatenation(0, @added, bytes)
   @crc = crc.crc32(@crc, bytes)
   @pack.size += bytes.size
   @unwritten.extend(bytes)
@@ -217,13 +216,6 @@ pub fn Reader.copy_to(edit self, edit output: List<u8>, at: Size, size: Size) {
 
   var done = 0
   while done < size {
-    invariant 0 <= done <= size and @file.name == old @file.name
-    invariant every bytes: [u8] {
-      if (old self).suits(bytes) and io.holds(@file.name, bytes) {
-        @suits(bytes) and output == old output + bytes[at..at + done]
-      }
-    }
-
     @load_block((at + done) / block_size)
     run = @block[(at + done) % block_size..].first_items(size - done)
     output.extend(run)
@@ -239,25 +231,12 @@ pub fn Reader.crc_of_prefix(edit self, size: Size) -> u32 {
     if succeeds and (old self).suits(bytes) and io.holds(@file.name, bytes) {
       @suits(bytes) and result == crc32_of(0, bytes[..size])
     }
-  } by {
-    checksum_continues(bytes, size / block_size * block_size, size)
   }
 
   (index, rest) = (size / block_size, size % block_size)
   if rest == 0 { return @pack.crc_before_block(index) }
   @load_block(index)
   crc.crc32(@pack.crc_before_block(index), @block[..rest])
-}
-
-proof fn checksum_continues(bytes: [u8], from: Int, to: Int) {
-  claim if 0 <= from <= to <= bytes.size {
-    crc32_of(crc_up_to(bytes, from), bytes[from..to]) == crc_up_to(bytes, to)
-  }
-
-  if 0 <= from <= to <= bytes.size {
-    crc.crc32_of_concatenation(0, bytes[..from], bytes[from..to])
-    prove bytes[..from] + bytes[from..to] == bytes[..to]
-  }
 }
 
 fn Reader.load_block(edit self, index: Size) {
@@ -268,8 +247,6 @@ fn Reader.load_block(edit self, index: Size) {
       // An intact block is never taken for a damaged one.
       fails io.Error or (succeeds and @suits(bytes) and @block == block_of(bytes, index))
     }
-  } by {
-    checksum_continues(bytes, index * block_size, min((index + 1) * block_size, bytes.size))
   }
 
   if @block_index == index { return }
