@@ -25,12 +25,14 @@ pub fn answer(
   // A copy is never stored, and `sent` misses nothing.
   claim never uses files except [files.read]
   claim never uses listener.Connection.send except [send]
+  claim if succeeds { send never failed }
 
   // An id that isn't saved gets the same refusal, whatever else is saved.
   claim every saved_state.Database<State>.state returned saved {
     if saved.downloads.row(id_in(query)) is none { fails Rejection.missing and sent == old sent }
   }
 
+  // Nothing is sent until a download has been found.
   claim before send(_, _, _) { State.download returned _ or descriptions.of returned _ }
 
   claim if succeeds and query is :stat(id) {
@@ -44,6 +46,7 @@ pub fn answer(
     any descriptions.of returned description { description.id == id }
   }
 
+  // A range is refused just when it goes past the end, unless the pack's file can't be used.
   claim every descriptions.of returned description {
     if query is :get(_, range) | :crc(_, range) {
       (fails Rejection.range) == (range.offset + range.size > description.download.size)
