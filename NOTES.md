@@ -9,7 +9,7 @@
 1. However I split my download into ranges, they join into the same bytes as my copy built in full.
 2. The checksum that I'm told, for a range or for the file, is the CRC-32 of those bytes.
 3. Every offset inside my copy points to the section that it's meant to.
-4. Once my download has begun it never changes, even if my details change, the bundle is published again or the server restarts.
+4. Once my download has begun it never changes, even if my details change, the bundle is published again or the server is restarted or upgraded.
 5. My copy is never stored or built in full.
 6. Only the marketplace can change bundles and details, and only someone with my download's id can read my copy.
 

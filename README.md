@@ -64,19 +64,37 @@ An error is `ERR word`, and **closes the connection**:
 If the disk fails after `GET` has said `OK`, the connection is reset.
 
 ## What's proved
-The first three suppose that the checksums which were saved or read for the shared bytes are the true ones.
-- **Ranges.** When a copy is described, its spans add up to the ZIP file built in full, which src/full_copy.stet defines. The pieces that are chosen for any range join into exactly that range of it.
-- **Checksums.** The CRC that's worked out for a range, for each file in the ZIP and for the whole copy is the CRC-32 of those bytes.
+"The copy" here is the ZIP file built in full, which src/full_copy.stet defines.
+- **Publishing.** The bytes that follow each `DATA` line are written to the edition's pack, in order, and every checksum that's saved with the edition is the true one for what was written.
+- **Beginning.** `BEGIN` gives a download that has the details which were last set for this buyer and bundle, and the edition that was published last. Its id is the buyer's own last one, or else a new one made of at least 16 random bytes. The size and the CRC that `BEGIN` and `STAT` give are the copy's.
+- **Ranges and checksums.** `GET` sends the range's size and CRC-32, exactly that range of the copy, and nothing else. `CRC` sends the same size and CRC-32. If a transfer is cut short, what it did send is right. It's the copy of the download that was asked for, whether or not its description was cached. A range that goes past the end is refused.
 - **Offsets.** The offset at the end of a copy leads to its directory, and each file's offset in the directory leads to that file's own header and contents.
-- **Downloads.** No command changes or removes what was saved for a download or an edition. The store also checks this at every change.
-- **Access.** A connection runs the marketplace's commands only after the token check has accepted it.
+- **Downloads.** No command changes or removes what was saved for a download or an edition, and every download's edition is saved. The sweep at startup removes no file that has the name of an edition's pack.
+- **Storage.** A buyer's query writes no file. The estimated sizes of the cached descriptions add up to 128 MiB at most.
+- **Access.** Only the marketplace's commands change the store or start a pack, and a connection runs them only after the token check has accepted it. A query sends nothing until its id has been found, and one that the store lacks always gets `missing`.
+
+**Where the proofs stop.**
+- They suppose that the store gives back what was saved, and that a pack's file still holds what was written to it. Rows that an earlier build saved are taken to be right too.
+- They begin with a request that has been parsed, and end where bytes are handed to the connection or the file. They share the code that spells an `OK` line and a pack's path, so those are only tested.
+- They don't cover which file a part is added to, or the reading of a buyer's fields.
+- They're about one build. They don't show that two builds serve the same copy, since an edit could change both the code and src/full_copy.stet.
+- They don't show that a valid request succeeds, and say nothing of timing.
 
 ## What's checked at run time
 - Each block of shared bytes is compared with its saved checksum when it's read, and isn't sent if they differ.
-- Whenever a download is described again, it's served only if it has the size and the CRC that it began with.
+- Whenever a download is described again, it's served only if it has the size and the CRC that it began with. It's proved that no description skips this check.
+- The store refuses any change to a download or an edition.
 
 ## What's only tested
-That includes parsing, writing and reading packs and their checksums, sending the pieces, the cache of descriptions, that `BEGIN` takes the right edition and details, that valid requests are accepted, and recovery from crashes and power failures. The scripts in test/ check the built server against Python's ZIP reader and CRC, measure its use of disk and memory, and serve a copy that's at every limit.
+The tests in src/ cover parsing, the limits, that valid requests are accepted, requests that overlap, and recovery from crashes and power failures. They compare the server with a model that stores every copy in full, and check that one buyer's replies don't show that another has a download. The scripts in test/ run the built server:
+
+| Script | What it checks |
+|-|-|
+| downloads.py | Copies against Python's ZIP reader and CRC, the disk that they use, and a damaged pack |
+| resume.py | That downloads resume, byte for byte, from the data folders in test/earlier_builds/ |
+| privacy.py | That ids vary in every bit, that the data folder is private to the server's user, and that the log has no id, token or license text |
+| cache_memory.py | That the cache's real memory stays near its estimate |
+| largest.py | A copy that's at every limit, and the memory that serving it takes |
 
 ## The code
 - **checksum.stet** joins and splits CRCs, and **layout.stet** finds a range's pieces and checksum.
