@@ -232,6 +232,42 @@ test "whatever fails, details and a download that were confirmed are kept" {
   })
 }
 
+// The files in the data folder, apart from the packs.
+type StoreFiles = Map<Text, List<u8>>
+
+fn is_in_store(path: Str) -> Bool {
+  path.starts_with("data/") and not path.starts_with("data/packs/")
+}
+
+// Stops the server, and starts it with these files in place of its store. Returns those that it
+// had.
+fn swap_store(files: StoreFiles) -> StoreFiles {
+  send_sigterm()
+  taken = scenarios.main_host().edit_disk(disk => {
+    var taken = copy disk.files
+    taken.retain((path, _) => is_in_store(path))
+    disk.files.retain((path, _) => not is_in_store(path))
+    for path, bytes in files { disk.files[path] = bytes }
+    taken
+  })
+
+  start([])
+  taken
+}
+
+test "a download resumes once a mislaid store is back, even if an empty one was published to" {
+  with_server(() => {
+    (id, expected) = begin_for_ann()
+    mislaid = swap_store(Map())
+    expect publish("two") == "OK 1"
+    send_sigterm()
+    start([])
+
+    _ = swap_store(mislaid)
+    check_range("ann", id, expected, 0, expected.size)
+  })
+}
+
 test "an upload that's abandoned changes nothing" {
   with_server(() => {
     (id, expected) = begin_for_ann()
