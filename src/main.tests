@@ -268,6 +268,47 @@ test "a download resumes once a mislaid store is back, even if an empty one was 
   })
 }
 
+// A store, and the copies of the downloads that were begun in it.
+type Backup { files: StoreFiles = Map(), copies: Map<Text, List<u8>> = Map() }
+type Upkeep = publish | back_up | restore(which: u8)
+type Upkeeps = List<Upkeep> where it.size <= 6
+
+test "whichever stores were used in between, each still serves its downloads" (steps: Upkeeps) {
+  with_server(() => {
+    (first_id, first) = begin_for_ann()
+    var backups: List<Backup> = [Backup {}], copies = Map.of_pairs([(first_id, first)])
+    for i, step in steps {
+      match step {
+        :publish => {
+          expect publish("edition {i}").starts_with("OK ")
+          expect set_details("ann", "MIT", "red") == "OK"
+          expected = full_copy("edition {i}", "MIT", "red")
+          copies[begin("ann", expected)] = expected
+        }
+        :back_up => {
+          files = swap_store(Map())
+          _ = swap_store(files)
+          backups.push(Backup { files, copies })
+        }
+        :restore(which) => {
+          restored = backups[Int(which) % backups.size]
+          backups.push(Backup { files: swap_store(restored.files), copies })
+          copies = restored.copies
+        }
+      }
+    }
+
+    backups.push(Backup { files: swap_store(Map()), copies })
+    for backup in backups {
+      _ = swap_store(backup.files)
+      for id, expected in backup.copies {
+        check_range("ann", id, expected, 0, expected.size)
+        scenarios.close("ann")
+      }
+    }
+  })
+}
+
 test "an upload that's abandoned changes nothing" {
   with_server(() => {
     (id, expected) = begin_for_ann()

@@ -152,9 +152,12 @@ pub fn Writer.finish(take self) -> Pack {
 
 // Removes what a crash or a failed save left behind. No upload may be under way.
 pub fn remove_unused(folder: Path, used: Set<Text>) {
+  // No pack is removed, whether or not this store uses it.
   claim before io.remove(path, _) {
     any io.list_names returned names {
-      any name in names { path == path_of(folder, name) and not used.has(name) }
+      any name in names {
+        path == path_of(folder, name) and not used.has(name) and not is_pack_name(name)
+      }
     }
   }
 
