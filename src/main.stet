@@ -22,8 +22,8 @@ claim never uses saved_state.Database.change except [marketplace.run]
 claim never uses packs.Writer.new except [marketplace.run]
 claim never uses marketplace.run except [talk.serve_requests]
 
-// Packs are swept away only before any upload can begin, and by the list of those that are in use.
-claim before packs.remove_unused(_, used) {
+// The sweep runs only before any upload can begin, and is given the packs that are in use.
+claim before packs.sweep(_, used) {
   run_listener never called and any State.pack_names returned names { identical(names, used) }
 }
 
@@ -51,7 +51,7 @@ fn main() {
   server = talk.Server { tokens: config.tokens_from_env("TOKENS"), pack_folder: "{data}/packs" }
   with saved_state.Store = database.open_in(data), Descriptions = descriptions.Cache() {
     io.make_folders(server.pack_folder)
-    packs.remove_unused(server.pack_folder, database.state().pack_names())
+    packs.sweep(server.pack_folder, database.state().pack_names())
     database.upkeep().run(() => run_listener(options.listen, server))
   }
 }

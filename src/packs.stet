@@ -1,5 +1,5 @@
 // A pack is a file that holds the shared bytes of one edition of a bundle. It's written once, and
-// checked against its saved checksums whenever it's read.
+// checked against its saved checksums whenever it's read. It only gets its name once it's finished.
 import codec
 import crc { crc32_of }
 import io
@@ -9,6 +9,7 @@ import ./rejection { Rejection }
 const block_size = 64 << 10
 const name_bytes = 16
 const max_size = 4_000_000_000
+const unfinished_suffix = ".unfinished"
 
 pub data Pack {
   name: Text,
@@ -67,12 +68,13 @@ fn Output.finish(self, last: [u8]) {
 // If it's dropped before it's finished, its file is removed.
 pub unique type Writer {
   output: Output,
+  unfinished_path: Path,
   path: Path,
   pack: Pack,
   pub readonly added: ProofOnly<List<u8>> = proof_only([]),
   crc: u32 = 0,
   unwritten: List<u8> = [],  // The block that isn't full yet.
-} cleanup discard(path)
+} cleanup discard(unfinished_path)
   claim @pack.size == @added.size and @crc == crc32_of(0, @added)
   claim @added == @output.written + @unwritten and @unwritten.size <= block_size
   claim @output.written.size == @pack.running_crcs.size * block_size
@@ -86,8 +88,9 @@ pub fn Writer.new(folder: Path) -> Writer {
   claim if succeeds { result.added == [] }
 
   pack = Pack { name: codec.hex(Random.bytes(name_bytes)), size: 0, running_crcs: [] }
-  path = pack.path_in(folder)
-  Writer { output: Output { file: io.create_new(path, none) }, path, pack }
+  unfinished_path = path_of(folder, pack.name + unfinished_suffix)
+  output = Output { file: io.create_new(unfinished_path, none) }
+  Writer { output, unfinished_path, path: pack.path_in(folder), pack }
 }
 
 // Adds `size` bytes, and returns where they are. `next(n)` supplies from 1 to n more of them.
@@ -140,18 +143,20 @@ pub fn Writer.finish(take self) -> Pack {
     any Output.finish(output, last) returned _ { output.written + last == (old self).added }
   }
 
-  claim if succeeds { io.sync_parent returned _ }
+  claim if succeeds { io.rename(to: (old self).path, durable: true) returned _ }
 
   var pack = copy @pack
   if not @unwritten.is_empty() { pack.running_crcs.push(@crc) }
   @output.finish(@unwritten)
-  io.sync_parent(@path)
+  io.rename(@unfinished_path, @path)
   @cancel_cleanup()
   pack
 }
 
-// Removes what a crash or a failed save left behind. No upload may be under way.
-pub fn remove_unused(folder: Path, used: Set<Text>) {
+// Removes the uploads that a crash left unfinished, so none may be under way. A pack that this
+// store doesn't use is only logged, since the store may be standing in for a newer or a mislaid
+// one.
+pub fn sweep(folder: Path, used: Set<Text>) {
   // No pack is removed, whether or not this store uses it.
   claim before io.remove(path, _) {
     any io.list_names returned names {
@@ -161,10 +166,13 @@ pub fn remove_unused(folder: Path, used: Set<Text>) {
     }
   }
 
-  // A store with no editions may have been mislaid, and would need its packs once it's restored.
-  if used.is_empty() { return }
   for name in io.list_names(folder) {
-    if is_pack_name(name) and not used.has(name) { io.remove(path_of(folder, name)) }
+    if used.has(name) { continue }
+    if is_pack_name(name) {
+      Log.line("no edition in this store uses the pack {name}")
+    } else if name.strip_suffix(unfinished_suffix) is some(pack) and is_pack_name(pack) {
+      io.remove(path_of(folder, name))
+    }
   }
 }
 

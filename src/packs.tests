@@ -73,16 +73,19 @@ test "a pack that isn't finished is removed" {
   expect io.list_names("packs").is_empty()
 }
 
-test "only packs that nothing uses are swept away" {
+test "only unfinished uploads are swept away" {
   used = write_pack("used")
-  _ = write_pack("unused")
-  io.save("packs/readme", "not a pack")
-  remove_unused("packs", Set.of([used.name]))
-  expect io.list_names("packs") == [used.name, "readme"]
+  unused = write_pack("unused")
+  io.save("packs/readme.unfinished", "not a pack")
+  Writer("packs").cancel_cleanup()  // as a crash leaves it
+  expect io.list_names("packs").size == 4
+
+  sweep("packs", Set.of([used.name]))
+  expect Set.of(io.list_names("packs")) == Set.of([used.name, unused.name, "readme.unfinished"])
 }
 
-test "nothing is swept away when the store is empty" {
+test "no pack is swept away when the store is empty" {
   pack = write_pack("of a store that's missing")
-  remove_unused("packs", Set())
+  sweep("packs", Set())
   expect io.list_names("packs") == [pack.name]
 }
