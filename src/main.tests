@@ -309,6 +309,22 @@ test "whichever stores were used in between, each still serves its downloads" (s
   })
 }
 
+fn pack_count() -> Int {
+  scenarios.main_host()
+    .edit_disk(disk => disk.files.count((path, _) => path.starts_with("data/packs/")))
+}
+
+test "an edition that there's no room to save gives its pack's room back" {
+  with_server(() => {
+    // The pack is one whole block, so it has all been written by the time the disk is full.
+    upload = "AUTH {token}\nPUBLISH aurora\nFILE a\n{data("x".repeat(65_536))}"
+    expect send("shop", upload) == "OK\n"
+    scenarios.set_disk_fault(:full)
+    expect send("shop", "END\n") == "ERR down\n"
+    expect pack_count() == 0
+  })
+}
+
 test "an upload that's abandoned changes nothing" {
   with_server(() => {
     (id, expected) = begin_for_ann()
