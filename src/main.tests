@@ -325,6 +325,47 @@ test "an edition that there's no room to save gives its pack's room back" {
   })
 }
 
+type Ending =
+  | malformed
+  | too_large
+  | clashing_paths
+  | hang_up
+  | silence
+  | shutdown
+  | crash
+  | full_disk
+
+test "however an upload comes to nothing, it leaves nothing on the disk" {
+  with_server(() => {
+    (id, expected) = begin_for_ann()
+    upload = "AUTH {token}\nPUBLISH aurora\nFILE a\n{data("x".repeat(each(0, 9, 65_536)))}"
+    expect send("shop", upload) == "OK\n"
+    match each(Ending.all) {
+      :malformed => expect send("shop", "FILE ../b\n") == "ERR bad\n"
+      :too_large => expect send("shop", "DATA 4000000001\n") == "ERR large\n"
+      :clashing_paths => expect send("shop", "FILE a/b\nEND\n") == "ERR duplicate\n"
+      :hang_up => scenarios.close("shop")
+      :silence => wait(2m)
+      :shutdown => {
+        send_sigterm()
+        start([])
+      }
+      :crash => {
+        scenarios.kill()
+        start([])
+      }
+      :full_disk => {
+        scenarios.set_disk_fault(:full)
+        expect send("shop", "END\n") == "ERR down\n"
+      }
+    }
+
+    wait(1s)
+    expect pack_count() == 1
+    check_range("ann", id, expected, 0, expected.size)
+  })
+}
+
 test "an upload that's abandoned changes nothing" {
   with_server(() => {
     (id, expected) = begin_for_ann()
