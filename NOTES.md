@@ -20,4 +20,4 @@
 - An edition needs at least one file, and is refused if no details could make a copy of it within the limits.
 - Files appear in the order that they were published, dated 1980-01-01, with the mode rw-r--r--.
 - A range may be empty. One that goes past the end is refused, and not shortened.
-- At startup, unfinished uploads are removed. A pack that no edition uses is logged and kept, since another copy of the store may need it. A crash just before an edition is saved can leave one, which the owner may remove by hand.
+- At startup, unfinished uploads are removed. A pack that no edition uses is logged and kept, since another copy of the store may need it. A crash or a disk failure while an edition is being saved can leave one, which the owner may remove by hand.

@@ -69,7 +69,7 @@ If the disk fails after `GET` has said `OK`, the connection is reset.
 - **Beginning.** `BEGIN` gives a download that has the details which were last set for this buyer and bundle, and the edition that was published last. Its id is the buyer's own last one, or else a new one made of at least 16 random bytes. The size and the CRC that `BEGIN` and `STAT` give are the copy's.
 - **Ranges and checksums.** `GET` sends the range's size and CRC-32, exactly that range of the copy, and nothing else. `CRC` sends the same size and CRC-32. If a transfer is cut short, what it did send is right. It's the copy of the download that was asked for, whether or not its description was cached. A range that goes past the end is refused.
 - **Offsets.** The offset at the end of a copy leads to its directory, and each file's offset in the directory leads to that file's own header and contents.
-- **Downloads.** No command changes or removes what was saved for a download or an edition, and every download's edition is saved. The sweep at startup removes no file that has a pack's name, even one that this store doesn't use.
+- **Downloads.** No command changes or removes what was saved for a download or an edition, and every download's edition is saved. The sweep at startup removes no file that has a pack's name, even one that this store doesn't use. A `PUBLISH` whose save fails gives up its pack only if the store says that nothing was saved.
 - **Storage.** A buyer's query writes no file. The estimated sizes of the cached descriptions add up to 128 MiB at most.
 - **Access.** Only the marketplace's commands change the store or start a pack, and a connection runs them only after the token check has accepted it. A query sends nothing until its id has been found, and one that the store lacks always gets `missing`.
 

@@ -22,6 +22,9 @@ claim never uses saved_state.Database.change except [marketplace.run]
 claim never uses packs.Writer.new except [marketplace.run]
 claim never uses marketplace.run except [talk.serve_requests]
 
+// A finished pack is only ever removed when its own edition couldn't be saved.
+claim never uses packs.Pack.discard except [marketplace.run]
+
 // The sweep runs only before any upload can begin, and is given the packs that are in use.
 claim before packs.sweep(_, used) {
   run_listener never called and any State.pack_names returned names { identical(names, used) }

@@ -3,7 +3,7 @@ import codec
 import server/listener
 import server/rules
 import ./copies
-import ./details { Details }
+import ./details { Details, Name }
 import ./editions { Draft, Edition, files_suit }
 import ./layout { Extent }
 import ./packs
@@ -21,6 +21,11 @@ pub fn run(edit connection: listener.Connection, command: Command, pack_folder: 
   claim before State.set_details(_, buyer, bundle, details) {
     command == :set_details(buyer, bundle)
       and any read_details returned received { identical(received, details) }
+  }
+
+  // An edition that may have been saved keeps its pack.
+  claim before packs.Pack.discard(pack, _) {
+    any save_edition(_, edition) failed e { pack == edition.pack and e.had_no_effect() }
   }
 
   // Nobody can guess an id, since all of it is random.
@@ -42,7 +47,11 @@ pub fn run(edit connection: listener.Connection, command: Command, pack_folder: 
   match command {
     :publish(bundle) => {
       edition = read_edition(edit connection, pack_folder)
-      number = database.change(rules.no_caller(), (state, _) => state.publish(bundle, edition))
+      number = save_edition(bundle, edition) catch e {
+        if e.had_no_effect() { edition.pack.discard(pack_folder) }
+        fail e
+      }
+
       "OK {number}"
     }
     :set_details(buyer, bundle) => {
@@ -59,6 +68,11 @@ pub fn run(edit connection: listener.Connection, command: Command, pack_folder: 
       })
     }
   }
+}
+
+// Returns the edition's number.
+fn save_edition(bundle: Name, edition: Edition) -> Int {
+  database.change(rules.no_caller(), (state, _) => state.publish(bundle, edition))
 }
 
 // The shared bytes go to a new pack as they arrive, so only a block of them is ever in memory.

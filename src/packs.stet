@@ -81,8 +81,11 @@ pub unique type Writer {
   claim every i, sum in @pack.running_crcs { sum == crc_up_to(@added, (i + 1) * block_size) }
 
 fn discard(path: Path) {
-  io.remove(path) catch e { Log.line("can't remove an unfinished pack: {e}") }
+  io.remove(path) catch e { Log.line("can't remove a pack that wasn't published: {e}") }
 }
+
+// Removes a finished pack. Only call it if no store can have the pack's edition.
+pub fn Pack.discard(self, folder: Path) { discard(@path_in(folder)) }
 
 pub fn Writer.new(folder: Path) -> Writer {
   claim if succeeds { result.added == [] }
@@ -148,7 +151,11 @@ pub fn Writer.finish(take self) -> Pack {
   var pack = copy @pack
   if not @unwritten.is_empty() { pack.running_crcs.push(@crc) }
   @output.finish(@unwritten)
-  io.rename(@unfinished_path, @path)
+  io.rename(@unfinished_path, @path) catch e {
+    discard(@path)  // It may have been renamed, and only failed to sync.
+    fail e
+  }
+
   @cancel_cleanup()
   pack
 }
