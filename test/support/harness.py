@@ -25,10 +25,19 @@ class Server:
         assert self.process.stdout.readline().startswith(b"listening"), "the server didn't start"
         return self
 
-    def peak_memory(self):
+    def memory(self, measure="VmRSS"):
         with open(f"/proc/{self.process.pid}/status") as status:
-            line = next(line for line in status if line.startswith("VmHWM"))
+            line = next(line for line in status if line.startswith(measure))
         return int(line.split()[1]) * 1024
+
+    def peak_memory(self):
+        return self.memory("VmHWM")
+
+    def processor_time(self):
+        """Returns seconds, which other work on the machine hardly adds to."""
+        with open(f"/proc/{self.process.pid}/stat") as stat:
+            user, system = stat.read().rpartition(")")[2].split()[11:13]
+        return (int(user) + int(system)) / os.sysconf("SC_CLK_TCK")
 
     def __exit__(self, *_):
         self.process.kill()
@@ -39,6 +48,10 @@ class Client:
     def __init__(self):
         self.socket = socket.create_connection(("127.0.0.1", PORT), timeout=120)
         self.stream = self.socket.makefile("rwb")
+
+    def close(self):
+        self.stream.close()
+        self.socket.close()
 
     def write(self, line, body=None):
         self.stream.write(f"{line}\n".encode())
