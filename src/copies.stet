@@ -13,14 +13,14 @@ const max_copy_size = 4_000_000_000
 // The buyer's fields, each with its checksum.
 type Values { details: ProofOnly<Details>, fields: Map<Name, Generated> }
   claim every name, value in @fields {
-    @details.fields.get(name) is some(bytes) and bytes == value.bytes.value
+    @details.fields.get(name) is some(bytes) and bytes.value == value.bytes.value
   }
 
 fn Values.new(details: Details) -> Values {
   claim identical(result.details, details)
 
   var fields = Map<Name, Generated>()
-  for name, bytes in details.fields { fields[name] = Generated(bytes) }
+  for name, bytes in details.fields { fields[name] = Generated.sharing(bytes) }
   Values { details: proof_only(details), fields }
 }
 

@@ -13,7 +13,7 @@ import ./state { database, Download, DownloadId, State }
 // All that's needed to serve a copy. The last three fields say which copy, and are only for proofs.
 pub type Description {
   pub readonly layout: Layout,
-  pub readonly pack: Pack,
+  pub readonly pack: Frozen<Pack>,
   pub readonly id: ProofOnly<DownloadId>,
   pub readonly download: ProofOnly<Download>,
   pub readonly edition: ProofOnly<Edition>,
@@ -104,7 +104,5 @@ fn describe(id: DownloadId, download: Download, edition: Edition) -> Description
 // Each file has two ZIP records, and each part has a span.
 fn estimated_memory(download: Download, edition: Edition) -> Size {
   edition.files.sum(file => 400 + 3 * file.path.size + 100 * file.parts.size)
-    + 4 * edition.pack.running_crcs.size
     + 100 * download.details.fields.size
-    + download.details.size()
 }

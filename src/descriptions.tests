@@ -5,8 +5,8 @@ import ./editions { File }
 
 fn edition() -> Edition {
   Edition {
-    pack: Pack { name: "p", size: 0, running_crcs: [] },
-    files: [File { path: "LICENSE", parts: [:insert("license")] }],
+    pack: Frozen.of(Pack { name: "p", size: 0, running_crcs: [] }),
+    files: Frozen.of([File { path: "LICENSE", parts: [:insert("license")] }]),
   }
 }
 

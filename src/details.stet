@@ -13,7 +13,8 @@ fn is_name(text: Str) -> Bool {
     and text.bytes.all(c => c is 'a'..='z' | 'A'..='Z' | '0'..='9' | '-' | '_' | '.')
 }
 
-pub type Details { pub readonly fields: Map<Name, List<u8>> = Map() }
+// A download's description shares the values with the store.
+pub type Details { pub readonly fields: Map<Name, Frozen<List<u8>>> = Map() }
 
 pub Details is store.Row
 
@@ -34,5 +35,5 @@ pub fn Details.check_room(self, name: Name, size: Int) {
 
 pub fn Details.add(edit self, name: Name, take value: List<u8>) {
   @check_room(name, value.size)
-  @fields[name] = value
+  @fields[name] = Frozen.of(value)
 }

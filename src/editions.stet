@@ -20,7 +20,8 @@ pub type Part = shared(Extent) | insert(Name)
 
 pub data File { path: FilePath, parts: List<Part> }
 
-pub data Edition { pack: Pack, files: List<File> }
+// Every description of a copy shares these with the store.
+pub data Edition { pack: Frozen<Pack>, files: Frozen<List<File>> }
 
 // Whether all of the edition's checksums are the true ones for a pack of these bytes.
 pub spec fn Edition.suits(self, pack: [u8]) -> Bool {

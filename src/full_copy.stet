@@ -55,7 +55,7 @@ pub spec fn part_bytes(part: Part, details: Details, pack: [u8]) -> [u8] {
     } else {
       []
     }
-    :insert(name) => details.fields.get(name) else []
+    :insert(name) => if details.fields.get(name) is some(bytes) { bytes.value } else { [] }
   }
 }
 

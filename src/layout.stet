@@ -23,8 +23,13 @@ pub type Generated { pub readonly bytes: Frozen<List<u8>>, pub readonly crc: u32
 pub fn Generated.new(take bytes: List<u8>) -> Generated {
   claim result.bytes.value == old bytes
 
-  sum = crc.crc32(0, bytes)
-  Generated { bytes: Frozen.of(bytes), crc: sum }
+  Generated.sharing(Frozen.of(bytes))
+}
+
+pub fn Generated.sharing(bytes: Frozen<List<u8>>) -> Generated {
+  claim result.bytes.value == bytes.value
+
+  Generated { bytes, crc: crc.crc32(0, bytes.value) }
 }
 
 pub type Span = shared(Extent) | generated(Generated)

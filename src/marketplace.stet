@@ -25,7 +25,7 @@ pub fn run(edit connection: listener.Connection, command: Command, pack_folder: 
 
   // An edition that may have been saved keeps its pack.
   claim before packs.Pack.discard(pack, _) {
-    any save_edition(_, edition) failed e { pack == edition.pack and e.had_no_effect() }
+    any save_edition(_, edition) failed e { pack == edition.pack.value and e.had_no_effect() }
   }
 
   // Nobody can guess an id, since all of it is random.
@@ -101,7 +101,7 @@ fn read_edition(edit connection: listener.Connection, pack_folder: Path) -> Edit
 
   files = draft.finish()
   copies.check_possible(files)
-  Edition { pack: writer.finish(), files }
+  Edition { pack: Frozen.of(writer.finish()), files: Frozen.of(files) }
 }
 
 // Passes the connection's next `size` bytes to the pack, and returns where they are.

@@ -3,7 +3,10 @@ import ./editions { File }
 import ./packs { Pack }
 
 fn edition_with(path: editions.FilePath) -> Edition {
-  Edition { pack: Pack { name: "p", size: 0, running_crcs: [] }, files: [File { path, parts: [] }] }
+  Edition {
+    pack: Frozen.of(Pack { name: "p", size: 0, running_crcs: [] }),
+    files: Frozen.of([File { path, parts: [] }]),
+  }
 }
 
 // Returns whether the rules allow this edit, once Ann has begun the download "first".
