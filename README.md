@@ -70,7 +70,7 @@ If the disk fails after `GET` has said `OK`, the connection is reset.
 - **Ranges and checksums.** `GET` sends the range's size and CRC-32, exactly that range of the copy, and nothing else. `CRC` sends the same size and CRC-32. If a transfer is cut short, what it did send is right. It's the copy of the download that was asked for, whether or not its description was cached. A range that goes past the end is refused.
 - **Offsets.** The offset at the end of a copy leads to its directory, and each file's offset in the directory leads to that file's own header and contents.
 - **Downloads.** No command changes or removes what was saved for a download or an edition, and every download's edition is saved. The sweep at startup removes no file that has a pack's name, even one that this store doesn't use. A `PUBLISH` whose save fails gives up its pack only if the store says that nothing was saved.
-- **Storage.** A buyer's query writes no file. The estimated sizes of the cached descriptions add up to 128 MiB at most.
+- **Storage.** A buyer's query writes no file. The estimated sizes of the cached descriptions add up to 128 MiB at most. The memory that a transfer holds is only tested.
 - **Access.** Only the marketplace's commands change the store or start a pack, and a connection runs them only after the token check has accepted it. A query sends nothing until its id has been found, and one that the store lacks always gets `missing`.
 
 **Where the proofs stop.**
@@ -94,10 +94,12 @@ The tests in src/ cover parsing, the limits, that valid requests are accepted, r
 | resume.py | That downloads resume, byte for byte, from the data folders in test/earlier_builds/ |
 | privacy.py | That ids vary in every bit, that the data folder is private to the server's user, and that the log has no id, token or license text |
 | cache_memory.py | That the cache's real memory stays near its estimate |
+| cost_per_buyer.py | That a transfer takes under 512 KB, and that ranges stay cheap while 50 buyers take turns |
+| many_buyers.py | That 150 buyers can download a bundle of 20,000 files at once from a server with 512 MB |
 | largest.py | A copy that's at every limit, and the memory that serving it takes |
 
 ## The code
 - **checksum.stet** joins and splits CRCs, and **layout.stet** finds a range's pieces and checksum.
-- **copies.stet** lays out a copy from an edition (**editions.stet**) and details (**details.stet**), with the records in **zip.stet**.
+- **copies.stet** outlines a copy of an edition (**editions.stet**) with a buyer's details (**details.stet**). An outline divides it into stretches of a few hundred spans, and **stretches.stet** lays one out when a range needs it, with the records in **zip.stet**.
 - **packs.stet** keeps the shared bytes in files, and **state.stet** has everything else that's saved.
-- **talk.stet** handles a connection. It parses with **protocol.stet**, and passes requests to **marketplace.stet** or **downloads.stet**, which gets layouts from **descriptions.stet**.
+- **talk.stet** handles a connection. It parses with **protocol.stet**, and passes requests to **marketplace.stet** or **downloads.stet**, which gets outlines from **descriptions.stet**.

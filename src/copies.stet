@@ -1,37 +1,61 @@
-// Describes a buyer's copy of an edition as spans, without reading any of the shared bytes.
+// Describes a buyer's copy of an edition, without reading any of the shared bytes. A list of all
+// its spans would take megabytes for each buyer, so this keeps only where each stretch of them
+// begins.
+part proofs/copies
+
 import crc { crc32_of }
-import ./details { Details, Name }
-import ./editions { File, files_suit, Part, parts_suit }
-import ./full_copy { contents }
-import ./layout { Generated, Layout, Span }
+import ./checksum
+import ./details { Details }
+import ./editions { File, files_suit }
+import ./full_copy
+import ./layout { Generated, Layout }
 import ./rejection { Rejection }
+import ./stretches { checked_size, Stretch, Values }
 import ./zip
 
-// A ZIP file's offsets have 32 bits.
-const max_copy_size = 4_000_000_000
+// More would make each range slower to serve, and fewer would make each outline larger.
+const max_spans_per_stretch = 256
 
-// The buyer's fields, each with its checksum.
-type Values { details: ProofOnly<Details>, fields: Map<Name, Generated> }
-  claim every name, value in @fields {
-    @details.fields.get(name) is some(bytes) and bytes.value == value.bytes.value
+// The size and the CRC-32 of everything before some point in a copy.
+pub data Mark { offset: Size, crc: u32 }
+
+pub type Outline {
+  files: Frozen<List<File>>,
+  values: Values,
+  stretches: List<Stretch> = [],
+  starts: List<Mark> = [],  // One for each stretch.
+  pub readonly size: Size = 0,
+  pub readonly crc: u32 = 0,
+}
+  claim @starts.size == @stretches.size
+  claim every pack: [u8] {
+    if files_suit(@files.value, pack) {
+      whole = joined(@stretches, @stretches.size, @files.value, @values.details, pack)
+      @size == whole.size
+        and @crc == crc32_of(0, whole)
+        and starts_are_right(@starts, @stretches, @files.value, @values.details, pack)
+    }
   }
 
-fn Values.new(details: Details) -> Values {
-  claim identical(result.details, details)
+pub spec fn Outline.suits(self, pack: [u8]) -> Bool { files_suit(@files.value, pack) }
 
-  var fields = Map<Name, Generated>()
-  for name, bytes in details.fields { fields[name] = Generated.sharing(bytes) }
-  Values { details: proof_only(details), fields }
+// The file that the outline describes: each stretch's bytes in turn. The server never builds this.
+pub spec fn Outline.in_full(self, pack: [u8]) -> [u8] {
+  joined(@stretches, @stretches.size, @files.value, @values.details, pack)
 }
 
 // Fails if the details lack a field that a file inserts, or if the copy would be too large.
-pub fn describe(files: [File], details: Details) -> Layout fails Rejection {
-  require files.size <= editions.max_files
+pub fn describe(
+  files: Frozen<List<File>>,
+  details: Details,
+  max_spans: Size = max_spans_per_stretch,
+) -> Outline fails Rejection {
+  require files.size <= editions.max_files, max_spans >= 1
   claim if succeeds { result.size < 1 << 32 }
   claim if succeeds {
     every pack: [u8] {
-      if files_suit(files, pack) {
-        whole = full_copy.built(files, details, pack)
+      if files_suit(files.value, pack) {
+        whole = full_copy.built(files.value, details, pack)
         result.suits(pack)
           and result.in_full(pack) == whole
           and result.size == whole.size
@@ -40,35 +64,36 @@ pub fn describe(files: [File], details: Details) -> Layout fails Rejection {
     }
   }
 
-  values = Values(details)
-  var archive = Layout(), directory = List<u8>()
-  for index, file in files {
+  var outline = Outline { files, values: Values(details) }
+  var directory = List<Stretch>(), done: Size = 0
+  while done < files.size {
+    invariant done <= files.size
+      and outline.files == files
+      and identical(outline.values.details, details)
     invariant every pack: [u8] {
-      if files_suit(files, pack) {
-        archive.suits(pack)
-          and archive.in_full(pack) == full_copy.body(files, index, details, pack)
-          and directory == full_copy.directory(files, index, details, pack)
+      if files_suit(files.value, pack) {
+        outline.in_full(pack) == full_copy.body(files.value, done, details, pack)
+          and joined(directory, directory.size, files.value, details, pack)
+            == full_copy.directory(files.value, done, details, pack)
       }
     }
 
-    directory.extend(add_file(edit archive, file, values))
-  }
-
-  add_directory(edit archive, directory, u16(files.size))
-  prove every pack: [u8] {
-    if archive.suits(pack) {
-      archive.size == archive.in_full(pack).size
-        and archive.crc == crc32_of(0, archive.in_full(pack))
+    count = count_that_fit(files[done..], max_spans)
+    if count == 0 {
+      directory.push(outline.add_long_file(done, max_spans))
+      done += 1
+    } else {
+      directory.push(outline.add_files(done, done + count))
+      done += count
     }
-  } by {
-    layout.totals_are_right(archive, pack)
   }
 
-  archive
+  outline.add_directory(directory)
+  outline
 }
 
 // Fails if no buyer could have a copy of these files, however short their details were.
-pub fn check_possible(files: [File]) fails Rejection {
+pub fn check_possible(files: Frozen<List<File>>) fails Rejection {
   var blank = Details()
   for file in files {
     for part in file.parts {
@@ -79,109 +104,188 @@ pub fn check_possible(files: [File]) fails Rejection {
   _ = describe(files, blank)
 }
 
-// Adds a file's header and contents, and returns its record for the directory.
-fn add_file(edit archive: Layout, file: File, values: Values) -> List<u8> fails Rejection {
-  claim if succeeds {
-    every pack: [u8] {
-      if parts_suit(file.parts, pack) and (old archive).suits(pack) {
-        before = (old archive).in_full(pack)
-        archive.suits(pack)
-          and archive.in_full(pack) == before + full_copy.section(file, values.details, pack)
-          and result == full_copy.record_of(file, before.size, values.details, pack)
-      }
-    }
-  } by {
-    layout.totals_are_right(old archive, pack)
+// Returns how many of the first files fit in one stretch. Each has a span for its header.
+fn count_that_fit(files: [File], max_spans: Size) -> Size {
+  claim result <= files.size
+
+  var spans = 0
+  for count, file in files {
+    spans += 1 + file.parts.size
+    if spans > max_spans { return count }
   }
 
-  (size, crc) = measure(file.parts, values)
-  entry = zip.Entry { path: file.path, size, crc, offset: checked_size(archive.size) }
-  archive.add(:generated(Generated(zip.local_header(entry))))
-  add_contents(edit archive, file.parts, values)
-  zip.directory_record(entry)
+  files.size
 }
 
-fn add_contents(edit archive: Layout, parts: [Part], values: Values) fails Rejection {
+// Adds some files as one stretch, and returns their records for the directory.
+fn Outline.add_files(edit self, from: Size, to: Size) -> Stretch fails Rejection {
+  require from <= to <= @files.size
+  claim @is_of_same_copy(old self)
+  claim if succeeds {
+    every pack: [u8] { @has_added_files(old self, from, to, result, pack) }
+  } by {
+    stretches.files_follow(@files.value, from, to, to - from, @values.details, pack)
+  }
+
+  offset = @size
+  @add(:sections(from, to))
+  :records(from, to, offset)
+}
+
+// Adds a file that has too many parts for one stretch, and returns its record for the directory.
+fn Outline.add_long_file(edit self, index: Size, max_spans: Size) -> Stretch fails Rejection {
+  require index < @files.size, max_spans >= 1
+  claim @is_of_same_copy(old self)
+  claim if succeeds {
+    every pack: [u8] { @has_added_files(old self, index, index + 1, result, pack) }
+  }
+
+  entry = stretches.entry_of(@files[index], @values)
+  record = zip.directory_record(entry, checked_size(@size))
+  @add(:generated(Generated(zip.local_header(entry))))
+  @add_parts(index, max_spans)
+  :generated(Generated(record))
+}
+
+fn Outline.add_parts(edit self, index: Size, max_spans: Size) fails Rejection {
+  require index < @files.size, max_spans >= 1
+
+  spec parts = (old @files)[index].parts
+  claim @is_of_same_copy(old self)
   claim if succeeds {
     every pack: [u8] {
-      if parts_suit(parts, pack) and (old archive).suits(pack) {
-        archive.suits(pack)
-          and archive.in_full(pack)
-            == (old archive).in_full(pack) + contents(parts, parts.size, values.details, pack)
-      }
+      @in_full(pack)
+        == (old self).in_full(pack) + full_copy.contents(parts, parts.size, @values.details, pack)
     }
   }
 
-  for index, part in parts {
+  count = @files[index].parts.size
+  var from: Size = 0
+  while from < count {
+    invariant from <= count and @is_of_same_copy(old self)
     invariant every pack: [u8] {
-      if parts_suit(parts, pack) and (old archive).suits(pack) {
-        archive.suits(pack)
-          and archive.in_full(pack)
-            == (old archive).in_full(pack) + contents(parts, index, values.details, pack)
-      }
+      @in_full(pack)
+        == (old self).in_full(pack) + full_copy.contents(parts, from, @values.details, pack)
     }
 
-    archive.add(span_of(part, values))
+    to = min(from + max_spans, count)
+    @add(:parts(index, from, to))
+    prove every pack: [u8] {
+      @in_full(pack)
+        == (old self).in_full(pack) + full_copy.contents(parts, to, @values.details, pack)
+    } by {
+      stretches.parts_follow(parts, from, to, to - from, @values.details, pack)
+    }
+
+    from = to
   }
 }
 
-fn add_directory(edit archive: Layout, directory: [u8], file_count: u16) fails Rejection {
-  claim if succeeds { archive.size < 1 << 32 }
+fn Outline.add_directory(edit self, directory: [Stretch]) fails Rejection {
+  require @files.size <= editions.max_files
+  claim @is_of_same_copy(old self)
+  claim if succeeds { @size < 1 << 32 }
   claim if succeeds {
     every pack: [u8] {
-      if (old archive).suits(pack) {
-        before = (old archive).in_full(pack)
-        end = full_copy.end_record(file_count, directory.size, before.size)
-        archive.suits(pack) and archive.in_full(pack) == before + directory + end
+      if @suits(pack) {
+        before = (old self).in_full(pack)
+        records = joined(directory, directory.size, @files.value, @values.details, pack)
+        @in_full(pack)
+          == before + records + full_copy.end_record(@files.size, records.size, before.size)
       }
     }
-  } by {
-    layout.totals_are_right(old archive, pack)
   }
 
-  end_record = zip.end_record(file_count, checked_size(directory.size), checked_size(archive.size))
-  archive.add(:generated(Generated(directory + end_record)))
-  _ = checked_size(archive.size)
+  offset = @size
+  for index, stretch in directory {
+    invariant @is_of_same_copy(old self)
+    invariant every pack: [u8] {
+      @in_full(pack)
+        == (old self).in_full(pack) + joined(directory, index, @files.value, @values.details, pack)
+    }
+
+    @add(stretch)
+  }
+
+  end_record = zip.end_record(u16(@files.size), checked_size(@size - offset), checked_size(offset))
+  @add(:generated(Generated(end_record)))
+  _ = checked_size(@size)
 }
 
-// Returns the size and the CRC-32 of a file's contents, which its header has to give first.
-fn measure(parts: [Part], values: Values) -> (u32, u32) fails Rejection {
+fn Outline.add(edit self, stretch: Stretch) fails Rejection {
+  claim @is_of_same_copy(old self)
   claim if succeeds {
     every pack: [u8] {
-      if parts_suit(parts, pack) {
-        bytes = contents(parts, parts.size, values.details, pack)
-        result.0 == bytes.size and result.1 == crc32_of(0, bytes)
-      }
+      @in_full(pack)
+        == (old self).in_full(pack) + stretch.bytes(@files.value, @values.details, pack)
     }
   }
 
-  var whole = Layout()
-  add_contents(edit whole, parts, values)
+  spans = stretch.lay_out(@files.value, @values)
+  @stretches.push(stretch)
+  @starts.push(Mark { offset: @size, crc: @crc })
+  @size += spans.size
+  @crc = checksum.combine(@crc, spans.crc, spans.size)
   prove every pack: [u8] {
-    if whole.suits(pack) {
-      whole.size == whole.in_full(pack).size and whole.crc == crc32_of(0, whole.in_full(pack))
+    if files_suit(@files.value, pack) {
+      whole = joined(@stretches, @stretches.size, @files.value, @values.details, pack)
+      @size == whole.size
+        and @crc == crc32_of(0, whole)
+        and whole == (old self).in_full(pack) + spans.in_full(pack)
+        and starts_are_right(@starts, @stretches, @files.value, @values.details, pack)
     }
   } by {
-    layout.totals_are_right(whole, pack)
+    layout.totals_are_right(spans, pack)
+    checksum.checksum_of_join((old self).in_full(pack), spans.in_full(pack))
+    earlier_stay(
+      old @stretches,
+      stretch,
+      (old @stretches).size,
+      @files.value,
+      @values.details,
+      pack,
+    )
   }
-
-  (checked_size(whole.size), whole.crc)
 }
 
-fn span_of(part: Part, values: Values) -> Span fails Rejection {
-  claim if succeeds {
-    every pack: [u8] {
-      result.bytes(pack) == full_copy.part_bytes(part, values.details, pack)
+// Lays out the stretch that holds this byte, and returns where it starts.
+pub fn Outline.stretch_at(self, offset: Size) -> (Mark, Layout) {
+  require offset < @size
+  claim every pack: [u8] {
+    if @suits(pack) {
+      (start, spans) = result
+      whole = @in_full(pack)
+      spans.suits(pack)
+        and start.offset <= offset < start.offset + spans.size <= whole.size
+        and start.crc == crc32_of(0, whole[..start.offset])
+        and spans.in_full(pack) == whole[start.offset..start.offset + spans.size]
     }
   }
 
-  match part {
-    :shared(extent) => :shared(extent)
-    :insert(name) => :generated(values.fields.get(name) else fail Rejection.unfilled)
+  index = @starts.partition_point(start => start.offset <= offset) - 1
+  spans = @stretches[index].lay_out(@files.value, @values) catch _ {
+    panic("a stretch was laid out when it was added")
   }
+
+  prove every pack: [u8] {
+    if @suits(pack) {
+      whole = @in_full(pack)
+      start = @starts[index]
+      start.offset <= offset < start.offset + spans.size <= whole.size
+        and start.crc == crc32_of(0, whole[..start.offset])
+        and spans.in_full(pack) == whole[start.offset..start.offset + spans.size]
+    }
+  } by {
+    layout.totals_are_right(spans, pack)
+    stretch_is_in_place(@stretches, index, @stretches.size, @files.value, @values.details, pack)
+  }
+
+  (@starts[index], spans)
 }
 
-fn checked_size(size: Int) -> u32 fails Rejection {
-  if size > max_copy_size { fail Rejection.large }
-  u32(size)
+// Roughly how many bytes of memory this has to itself. The files and the values are the store's.
+pub fn Outline.estimated_memory(self) -> Size {
+  generated =
+    @stretches.sum(stretch => if stretch is :generated(it) { 100 + 2 * it.bytes.size } else { 0 })
+  1_000 + 100 * @stretches.size + generated + 200 * @values.size()
 }

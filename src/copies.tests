@@ -1,8 +1,10 @@
 import crc
+import ./editions { Part }
 import ./layout { Extent }
 import ./plain
 
 type Field = license | color
+type MaxSpans = Int where 1 <= it <= 12
 type SamplePart = bytes(List<u8>) | insert(Field)
 
 fn details_of(license: [u8], color: [u8]) -> Details {
@@ -16,6 +18,7 @@ test "a described copy is the ZIP file that's built in full" (
   samples: List<List<SamplePart>>,
   license: List<u8>,
   color: List<u8>,
+  max_spans: MaxSpans,
 ) {
   var pack = List<u8>(), files = List<File>(), unpacked = List<(Text, List<u8>)>()
   for i, sample in samples {
@@ -40,38 +43,45 @@ test "a described copy is the ZIP file that's built in full" (
     unpacked.push(("thème/{i}", contents))
   }
 
-  archive = describe(files, details_of(license, color))
+  expected = plain.zip_of(unpacked)
+  outline =
+    describe(Frozen.of(files), details_of(license, color), each(max_spans, max_spans_per_stretch))
   var joined = List<u8>()
-  for piece in archive.pieces(0, archive.size) {
-    match piece {
-      :in_pack(at, size) => joined.extend(pack[at..at + size])
-      :in_memory(bytes) => joined.extend(bytes)
+  while joined.size < outline.size {
+    (start, spans) = outline.stretch_at(joined.size)
+    expect start == Mark { offset: joined.size, crc: crc.crc32(0, joined) }
+    expect outline.stretch_at(start.offset + spans.size - 1).0 == start
+    for piece in spans.pieces(0, spans.size) {
+      match piece {
+        :in_pack(at, size) => joined.extend(pack[at..at + size])
+        :in_memory(bytes) => joined.extend(bytes)
+      }
     }
   }
 
-  expect joined == plain.zip_of(unpacked)
-  expect archive.crc == crc.crc32(0, joined)
+  expect joined == expected
+  expect outline.crc == crc.crc32(0, joined)
 }
 
 test "a copy isn't described without every field that it inserts" {
   files = [File { path: "a", parts: [:insert("license"), :insert("font")] }]
-  expect describe(files, details_of("Ann", "red")) fails :unfilled
+  expect describe(Frozen.of(files), details_of("Ann", "red")) fails :unfilled
 }
 
 test "a copy may have 4,000,000,000 bytes, and no more" {
   // The records of one file with a name of one letter take 100 bytes.
   extent = Extent { at: 0, size: 4_000_000_000 - 103, crc_before: 0, crc_after: 0 }
   file = File { path: "a", parts: [:shared(extent), :insert("license")] }
-  expect describe([file], details_of("Ann", "")).size == 4_000_000_000
-  expect describe([file], details_of("Anne", "")) fails :large
-  expect describe([file, file, file], details_of("Ann", "")) fails :large
+  expect describe(Frozen.of([file]), details_of("Ann", "")).size == 4_000_000_000
+  expect describe(Frozen.of([file]), details_of("Anne", "")) fails :large
+  expect describe(Frozen.of([file, file, file]), details_of("Ann", "")) fails :large
 }
 
 test "files are refused if no details could make a copy of them" {
   extent = Extent { at: 0, size: 4_000_000_000 - 100, crc_before: 0, crc_after: 0 }
-  check_possible([File { path: "a", parts: [:shared(extent), :insert("license")] }])
-  expect check_possible([File { path: "ab", parts: [:shared(extent)] }]) fails :large
+  check_possible(Frozen.of([File { path: "a", parts: [:shared(extent), :insert("license")] }]))
+  expect check_possible(Frozen.of([File { path: "ab", parts: [:shared(extent)] }])) fails :large
 
   inserts = List.filled_by(257, i => Part.insert("field-{i}"))
-  expect check_possible([File { path: "a", parts: inserts }]) fails :large
+  expect check_possible(Frozen.of([File { path: "a", parts: inserts }])) fails :large
 }

@@ -1,29 +1,28 @@
-// Works out the spans of a download from what was saved when it began. That takes time for each
+// Works out the outline of a download from what was saved when it began. That takes time for each
 // file, so the latest results are kept, and a buyer's connections all share one. A download never
 // changes, so they can't go stale.
 import lru
 import server/saved_state
-import ./copies
+import ./copies { Outline }
 import ./editions { Edition }
 import ./full_copy
-import ./layout { Layout }
 import ./packs { Pack }
 import ./state { database, Download, DownloadId, State }
 
 // All that's needed to serve a copy. The last three fields say which copy, and are only for proofs.
 pub type Description {
-  pub readonly layout: Layout,
+  pub readonly outline: Outline,
   pub readonly pack: Frozen<Pack>,
   pub readonly id: ProofOnly<DownloadId>,
   pub readonly download: ProofOnly<Download>,
   pub readonly edition: ProofOnly<Edition>,
 }
-  claim @layout.size == @download.size and @layout.crc == @download.crc
+  claim @outline.size == @download.size and @outline.crc == @download.crc
   claim @pack == @edition.pack
   claim every pack: [u8] {
     if @edition.suits(pack) {
-      @layout.suits(pack)
-        and @layout.in_full(pack) == full_copy.built(@edition.files, @download.details, pack)
+      @outline.suits(pack)
+        and @outline.in_full(pack) == full_copy.built(@edition.files, @download.details, pack)
     }
   }
 
@@ -75,7 +74,7 @@ pub fn of(id: DownloadId) -> Frozen<Description> {
   download = saved.download(id)
   edition = saved.editions.get(download.edition) else panic("editions are never removed")
   description = Frozen.of(describe(id, download, edition))
-  Descriptions.put(id, description, estimated_memory(download, edition))
+  Descriptions.put(id, description, description.outline.estimated_memory())
   description
 }
 
@@ -84,25 +83,19 @@ fn describe(id: DownloadId, download: Download, edition: Edition) -> Description
     result.id == id and identical(result.download, download) and identical(result.edition, edition)
   }
 
-  layout = copies.describe(edition.files, download.details)
+  outline = copies.describe(edition.files, download.details)
 
   // Only a build that lays out copies differently could cause this, and it mustn't serve the rest
   // of a download that another began.
-  if layout.size != download.size or layout.crc != download.crc {
+  if outline.size != download.size or outline.crc != download.crc {
     panic("a download isn't the file that it was when it began")
   }
 
   Description {
-    layout,
+    outline,
     pack: edition.pack,
     id: proof_only(id),
     download: proof_only(download),
     edition: proof_only(edition),
   }
-}
-
-// Each file has two ZIP records, and each part has a span.
-fn estimated_memory(download: Download, edition: Edition) -> Size {
-  edition.files.sum(file => 400 + 3 * file.path.size + 100 * file.parts.size)
-    + 100 * download.details.fields.size
 }

@@ -13,12 +13,12 @@ fn edition() -> Edition {
 fn download_for(license: Str) -> Download {
   var details = Details()
   details.add("license", copy license.bytes)
-  layout = copies.describe(edition().files, details)
-  Download { edition: ("aurora", 1), details, size: layout.size, crc: layout.crc }
+  outline = copies.describe(edition().files, details)
+  Download { edition: ("aurora", 1), details, size: outline.size, crc: outline.crc }
 }
 
 fn is_served(download: Download) -> Bool {
-  _ = tasks.isolated(() => describe(DownloadId("id"), download, edition()).layout.size) catch _ {
+  _ = tasks.isolated(() => describe(DownloadId("id"), download, edition()).outline.size) catch _ {
     return false
   }
 

@@ -3,6 +3,8 @@ import crc { crc32_of }
 import io
 import server/listener
 import server/saved_state
+import ./checksum
+import ./copies { Outline }
 import ./descriptions { Description }
 import ./layout { joined, Layout, Piece, totals_are_right }
 import ./packs
@@ -75,13 +77,13 @@ pub fn answer(
     :get(id, range) => {
       description = descriptions.of(id)
       var reader = packs.Reader(pack_folder, description.pack)
-      send(edit connection, range_header(description.layout, range, edit reader), edit sent)
-      send_bytes(edit connection, description.layout, range, edit reader, edit sent)
+      send(edit connection, range_header(description.outline, range, edit reader), edit sent)
+      send_range(edit connection, description.outline, range, edit reader, edit sent)
     }
     :crc(id, range) => {
       description = descriptions.of(id)
       var reader = packs.Reader(pack_folder, description.pack)
-      send(edit connection, range_header(description.layout, range, edit reader), edit sent)
+      send(edit connection, range_header(description.outline, range, edit reader), edit sent)
     }
   }
 }
@@ -129,28 +131,93 @@ spec fn is_intact(description: Description, folder: Path, pack: [u8]) -> Bool {
   description.edition.suits(pack) and io.holds(description.pack.path_in(folder).display(), pack)
 }
 
-// Whether the layout and the reader were given the true checksums of `pack`, and the reader's file
-// has agreed with `pack` at every read.
-spec fn both_suit(layout: Layout, reader: packs.Reader, pack: [u8]) -> Bool {
-  layout.suits(pack) and reader.suits(pack) and io.holds(reader.file.name, pack)
+// Whether the reader was given the true checksums of `pack`, and its file has agreed with `pack` at
+// every read.
+spec fn reads(reader: packs.Reader, pack: [u8]) -> Bool {
+  reader.suits(pack) and io.holds(reader.file.name, pack)
 }
 
 // Fails unless all of the range is inside the copy.
-fn range_header(layout: Layout, range: Range, edit reader: packs.Reader) -> Text {
-  claim (fails Rejection) == (range.offset + range.size > layout.size)
+fn range_header(outline: Outline, range: Range, edit reader: packs.Reader) -> Text {
+  claim (fails Rejection) == (range.offset + range.size > outline.size)
   claim reader.file.name == old reader.file.name
   claim every pack: [u8] {
-    if succeeds and both_suit(layout, old reader, pack) {
+    if succeeds and outline.suits(pack) and reads(old reader, pack) {
       reader.suits(pack)
-        and result == header(range.size, crc32_of(0, bytes_in(range, layout.in_full(pack))))
+        and result == header(range.size, crc32_of(0, bytes_in(range, outline.in_full(pack))))
+    }
+  } by {
+    layout.checksum_of_run(outline.in_full(pack), range.offset, range.size)
+  }
+
+  if range.size > outline.size - range.offset { fail Rejection.range }
+  crc_before = crc_up_to(outline, range.offset, edit reader)
+  crc_after = crc_up_to(outline, range.offset + range.size, edit reader)
+  header(range.size, checksum.of_suffix(crc_before, crc_after, range.size))
+}
+
+// Returns the CRC-32 of the copy's bytes before `end`. It reads one block of the pack at most.
+fn crc_up_to(outline: Outline, end: Size, edit reader: packs.Reader) -> u32 {
+  require end <= outline.size
+  claim reader.file.name == old reader.file.name
+  claim every pack: [u8] {
+    if succeeds and outline.suits(pack) and reads(old reader, pack) {
+      reader.suits(pack) and result == crc32_of(0, outline.in_full(pack)[..end])
     }
   }
 
-  if range.size > layout.size - range.offset { fail Rejection.range }
-  (from, to) = (range.offset, range.offset + range.size)
-  pack_crc_from = reader.crc_of_prefix(layout.pack_prefix_at(from))
-  pack_crc_to = reader.crc_of_prefix(layout.pack_prefix_at(to))
-  header(range.size, layout.crc_of_range(from, to, pack_crc_from, pack_crc_to))
+  if end == outline.size { return outline.crc }
+  (start, spans) = outline.stretch_at(end)
+  size = end - start.offset
+  pack_crc = reader.crc_of_prefix(spans.pack_prefix_at(size))
+  prove every pack: [u8] {
+    if outline.suits(pack) {
+      part = spans.in_full(pack)[..size]
+      crc32_of(0, outline.in_full(pack)[..end])
+        == checksum.carried(start.crc, size) ^ crc32_of(0, part)
+    }
+  } by {
+    spec whole = outline.in_full(pack)
+    prove whole[..end] == whole[..start.offset] + spans.in_full(pack)[..size]
+    checksum.checksum_of_join(whole[..start.offset], spans.in_full(pack)[..size])
+  }
+
+  checksum.combine(start.crc, spans.crc_up_to(size, pack_crc), size)
+}
+
+// Only one stretch of the range is laid out at a time.
+fn send_range(
+  edit connection: listener.Connection,
+  outline: Outline,
+  range: Range,
+  edit reader: packs.Reader,
+  edit sent: Sent,
+) fails listener.EndReason {
+  require range.offset + range.size <= outline.size
+
+  // A transfer that's cut short has sent only the right bytes.
+  claim every pack: [u8] {
+    if outline.suits(pack) and reads(old reader, pack) {
+      whole = old sent + bytes_in(range, outline.in_full(pack))
+      if succeeds { sent == whole } else { sent.is_prefix_of(whole) }
+    }
+  }
+
+  end = range.offset + range.size
+  var from: Size = range.offset
+  while from < end {
+    invariant range.offset <= from <= end and reader.file.name == old reader.file.name
+    invariant every pack: [u8] {
+      if outline.suits(pack) and reads(old reader, pack) {
+        reader.suits(pack) and sent == old sent + outline.in_full(pack)[range.offset..from]
+      }
+    }
+
+    (start, spans) = outline.stretch_at(from)
+    part = Range { offset: from - start.offset, size: min(start.offset + spans.size, end) - from }
+    send_bytes(edit connection, spans, part, edit reader, edit sent)
+    from += part.size
+  }
 }
 
 fn send_bytes(
@@ -161,12 +228,11 @@ fn send_bytes(
   edit sent: Sent,
 ) fails listener.EndReason {
   require range.offset + range.size <= layout.size
-
-  // A transfer that's cut short has sent only the right bytes.
+  claim reader.file.name == old reader.file.name
   claim every pack: [u8] {
-    if both_suit(layout, old reader, pack) {
+    if layout.suits(pack) and reads(old reader, pack) {
       whole = old sent + bytes_in(range, layout.in_full(pack))
-      if succeeds { sent == whole } else { sent.is_prefix_of(whole) }
+      if succeeds { sent == whole and reader.suits(pack) } else { sent.is_prefix_of(whole) }
     }
   }
 
@@ -181,7 +247,7 @@ fn send_bytes(
   while from < end {
     invariant range.offset <= from <= end and reader.file.name == old reader.file.name
     invariant every pack: [u8] {
-      if both_suit(layout, old reader, pack) {
+      if layout.suits(pack) and reads(old reader, pack) {
         reader.suits(pack)
           and end <= layout.in_full(pack).size
           and sent == old sent + layout.in_full(pack)[range.offset..from]

@@ -221,29 +221,9 @@ pub spec fn Layout.answers(self, offset: Size, pack: [u8], pack_crc: u32) -> Boo
   offset <= @size and pack_crc == crc32_of(0, run_of(pack, 0, @pack_prefix_at(offset)))
 }
 
-// Returns the CRC-32 of the bytes in `from..to`, without looking at those between its first span
-// and its last. Pass the checksums that `pack_prefix_at` asks for at each end.
-pub fn Layout.crc_of_range(
-  self,
-  from: Size,
-  to: Size,
-  pack_crc_from: u32,
-  pack_crc_to: u32,
-) -> u32 {
-  require from <= to <= @size
-  claim every pack: [u8] {
-    if @suits(pack) and @answers(from, pack, pack_crc_from) and @answers(to, pack, pack_crc_to) {
-      result == crc32_of(0, run_of(@in_full(pack), from, to - from))
-    }
-  } by {
-    totals_are_right(self, pack)
-    checksum_of_run(@in_full(pack), from, to - from)
-  }
-
-  checksum.of_suffix(@crc_up_to(from, pack_crc_from), @crc_up_to(to, pack_crc_to), to - from)
-}
-
-fn Layout.crc_up_to(self, end: Size, pack_crc: u32) -> u32 {
+// Returns the CRC-32 of the bytes before `end`, without looking at any but those in their last
+// span. Pass the checksum that `pack_prefix_at` asks for.
+pub fn Layout.crc_up_to(self, end: Size, pack_crc: u32) -> u32 {
   require end <= @size
   claim every pack: [u8] {
     if @suits(pack) and @answers(end, pack, pack_crc) {

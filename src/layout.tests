@@ -41,8 +41,9 @@ fn check_range(layout: Layout, pack: [u8], whole: [u8], from: Size, to: Size) {
     }
   }
 
-  pack_crcs = [from, to].map(offset => crc.crc32(0, pack[..layout.pack_prefix_at(offset)]))
-  sum = layout.crc_of_range(from, to, pack_crcs[0], pack_crcs[1])
+  crcs =
+    [from, to].map(end => layout.crc_up_to(end, crc.crc32(0, pack[..layout.pack_prefix_at(end)])))
+  sum = checksum.of_suffix(crcs[0], crcs[1], to - from)
   expect joined == whole[from..to]
   expect sum == crc.crc32(0, joined)
 }

@@ -103,6 +103,27 @@ test "a range can span several blocks and windows" {
   })
 }
 
+test "a range can span several stretches, and a file can too" {
+  with_server(() => {
+    // The files before and after the long one take two stretches each, and it takes three.
+    var lines = "", files = List<(Text, List<u8>)>()
+    for i in 0..201 {
+      repeats = if i == 100 { 300 } else { 1 }
+      lines.add("FILE {i}\n" + "{data("{i} for ")}INSERT license\n".repeat(repeats))
+      files.push(("{i}", concat(["{i} for Ann".repeat(repeats)])))
+    }
+
+    expect manage("PUBLISH aurora\n{lines}END\n") == "OK 1"
+    expect set_details("ann", "Ann", "red") == "OK"
+    expected = plain.zip_of(files)
+    id = begin("ann", expected)
+    check_range("ann", id, expected, 0, expected.size)
+    for from in 0..expected.size by 997 {
+      check_range("ann", id, expected, from, min(from + 2_000, expected.size))
+    }
+  })
+}
+
 test "a query needs a download's id, and a range inside it" {
   with_server(() => {
     (id, expected) = begin_for_ann()

@@ -99,9 +99,9 @@ fn read_edition(edit connection: listener.Connection, pack_folder: Path) -> Edit
     }
   }
 
-  files = draft.finish()
+  files = Frozen.of(draft.finish())
   copies.check_possible(files)
-  Edition { pack: Frozen.of(writer.finish()), files: Frozen.of(files) }
+  Edition { pack: Frozen.of(writer.finish()), files }
 }
 
 // Passes the connection's next `size` bytes to the pack, and returns where they are.

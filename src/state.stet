@@ -149,13 +149,13 @@ pub fn State.begin(edit self, buyer: Name, bundle: Name, new_id: DownloadId) -> 
     if latest.edition == key and latest.details == purchase.details { return id }
   }
 
-  layout = @editions.read(key, edition => copies.describe(edition.files, purchase.details))
+  outline = @editions.read(key, edition => copies.describe(edition.files, purchase.details))
     else fail Rejection.missing
   download = Download {
     edition: key,
     details: purchase.details,
-    size: layout.size,
-    crc: layout.crc,
+    size: outline.size,
+    crc: outline.crc,
   }
 
   @downloads.insert(new_id, download)

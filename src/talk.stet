@@ -14,7 +14,7 @@ import ./rejection { Rejection }
 
 pub const options: listener.Options = listener.Options {
   shutdown_timeout: 4s,
-  memory_per_connection: 512 << 10,  // A window of a range, its pieces, and a block of the pack.
+  memory_per_connection: 512 << 10,  // A copy's outline, a window of it, and a block of the pack.
 }
 
 // What all connections have in common.

@@ -13,8 +13,8 @@ const midnight: u16 = 0
 const first_of_1980: u16 = 0x0021         // The earliest date that ZIP has.
 const plain_file_mode: u32 = 0x81a4_0000  // A regular file, rw-r--r--.
 
-// One file in the archive. `offset` is where its local header begins.
-pub data Entry { path: FilePath, size: u32, crc: u32, offset: u32 }
+// One file in the archive.
+pub data Entry { path: FilePath, size: u32, crc: u32 }
 
 // Comes just before a file's contents.
 pub fn local_header(entry: Entry) -> List<u8> {
@@ -27,9 +27,10 @@ pub fn local_header(entry: Entry) -> List<u8> {
   record
 }
 
-// A file's row in the central directory, which is the archive's table of offsets.
-pub fn directory_record(entry: Entry) -> List<u8> {
-  claim result == format.directory_record(entry.path, entry.size, entry.crc, entry.offset)
+// A file's row in the central directory, which is the archive's table of offsets. `offset` is
+// where the file's local header begins.
+pub fn directory_record(entry: Entry, offset: u32) -> List<u8> {
+  claim result == format.directory_record(entry.path, entry.size, entry.crc, offset)
 
   var record = List<u8>()
   record.put_le32(0x0201_4b50)
@@ -39,7 +40,7 @@ pub fn directory_record(entry: Entry) -> List<u8> {
   record.put_le16(0)  // the disk that it starts on
   record.put_le16(0)  // its internal attributes
   record.put_le32(plain_file_mode)
-  record.put_le32(entry.offset)
+  record.put_le32(offset)
   record.extend(entry.path)
   record
 }

@@ -7,12 +7,13 @@ from support.harness import Client, Marketplace, Server
 # The cache, the description that's being made, and what the allocator holds on to.
 MAX_GROWTH = 190_000_000
 
-# Each has enough downloads that keeping all of their descriptions would take over 250 MB.
+# The last kind has the largest descriptions there are, and keeping them all would take over 250 MB.
 bundles = {
     "long-paths": ({f"{i:0255}": ["license"] for i in range(20_000)}, b"", 24),
     "short-paths": ({f"{i}": [] for i in range(20_000)}, b"", 70),
     "many-parts": ({"a": [b"x", "license"] * 50_000}, b"", 70),
     "long-license": ({"a": ["license"]}, bytes(1_000_000), 300),
+    "many-files-of-many-parts": ({f"{i:0255}": [b""] * 256 for i in range(390)}, b"", 800),
 }
 
 for name, (files, license, count) in bundles.items():

@@ -37,7 +37,7 @@ spec fn built(spans: [PlacedSpan], count: Int, pack: [u8]) -> [u8] {
   built(spans, count - 1, pack) + spans[count - 1].span.bytes(pack)
 }
 
-proof fn checksum_of_run(bytes: [u8], at: Int, size: Int) {
+pub proof fn checksum_of_run(bytes: [u8], at: Int, size: Int) {
   claim if 0 <= at <= at + size <= bytes.size {
     crc32_of(0, run_of(bytes, at, size))
       == carried(crc32_of(0, run_of(bytes, 0, at)), size) ^ crc32_of(0, run_of(bytes, 0, at + size))
