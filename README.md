@@ -65,7 +65,8 @@ If the disk fails after `GET` has said `OK`, the connection is reset.
 
 ## What's proved
 "The copy" here is the ZIP file built in full, which src/full_copy.stet defines.
-- **Publishing.** The bytes that follow each `DATA` line are written to the edition's pack, in order, and every checksum that's saved with the edition is the true one for what was written.
+- **Publishing.** Each `FILE` line starts a file, and each `DATA` or `INSERT` line adds its part to the end of the latest one. The bytes that follow each `DATA` line are written to the edition's pack, in order, and every checksum that's saved with the edition is the true one for what was written.
+- **Details.** `DETAILS` saves just the fields that were given, each with the bytes that were read for it.
 - **Beginning.** `BEGIN` gives a download that has the details which were last set for this buyer and bundle, and the edition that was published last. Its id is the buyer's own last one, or else a new one made of at least 16 random bytes. The size and the CRC that `BEGIN` and `STAT` give are the copy's.
 - **Ranges and checksums.** `GET` sends the range's size and CRC-32, exactly that range of the copy, and nothing else. `CRC` sends the same size and CRC-32. If a transfer is cut short, what it did send is right. It's the copy of the download that was asked for, whether or not its description was cached. A range that goes past the end is refused.
 - **Offsets.** The offset at the end of a copy leads to its directory, and each file's offset in the directory leads to that file's own header and contents.
@@ -75,8 +76,7 @@ If the disk fails after `GET` has said `OK`, the connection is reset.
 
 **Where the proofs stop.**
 - They suppose that the store gives back what was saved, and that a pack's file still holds what was written to it. Rows that an earlier build saved are taken to be right too.
-- They begin with a request that has been parsed, and end where bytes are handed to the connection or the file. They share the code that spells an `OK` line and a pack's path, so those are only tested.
-- They don't cover which file a part is added to, or the reading of a buyer's fields.
+- They begin with a request that has been parsed, and end where bytes are handed to the connection or the file. The spelling of an `OK` line is only tested, and so is that a pack is read from the path that it was written to.
 - They're about one build. They don't show that two builds serve the same copy, since an edit could change both the code and src/full_copy.stet.
 - They don't show that a valid request succeeds, and say nothing of timing.
 

@@ -34,6 +34,14 @@ pub fn Details.check_room(self, name: Name, size: Int) {
 }
 
 pub fn Details.add(edit self, name: Name, take value: List<u8>) {
+  claim if succeeds {
+    not (old @fields).has(name) and @fields.get(name)?.value == old value
+  }
+
+  claim every other: Name {
+    other == name or @fields.get(other) == (old @fields).get(other)
+  }
+
   @check_room(name, value.size)
   @fields[name] = Frozen.of(value)
 }

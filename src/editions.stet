@@ -54,6 +54,8 @@ pub type Draft {
 pub fn Draft.new() -> Draft { Draft {} }
 
 pub fn Draft.add_file(edit self, path: FilePath) {
+  claim if succeeds { @files == old @files + [File { path, parts: [] }] }
+
   if @files.size >= max_files { fail Rejection.large }
   if not @paths.add(path) { fail Rejection.duplicate }
   @files.push(File { path, parts: [] })
@@ -61,6 +63,14 @@ pub fn Draft.add_file(edit self, path: FilePath) {
 
 // Adds a part to the end of the latest file.
 pub fn Draft.add_part(edit self, take part: Part) {
+  claim if succeeds {
+    latest = (old @files).size - 1
+    @files.size == latest + 1
+      and @files[..latest] == (old @files)[..latest]
+      and @files[latest].path == (old @files)[latest].path
+      and @files[latest].parts == (old @files)[latest].parts + [old part]
+  }
+
   if @files.is_empty() { fail Rejection.bad }
   if @part_count >= max_parts { fail Rejection.large }
   @files[@files.size - 1].parts.push(part)
@@ -69,6 +79,8 @@ pub fn Draft.add_part(edit self, take part: Part) {
 
 // Fails if there are no files, or if one has the name of another's folder.
 pub fn Draft.finish(take self) -> List<File> {
+  claim if succeeds { result == (old self).files }
+
   if @files.is_empty() { fail Rejection.bad }
   for file in @files {
     for at, byte in file.path.bytes {

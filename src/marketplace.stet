@@ -81,6 +81,28 @@ fn read_edition(edit connection: listener.Connection, pack_folder: Path) -> Edit
     any packs.Writer.finish(finished) returned _ { result.suits(finished.added) }
   }
 
+  // Each line before END adds the file or the part that it gives, and the edition has just those.
+  claim before Draft.add_file(_, path) {
+    last protocol.parse_bundle_line returned line and line == :file(path)
+  }
+
+  claim before read_shared_bytes(_, size, _) {
+    last protocol.parse_bundle_line returned line and line == :bytes(size)
+  }
+
+  claim before Draft.add_part(_, part) {
+    last protocol.parse_bundle_line returned line and match part {
+      :insert(field) => line == :insert(field)
+      :shared(extent) => line is :bytes(_) and last read_shared_bytes returned extent
+    }
+  }
+
+  claim if succeeds {
+    Draft.add_file.calls.size + Draft.add_part.calls.size + 1
+        == protocol.parse_bundle_line.calls.size
+      and any Draft.finish returned files { result.files.value == files }
+  }
+
   var draft = Draft(), writer = packs.Writer(pack_folder)
   loop {
     invariant files_suit(draft.files, writer.added)
@@ -122,6 +144,18 @@ fn read_shared_bytes(
 }
 
 fn read_details(edit connection: listener.Connection) -> Details {
+  // Each line before END adds a field, whose value is the bytes that were read for it.
+  claim before Details.add(_, name, value) {
+    last protocol.parse_details_line returned line
+      and line == :field(name, value.size)
+      and last listener.Connection.read_exact returned value
+  }
+
+  claim if succeeds {
+    result.fields.size + 1 == protocol.parse_details_line.calls.size
+      and every Details.add(_, name, value) returned _ { result.fields.get(name)?.value == value }
+  }
+
   var details = Details()
   loop {
     match protocol.parse_details_line(connection.read_line(protocol.max_line_size)) {
