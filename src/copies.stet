@@ -163,6 +163,8 @@ fn Outline.add_parts(edit self, index: Size, max_spans: Size) fails Rejection {
   var from: Size = 0
   while from < count {
     invariant from <= count and @is_of_same_copy(old self)
+
+    // The stretches so far join into the file's first parts.
     invariant every pack: [u8] {
       @in_full(pack)
         == (old self).in_full(pack) + full_copy.contents(parts, from, @values.details, pack)
@@ -198,7 +200,6 @@ fn Outline.add_directory(edit self, directory: [Stretch]) fails Rejection {
 
   offset = @size
   for index, stretch in directory {
-    invariant @is_of_same_copy(old self)
     invariant every pack: [u8] {
       @in_full(pack)
         == (old self).in_full(pack) + joined(directory, index, @files.value, @values.details, pack)

@@ -178,7 +178,6 @@ fn crc_up_to(outline: Outline, end: Size, edit reader: packs.Reader) -> u32 {
     }
   } by {
     spec whole = outline.in_full(pack)
-    prove whole[..end] == whole[..start.offset] + spans.in_full(pack)[..size]
     checksum.checksum_of_join(whole[..start.offset], spans.in_full(pack)[..size])
   }
 

@@ -161,8 +161,6 @@ pub fn Layout.pieces(self, from: Size, to: Size) -> List<Piece> {
 
   var pieces = List<Piece>(), at: Size = from
   while at < to {
-    invariant from <= at <= to
-
     // The pieces so far join into the part of the range that's done.
     invariant every pack: [u8] {
       if @suits(pack) {

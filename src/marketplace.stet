@@ -112,6 +112,8 @@ fn read_edition(edit connection: listener.Connection, pack_folder: Path) -> Edit
       :bytes(size) => {
         spec before = writer.added
         extent = read_shared_bytes(edit connection, size, edit writer)
+
+        // The pack only grew, so the earlier parts' checksums are still true.
         proof editions.files_still_suit(draft.files, before, writer.added)
         draft.add_part(:shared(extent))
         read_end_of_bytes(edit connection)
