@@ -1,7 +1,9 @@
 # Notes
 
 ## Open questions
-- **May a download ever end?** The spec says that buyers resume days later, and gives no deadline. So a download never expires and can't be revoked, and every edition of a bundle is kept.
+- **May a download ever end?** The spec says that buyers resume days later, and gives no deadline. So a download never expires and can't be revoked, and every edition of a bundle is kept. A refunded buyer, or anyone an id has leaked to, can fetch that copy for good. Each download also keeps its details in memory, so the store only grows, and once it's full the marketplace's commands are refused. Ending a download would need a new command, and an exception to rule 4.
+- **Who makes a buyer's text safe?** A value is inserted exactly as given, so a license holder named `*/ evil(); /*` breaks out of a comment in their own copy. Escaping is left to the marketplace. The alternative is for each `INSERT` to name an escape.
+- **Should paths that only clash on Windows or macOS be refused?** `README` and `readme` are accepted together, and so is a name that ends in a dot or a space, though such a system can't keep them apart. Refusing them would also refuse bundles that unpack on Linux.
 - **What format is a bundle?** The spec only asks for a table of offsets and CRCs. A copy is a ZIP file without compression, so that buyers can open it with what they have.
 - **When has a download begun?** When the marketplace asks for its id, which may be before the buyer fetches a byte.
 
@@ -16,8 +18,8 @@
 ## Other rules
 - `BEGIN` returns the buyer's last download again if it has the same edition and details, so it's safe to retry. A repeated `PUBLISH` adds another edition.
 - Details may be set before their bundle is published, and fields that it doesn't insert are ignored.
-- A field's value is inserted exactly as given. Escaping it for CSS or HTML is up to the marketplace.
 - An edition needs at least one file, and is refused if no details could make a copy of it within the limits.
 - Files appear in the order that they were published, dated 1980-01-01, with the mode rw-r--r--.
 - A range may be empty. One that goes past the end is refused, and not shortened.
+- A connection that's silent for 60 seconds, or reads nothing for that long, is closed with no message.
 - At startup, unfinished uploads are removed. A pack that no edition uses is logged and kept, since another copy of the store may need it. A crash or a disk failure while an edition is being saved can leave one, which the owner may remove by hand.

@@ -7,7 +7,7 @@ A TCP server for a theme marketplace. Each buyer gets a ZIP file with their own 
     stet build
     TOKENS=shop:a-long-random-secret tmp/main --listen 127.0.0.1:9000 --data data
 
-`TOKENS` holds the marketplace's tokens, as comma-separated `name:token` pairs. There's no TLS, so put a proxy in front of it on a network that you don't trust. A backup needs all of the data folder, including `packs/`.
+`TOKENS` holds the marketplace's tokens, as comma-separated `name:token` pairs. There's no TLS, so put a proxy in front of it on a network that you don't trust. A backup needs all of the data folder, including `packs/`. After the first start, set `DATA_THERE=1`, and the server refuses to start if its store is missing.
 
 This publishes a bundle, personalizes it, and fetches the copy in two ranges. Run it in bash:
 
@@ -25,7 +25,7 @@ This publishes a bundle, personalizes it, and fetches the copy in two ranges. Ru
     unzip -p aurora.zip site.css    # a { color: teal }
 
 ## The protocol
-A request is a line of words with one space between them, ending in LF or CR LF. Numbers are decimal, and a CRC is 8 hex digits. Requests may be pipelined.
+A request is a line of words with one space between them, ending in LF or CR LF. Numbers are decimal, and a CRC is 8 hex digits. Requests may be pipelined, as long as the client reads replies while it sends.
 
 **Buyers** need only a download's id, which the marketplace hands them.
 
@@ -93,7 +93,7 @@ The tests in src/ cover parsing, the limits, that valid requests are accepted, r
 | downloads.py | Copies against Python's ZIP reader and CRC, the disk that they use, and a damaged pack |
 | resume.py | That downloads resume, byte for byte, from the data folders in test/earlier_builds/ |
 | privacy.py | That ids vary in every bit, that the data folder is private to the server's user, and that the log has no id, token or license text |
-| cache_memory.py | That the cache's real memory stays near its estimate |
+| cache_memory.py | That the cache's real memory isn't much more than its estimate |
 | cost_per_buyer.py | That a transfer takes under 512 KB, and that ranges stay cheap while 50 buyers take turns |
 | many_buyers.py | That 150 buyers can download a bundle of 20,000 files at once from a server with 512 MB |
 | largest.py | A copy that's at every limit, and the memory that serving it takes |

@@ -7,7 +7,7 @@ import ./rejection { Rejection }
 pub const max_files = 20_000
 const max_parts = 100_000
 
-// A file's name inside a copy. Unpacking it can't write outside the buyer's chosen folder.
+// A file's name inside a copy. It has no root, drive or `..` to lead out of the buyer's folder.
 pub type FilePath = Text where 1 <= it.size <= 255 and is_relative_path(it)
 
 fn is_relative_path(text: Str) -> Bool {
