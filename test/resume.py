@@ -7,11 +7,13 @@ fails, the change would break downloads that have begun, so mend the code and ke
 import shutil
 import tarfile
 import zlib
+from contextlib import contextmanager
 from pathlib import Path
 
 from support.harness import Client, Marketplace, Server
 
-archives = sorted((Path(__file__).parent / "earlier_builds").glob("*.tar.gz"))
+earlier_builds = Path(__file__).parent / "earlier_builds"
+archives = sorted(earlier_builds.glob("*.tar.gz"))
 assert archives
 
 
@@ -23,26 +25,43 @@ def check_resumes(download, copy):
         assert copy[:have] + client.get(download, have, size - have) == copy
 
 
-for path in archives:
+@contextmanager
+def unpacked(path):
+    """Puts an archive's data folder in place, and gives its copies."""
     with tarfile.open(path) as archive:
         archive.extractall()
-    copies = {file.name: file.read_bytes() for file in Path("copies").iterdir()}
-    assert len(copies) >= 4
-
-    with Server():
-        for download, copy in copies.items():
-            check_resumes(download, copy)
-
-        # The purchases were kept too, so BEGIN finds the download that she already has.
-        shop = Marketplace()
-        assert shop.begin("zoe", "aurora")[0] in copies
-        shop.publish("aurora", {"LICENSE": ["license"]})
-        assert shop.begin("zoe", "aurora")[0] not in copies
-
-    # They still resume once this build has written to the folder.
-    with Server():
-        for download, copy in copies.items():
-            check_resumes(download, copy)
-
+    yield {file.name: file.read_bytes() for file in Path("copies").iterdir()}
     shutil.rmtree("data")
     shutil.rmtree("copies")
+
+
+for path in archives:
+    with unpacked(path) as copies:
+        assert len(copies) >= 4
+
+        with Server():
+            for download, copy in copies.items():
+                check_resumes(download, copy)
+
+            # The purchases were kept too, so BEGIN finds the download that she already has.
+            shop = Marketplace()
+            assert shop.begin("zoe", "aurora")[0] in copies
+            shop.publish("aurora", {"LICENSE": ["license"]})
+            assert shop.begin("zoe", "aurora")[0] not in copies
+
+        # They still resume once this build has written to the folder.
+        with Server():
+            for download, copy in copies.items():
+                check_resumes(download, copy)
+
+# This one also has the bundle `old`, whose files are LICENSE, license and `notes.`.
+with unpacked(earlier_builds / "2027-01-09-clashing-paths.tar.gz") as copies, Server():
+    shop = Marketplace()
+    download, size, crc = shop.begin("ann", "old")
+    assert (size, crc) == (297, 0x77C5A6D9)
+    assert Client().get(download, 0, size) == copies[download]
+
+    shop.set_details("bob", "old", {"license": b"Robert"})
+    download, size, crc = shop.begin("bob", "old")
+    assert (size, crc) == (300, 0x1499F27E)
+    assert zlib.crc32(Client().get(download, 0, size)) == crc
