@@ -457,6 +457,40 @@ test "a bundle that's malformed, too large or unsafe to unpack is rejected" {
   })
 }
 
+// Publishes the bundle `t`, each of whose files holds one byte.
+fn publish_paths(paths: [Text]) -> Text {
+  manage("PUBLISH t\n{paths.map(path => "FILE {path}\n{data("x")}").join("")}END\n")
+}
+
+test "a bundle is refused if unpacking it on Windows or macOS would lose a file" {
+  with_server(() => {
+    for (first, second) in [
+      ("LICENSE", "license"),
+      ("\u{e9}.css", "E\u{301}.CSS"),
+      ("straße", "STRASSE"),
+      ("Docs", "docs/a"),
+      ("docs/a", "Docs"),
+    ] {
+      expect publish_paths([first, second]) == "ERR duplicate"
+    }
+
+    for path in ["notes.", "a /b", ".. /x"] { expect publish_paths([path]) == "ERR bad" }
+    expect pack_count() == 0
+  })
+}
+
+test "paths that lose no file are accepted, and go into the copy exactly as given" {
+  with_server(() => {
+    paths: List<Text> = ["Css/a", "css/b", ".htaccess", "e.txt", "e\u{301}.txt", " a b"]
+    expect publish_paths(paths) == "OK 1"
+    expect manage("DETAILS ann t\nEND\n") == "OK"
+    reply = manage("BEGIN ann t\n")
+    id = reply.words().get(1) else panic("the reply has no id")
+    expect reply == "OK {id} 554 7d1593f7"
+    check_range("ann", id, plain.zip_of(paths.map(path => (copy path, copy "x".bytes))), 0, 554)
+  })
+}
+
 test "the marketplace sets a buyer's details" {
   with_server(() => {
     expect manage("DETAILS ann aurora\n{field("license", "Ann\nEND\n")}END\n") == "OK"

@@ -65,3 +65,9 @@ with unpacked(earlier_builds / "2027-01-09-clashing-paths.tar.gz") as copies, Se
     download, size, crc = shop.begin("bob", "old")
     assert (size, crc) == (300, 0x1499F27E)
     assert zlib.crc32(Client().get(download, 0, size)) == crc
+
+    shop.write("PUBLISH old\nFILE LICENSE\nINSERT license\nFILE license")
+    shop.write("DATA 3", b"MIT")
+    shop.write("FILE notes.")
+    shop.write("DATA 1", b"x")
+    assert shop.ask("END") == ["ERR", "duplicate"]
