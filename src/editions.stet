@@ -1,4 +1,5 @@
 // An edition is one version of a bundle: its files, and where a buyer's details go in them.
+import unicode
 import ./details { Name }
 import ./layout { Extent }
 import ./packs { Pack }
@@ -44,6 +45,35 @@ pub proof fn files_still_suit(files: [File], pack: [u8], longer: [u8]) {
   claim files_suit(files, longer)
 }
 
+// Two paths clash if they have the same key, which is Unicode's canonical caseless match. No other
+// character's key has a `/`, so a folder's key is the start of the key of each path inside it.
+fn key_of(path: Str) -> Text { unicode.nfd(unicode.fold_full(unicode.nfd(path))) }
+
+// Whether a system that ignores case and Unicode form can keep every one of these files.
+pub spec fn none_clash(files: [File]) -> Bool {
+  every i, file in files {
+    every j, other in files {
+      (i == j or key_of(file.path) != key_of(other.path))
+        and not is_folder_of(key_of(file.path), key_of(other.path))
+    }
+  }
+}
+
+spec fn is_folder_of(folder: [u8], path: [u8]) -> Bool {
+  folder.size < path.size and path[folder.size] == '/' and path[..folder.size] == folder
+}
+
+// Whether Windows, which drops a dot or a space from the end of a name, keeps each path as it is.
+pub spec fn none_are_trimmed(files: [File]) -> Bool {
+  every file in files { not is_trimmed(file.path) }
+}
+
+spec fn is_trimmed(path: [u8]) -> Bool {
+  any at, byte in path {
+    byte is '.' | ' ' and (at + 1 == path.size or path[at + 1] == '/')
+  }
+}
+
 // An edition's files, as they arrive.
 pub type Draft {
   pub readonly files: List<File> = [],
@@ -80,6 +110,7 @@ pub fn Draft.add_part(edit self, take part: Part) {
 // Fails if there are no files, or if one has the name of another's folder.
 pub fn Draft.finish(take self) -> List<File> {
   claim if succeeds { result == (old self).files }
+  claim if succeeds { none_clash(result) and none_are_trimmed(result) }
 
   if @files.is_empty() { fail Rejection.bad }
   for file in @files {
