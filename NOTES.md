@@ -3,7 +3,6 @@
 ## Open questions
 - **May a download ever end?** The spec says that buyers resume days later, and gives no deadline. So a download never expires and can't be revoked, and every edition of a bundle is kept. A refunded buyer, or anyone an id has leaked to, can fetch that copy for good. Each download also keeps its details in memory, so the store only grows, and once it's full the marketplace's commands are refused. Ending a download would need a new command, and an exception to rule 4.
 - **Who makes a buyer's text safe?** A value is inserted exactly as given, so a license holder named `*/ evil(); /*` breaks out of a comment in their own copy. Escaping is left to the marketplace. The alternative is for each `INSERT` to name an escape.
-- **Should paths that only clash on Windows or macOS be refused?** `README` and `readme` are accepted together, and so is a name that ends in a dot or a space, though such a system can't keep them apart. Refusing them would also refuse bundles that unpack on Linux.
 - **What format is a bundle?** The spec only asks for a table of offsets and CRCs. A copy is a ZIP file without compression, so that buyers can open it with what they have.
 - **When has a download begun?** When the marketplace asks for its id, which may be before the buyer fetches a byte.
 
@@ -14,6 +13,7 @@
 4. Once my download has begun it never changes, even if my details change, the bundle is published again or the server is restarted or upgraded.
 5. My copy is never stored or built in full.
 6. Only the marketplace can change bundles and details, and only someone with my download's id can read my copy.
+7. No newly published edition has a file that clashes with another file or a folder.
 
 ## Other rules
 - `BEGIN` returns the buyer's last download again if it has the same edition and details, so it's safe to retry. A repeated `PUBLISH` adds another edition.

@@ -46,7 +46,9 @@ A request is a line of words with one space between them, ending in LF or CR LF.
 
 After `PUBLISH`, `FILE path` starts each file. Its contents are the parts that follow it: `DATA size` for bytes that everyone gets, and `INSERT field` for one of the buyer's fields. After `DETAILS`, `FIELD name size` gives each field. `DATA` and `FIELD` lines are followed by that many raw bytes, and then a line ending.
 
-A name has 1 to 64 ASCII letters, digits, `-`, `_` and `.`. A path is relative, uses `/`, and has up to 255 bytes of UTF-8. It can't have an ASCII control character, `\` or `:`, or a part that's empty, `.` or `..`.
+A name has 1 to 64 ASCII letters, digits, `-`, `_` and `.`. A path is relative, uses `/`, and has up to 255 bytes of UTF-8. It can't have an ASCII control character, `\` or `:`, or a part that's empty or ends in a dot or a space.
+
+Windows and macOS can't keep apart two paths that *clash*, which means that they differ only by case or Unicode form (Unicode's canonical caseless match). So no file may clash with another file, or with another's folder. Folders may clash with each other, and each path goes into the copy exactly as given. Editions that were published before these rules keep their paths. Other names that a system won't take, such as `CON` or `a?b`, are accepted, and are the marketplace's concern.
 
 An error is `ERR word`, and **closes the connection**:
 
@@ -55,7 +57,7 @@ An error is `ERR word`, and **closes the connection**:
 | `bad` | The request is malformed |
 | `denied` | The token is wrong, or the command needs one |
 | `missing` | There's no such bundle, purchase or download |
-| `duplicate` | A field or a path is given twice, or a file has a folder's name |
+| `duplicate` | A field is given twice, or a file clashes with another file or a folder |
 | `unfilled` | The bundle inserts a field that the buyer's details lack |
 | `range` | The range goes past the end of the copy |
 | `large` | It's over a limit: 4,000,000,000 bytes in a copy, 20,000 files and 100,000 parts in an edition, 256 fields and 1 MiB in a buyer's details, or 1,024 bytes in a line |
@@ -66,6 +68,7 @@ If the disk fails after `GET` has said `OK`, the connection is reset.
 ## What's proved
 "The copy" here is the ZIP file built in full, which src/full_copy.stet defines.
 - **Publishing.** Each `FILE` line starts a file, and each `DATA` or `INSERT` line adds its part to the end of the latest one. The bytes that follow each `DATA` line are written to the edition's pack, in order, and every checksum that's saved with the edition is the true one for what was written.
+- **Paths.** No newly published edition has a file that clashes with another file or a folder, or a path with a part that ends in a dot or a space. The proof compares whole paths by the same key as the code, so it's only tested that this key is Unicode's canonical caseless match, and that nothing else is refused.
 - **Details.** `DETAILS` saves just the fields that were given, each with the bytes that were read for it.
 - **Beginning.** `BEGIN` gives a download that has the details which were last set for this buyer and bundle, and the edition that was published last. Its id is the buyer's own last one, or else a new one made of at least 16 random bytes. The size and the CRC that `BEGIN` and `STAT` give are the copy's.
 - **Ranges and checksums.** `GET` sends the range's size and CRC-32, exactly that range of the copy, and nothing else. `CRC` sends the same size and CRC-32. If a transfer is cut short, what it did send is right. It's the copy of the download that was asked for, whether or not its description was cached. A range that goes past the end is refused.
@@ -91,7 +94,8 @@ The tests in src/ cover parsing, the limits, that valid requests are accepted, r
 | Script | What it checks |
 |-|-|
 | downloads.py | Copies against Python's ZIP reader and CRC, the disk that they use, and a damaged pack |
-| resume.py | That downloads resume, byte for byte, from the data folders in test/earlier_builds/ |
+| resume.py | That downloads resume, byte for byte, from the data folders in test/earlier_builds/, and that an old edition whose paths clash is still served |
+| clashing_paths.py | Which bundles are refused, against a folder that ignores case and Unicode form by Python's tables |
 | privacy.py | That ids vary in every bit, that the data folder is private to the server's user, and that the log has no id, token or license text |
 | cache_memory.py | That the cache's real memory isn't much more than its estimate |
 | cost_per_buyer.py | That a transfer takes under 512 KB, and that ranges stay cheap while 50 buyers take turns |

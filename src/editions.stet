@@ -9,6 +9,7 @@ pub const max_files = 20_000
 const max_parts = 100_000
 
 // A file's name inside a copy. It has no root, drive or `..` to lead out of the buyer's folder.
+// Saved editions have to fit this, so the rules for new ones alone are in `Draft`.
 pub type FilePath = Text where 1 <= it.size <= 255 and is_relative_path(it)
 
 fn is_relative_path(text: Str) -> Bool {
@@ -45,17 +46,23 @@ pub proof fn files_still_suit(files: [File], pack: [u8], longer: [u8]) {
   claim files_suit(files, longer)
 }
 
+// Whether a buyer can unpack these files on Windows or macOS, and lose none of them.
+pub spec fn unpacks_whole(files: [File]) -> Bool { none_clash(files) and none_are_trimmed(files) }
+
 // Two paths clash if they have the same key, which is Unicode's canonical caseless match. No other
 // character's key has a `/`, so a folder's key is the start of the key of each path inside it.
 fn key_of(path: Str) -> Text { unicode.nfd(unicode.fold_full(unicode.nfd(path))) }
 
 // Whether a system that ignores case and Unicode form can keep every one of these files.
-pub spec fn none_clash(files: [File]) -> Bool {
+spec fn none_clash(files: [File]) -> Bool {
+  keys_differ(files) and every file in files {
+    every other in files { not is_folder_of(key_of(file.path), key_of(other.path)) }
+  }
+}
+
+spec fn keys_differ(files: [File]) -> Bool {
   every i, file in files {
-    every j, other in files {
-      (i == j or key_of(file.path) != key_of(other.path))
-        and not is_folder_of(key_of(file.path), key_of(other.path))
-    }
+    every j, other in files { i == j or key_of(file.path) != key_of(other.path) }
   }
 }
 
@@ -64,7 +71,7 @@ spec fn is_folder_of(folder: [u8], path: [u8]) -> Bool {
 }
 
 // Whether Windows, which drops a dot or a space from the end of a name, keeps each path as it is.
-pub spec fn none_are_trimmed(files: [File]) -> Bool {
+spec fn none_are_trimmed(files: [File]) -> Bool {
   every file in files { not is_trimmed(file.path) }
 }
 
@@ -77,9 +84,11 @@ spec fn is_trimmed(path: [u8]) -> Bool {
 // An edition's files, as they arrive.
 pub type Draft {
   pub readonly files: List<File> = [],
-  paths: Set<Text> = Set(),
+  keys: Set<Text> = Set(),
   part_count: Size = 0,
 }
+  claim every file in @files { @keys.has(key_of(file.path)) }
+  claim keys_differ(@files) and none_are_trimmed(@files)
 
 pub fn Draft.new() -> Draft { Draft {} }
 
@@ -87,8 +96,15 @@ pub fn Draft.add_file(edit self, path: FilePath) {
   claim if succeeds { @files == old @files + [File { path, parts: [] }] }
 
   if @files.size >= max_files { fail Rejection.large }
-  if not @paths.add(path) { fail Rejection.duplicate }
+  if has_trimmed_part(path) { fail Rejection.bad }
+  if not @keys.add(key_of(path)) { fail Rejection.duplicate }
   @files.push(File { path, parts: [] })
+}
+
+fn has_trimmed_part(path: Str) -> Bool {
+  claim result == is_trimmed(path)
+
+  path.ends_with(".") or path.ends_with(" ") or path.contains("./") or path.contains(" /")
 }
 
 // Adds a part to the end of the latest file.
@@ -107,17 +123,24 @@ pub fn Draft.add_part(edit self, take part: Part) {
   @part_count += 1
 }
 
-// Fails if there are no files, or if one has the name of another's folder.
+// Fails if there are no files, or if one clashes with another's folder.
 pub fn Draft.finish(take self) -> List<File> {
   claim if succeeds { result == (old self).files }
-  claim if succeeds { none_clash(result) and none_are_trimmed(result) }
+  claim if succeeds { unpacks_whole(result) }
 
   if @files.is_empty() { fail Rejection.bad }
-  for file in @files {
-    for at, byte in file.path.bytes {
-      if byte == '/' and @paths.has(file.path[..at]) { fail Rejection.duplicate }
-    }
+  if @keys.any(key => has_folder_in(key, @keys)) { fail Rejection.duplicate }
+  @files
+}
+
+fn has_folder_in(path: Str, paths: Set<Text>) -> Bool {
+  claim result or every other in paths { not is_folder_of(other, path) }
+
+  for at, byte in path.bytes {
+    invariant every other in paths { other.size >= at or not is_folder_of(other, path) }
+
+    if byte == '/' and paths.has(path[..at]) { return true }
   }
 
-  @files
+  false
 }

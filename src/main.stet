@@ -12,7 +12,6 @@ import server/config
 import server/listener
 import server/saved_state
 import ./descriptions { Descriptions }
-import ./editions
 import ./marketplace
 import ./packs
 import ./state { database, State }
@@ -22,11 +21,6 @@ import ./talk
 claim never uses saved_state.Database.change except [marketplace.run]
 claim never uses packs.Writer.new except [marketplace.run]
 claim never uses marketplace.run except [talk.serve_requests]
-
-// No buyer loses a file by unpacking a newly published edition.
-claim before State.publish(_, _, edition) {
-  editions.none_clash(edition.files) and editions.none_are_trimmed(edition.files)
-}
 
 // A finished pack is only ever removed when its own edition couldn't be saved.
 claim never uses packs.Pack.discard except [marketplace.run]

@@ -4,7 +4,7 @@ import server/listener
 import server/rules
 import ./copies
 import ./details { Details, Name }
-import ./editions { Draft, Edition, files_suit }
+import ./editions { Draft, Edition, files_suit, unpacks_whole }
 import ./layout { Extent }
 import ./packs
 import ./protocol { Command }
@@ -21,6 +21,11 @@ pub fn run(edit connection: listener.Connection, command: Command, pack_folder: 
   claim before State.set_details(_, buyer, bundle, details) {
     command == :set_details(buyer, bundle)
       and any read_details returned received { identical(received, details) }
+  }
+
+  // No buyer loses a file by unpacking a newly published edition.
+  claim before State.publish(_, _, edition) {
+    any read_edition returned received { received == edition and unpacks_whole(received.files) }
   }
 
   // An edition that may have been saved keeps its pack.
@@ -80,6 +85,8 @@ fn read_edition(edit connection: listener.Connection, pack_folder: Path) -> Edit
   claim if succeeds {
     any packs.Writer.finish(finished) returned _ { result.suits(finished.added) }
   }
+
+  claim if succeeds { unpacks_whole(result.files) }
 
   // Each line before END adds the file or the part that it gives, and the edition has just those.
   claim before Draft.add_file(_, path) {
