@@ -1,0 +1,52 @@
+#!/usr/bin/env python3
+"""Fills a server that has 128 MB, and expects it to say so, and to go on serving downloads."""
+import os
+import shutil
+import zlib
+
+from support.harness import Client, Marketplace, Server
+
+os.environ["STET_MEMORY"] = "128M"
+OK, DOWN = ["OK"], ["ERR", "down"]
+icons = [(f"theme/assets/icon-{i}.svg", b"x") for i in range(20_000)]
+
+
+def begin_download():
+    shop = Marketplace()
+    shop.publish("aurora", {"LICENSE": ["license"], "photo": [bytes(1_000_000)]})
+    shop.set_details("ann", "aurora", {"license": b"Ann"})
+    begun = shop.begin("ann", "aurora")
+    shop.close()
+    return begun
+
+
+def set_largest_details(buyer):
+    shop = Marketplace()
+    shop.write(f"DETAILS {buyer} aurora")
+    shop.write("FIELD license 1048576", bytes(1_048_576))
+    reply = shop.ask("END")
+    shop.close()
+    return reply
+
+
+def publish_icons():
+    shop = Marketplace()
+    shop.write("PUBLISH icons")
+    for path, contents in icons:
+        shop.write(f"FILE {path}\nDATA {len(contents)}", contents)
+    reply = shop.ask("END")
+    shop.close()
+    return reply
+
+
+with Server():
+    download, size, crc = begin_download()
+    packs = os.listdir("data/packs")
+
+    replies = [set_largest_details(f"buyer-{i}") for i in range(150)]
+    assert all(reply in [OK, DOWN] for reply in replies) and DOWN in replies, replies
+    assert publish_icons() == DOWN
+    assert os.listdir("data/packs") == packs
+    assert zlib.crc32(Client().get(download, 0, size)) == crc
+
+shutil.rmtree("data")
