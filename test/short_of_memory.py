@@ -1,0 +1,98 @@
+#!/usr/bin/env python3
+"""Has several clients at once send drawn requests to a small server, until long after it's full.
+
+Each request has to get its whole reply, or ERR down and nothing more, or a reply that's cut short
+and right as far as it goes.
+"""
+import collections
+import os
+import random
+import re
+import shutil
+import threading
+import zlib
+
+from support.harness import TOKEN, Client, Marketplace, Server, in_parallel
+
+rng = random.Random(4)
+
+
+def publish(bundle, file_count):
+    files = "".join(f"FILE theme/assets/icon-{i}.svg\nDATA 1\nx\n" for i in range(file_count))
+    return f"PUBLISH {bundle}\n{files}END\n".encode()
+
+
+def set_details(buyer, size):
+    return f"DETAILS {buyer} aurora\nFIELD license {size}\n{'x' * size}\nEND\n".encode()
+
+
+def draw_request(name):
+    """Returns a request, a pattern for its reply's line, and the bytes that follow that."""
+    start = rng.randrange(len(copy))
+    part = memoryview(copy)[start:]
+    header = f"OK {len(part)} {zlib.crc32(part):08x}"
+    return rng.choice([
+        lambda: (publish(name, rng.choice([1, rng.randint(1, 20_000)])), "OK 1", b""),
+        lambda: (set_details(name, rng.choice([1 << 20, rng.randrange(1 << 20)])), "OK", b""),
+        lambda: (f"BEGIN buyer-{rng.randrange(50)} aurora\n".encode(), r"OK \w+ \d+ \w+", b""),
+        lambda: (f"STAT {download}\n".encode(), f"OK {size} {crc:08x}", b""),
+        lambda: (f"CRC {download} {start} {len(part)}\n".encode(), header, b""),
+        lambda: (f"GET {download} {start} {len(part)}\n".encode(), header, part),
+    ])()
+
+
+def read_up_to(client, count):
+    received = bytearray()
+    try:
+        while len(received) < count and (more := client.stream.read1(count - len(received))):
+            received += more
+    except ConnectionResetError:
+        pass
+    return received
+
+
+def send_all(client, requests):
+    try:
+        client.socket.sendall(b"".join(request for request, _, _ in requests))
+    except OSError:
+        pass  # The server has hung up, and what it said first is checked below.
+
+
+def pipeline(requests):
+    """Returns how the connection ended."""
+    client = Client()
+    threading.Thread(target=send_all, args=(client, requests)).start()
+    try:
+        for request, pattern, body in requests:
+            line = client.stream.readline().decode()
+            if line == "ERR down\n":
+                assert read_up_to(client, 1) == b""
+                return "down"
+            assert re.fullmatch(pattern + "\n", line), (request[:40], line)
+            received = read_up_to(client, len(body))
+            assert received == body[: len(received)]
+            if len(received) < len(body):
+                return "cut short"
+        return "whole"
+    finally:
+        client.close()
+
+
+for memory in ["24M", "48M"]:
+    os.environ["STET_MEMORY"] = memory
+    with Server():
+        shop = Marketplace()
+        shop.publish("aurora", {f"{i}": [rng.randbytes(500), "license"] for i in range(2_000)})
+        for i in range(50):
+            shop.set_details(f"buyer-{i}", "aurora", {"license": b"Buyer %d" % i})
+        download, size, crc = shop.begin("buyer-0", "aurora")
+        copy = shop.get(download, 0, size)
+
+        sign_in = (f"AUTH {TOKEN}\n".encode(), "OK", b"")
+        pipelines = [[sign_in] + [draw_request(f"n{i}-{j}") for j in range(3)] for i in range(200)]
+        endings = collections.Counter(in_parallel(pipeline, pipelines, threads=8))
+        print(memory, endings)
+        assert endings["whole"] and endings["down"]
+        assert Client().get(download, 0, size) == copy
+
+    shutil.rmtree("data")
