@@ -14,6 +14,7 @@
 5. My copy is never stored or built in full.
 6. Only the marketplace can change bundles and details, and only someone with my download's id can read my copy.
 7. No newly published edition has a file that clashes with another file or a folder.
+8. I never take an error message for part of my file.
 
 ## Other rules
 - `BEGIN` returns the buyer's last download again if it has the same edition and details, so it's safe to retry. A repeated `PUBLISH` adds another edition.

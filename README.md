@@ -63,7 +63,9 @@ An error is `ERR word`, and **closes the connection**:
 | `large` | It's over a limit: 4,000,000,000 bytes in a copy, 20,000 files and 100,000 parts in an edition, 256 fields and 1 MiB in a buyer's details, or 1,024 bytes in a line |
 | `down` | The server is full, or its disk has failed. A write may or may not have been saved |
 
-If the disk fails after `GET` has said `OK`, the connection is reset.
+A request that's dropped for lack of memory before its reply has begun gets `ERR down`, and so does a client that finds no free connection. A large `FIELD` may first wait up to a minute for memory. A reply that has begun is only ever cut short, with no error line after it: if the disk fails or memory runs out after `GET` has said `OK`, the connection is reset.
+
+**A client can miss an error line** if it goes on sending without reading. The server resets the connection 8 seconds after the error, or once the client has been silent for 2. That's cut to half a second if there was no free connection, or if the request had been waiting for memory. And if very many clients find no free connection at once, some are reset with no line. So read while you send a long upload.
 
 ## What's proved
 "The copy" here is the ZIP file built in full, which src/full_copy.stet defines.
@@ -75,6 +77,7 @@ If the disk fails after `GET` has said `OK`, the connection is reset.
 - **Offsets.** The offset at the end of a copy leads to its directory, and each file's offset in the directory leads to that file's own header and contents.
 - **Downloads.** No command changes or removes what was saved for a download or an edition, and every download's edition is saved. The sweep at startup removes no file that has a pack's name, even one that this store doesn't use. A `PUBLISH` whose save fails gives up its pack only if the store says that nothing was saved.
 - **Storage.** A buyer's query writes no file. The estimated sizes of the cached descriptions add up to 128 MiB at most. The memory that a transfer holds is only tested.
+- **A full server.** When the listener ends a connection for lack of memory or of a free connection, `ERR down` is written unless a reply is recorded as begun, and then no line is written. Every reply is recorded before it's sent, and none is held back. That the record is kept up to the moment of a stop, and that the line arrives, are only tested.
 - **Access.** Only the marketplace's commands change the store or start a pack, and a connection runs them only after the token check has accepted it. A query sends nothing until its id has been found, and one that the store lacks always gets `missing`.
 
 **Where the proofs stop.**
@@ -100,10 +103,12 @@ The tests in src/ cover parsing, the limits, that valid requests are accepted, r
 | cache_memory.py | That the cache's real memory isn't much more than its estimate |
 | cost_per_buyer.py | That a transfer takes under 512 KB, and that ranges stay cheap while 50 buyers take turns |
 | many_buyers.py | That 150 buyers can download a bundle of 20,000 files at once from a server with 512 MB |
+| full_server.py | That a full server says `ERR down`, even to a client that's still sending, and goes on serving downloads |
+| short_of_memory.py | That drawn requests from several clients at once each get their reply, `ERR down` or a reply that's cut short, wherever memory runs out |
 | largest.py | A copy that's at every limit, and the memory that serving it takes |
 
 ## The code
 - **checksum.stet** joins and splits CRCs, and **layout.stet** finds a range's pieces and checksum.
 - **copies.stet** outlines a copy of an edition (**editions.stet**) with a buyer's details (**details.stet**). An outline divides it into stretches of a few hundred spans, and **stretches.stet** lays one out when a range needs it, with the records in **zip.stet**.
 - **packs.stet** keeps the shared bytes in files, and **state.stet** has everything else that's saved.
-- **talk.stet** handles a connection. It parses with **protocol.stet**, and passes requests to **marketplace.stet** or **downloads.stet**, which gets outlines from **descriptions.stet**.
+- **talk.stet** handles a connection. It parses with **protocol.stet**, and passes requests to **marketplace.stet** or **downloads.stet**, which gets outlines from **descriptions.stet**. Replies go out through **replies.stet**.

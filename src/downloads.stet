@@ -10,6 +10,7 @@ import ./layout { joined, Layout, Piece, totals_are_right }
 import ./packs
 import ./protocol { Query, Range }
 import ./rejection { Rejection }
+import ./replies
 import ./state { database, DownloadId, State }
 
 // A connection has this much of a range in memory at a time.
@@ -28,6 +29,9 @@ pub fn answer(
   claim never uses files except [files.read]
   claim never uses listener.Connection.send except [send]
   claim if succeeds { send never failed }
+
+  // A reply counts as unfinished until this has returned.
+  claim replies.Replies.end never called
 
   // An id that isn't saved gets the same refusal, whatever else is saved.
   claim every saved_state.Database<State>.state returned saved {
@@ -95,7 +99,7 @@ fn send(edit connection: listener.Connection, bytes: [u8], edit sent: Sent) {
   claim sent == old sent + bytes
 
   sent = proof_only(sent + bytes)
-  connection.send(bytes)
+  replies.send(edit connection, bytes)
 }
 
 fn header(size: Size, crc: u32) -> Text { "OK {size} {crc.hex(8)}\n" }

@@ -14,6 +14,7 @@ import server/saved_state
 import ./descriptions { Descriptions }
 import ./marketplace
 import ./packs
+import ./replies { Replies }
 import ./state { database, State }
 import ./talk
 
@@ -24,6 +25,9 @@ claim never uses marketplace.run except [talk.serve_requests]
 
 // A finished pack is only ever removed when its own edition couldn't be saved.
 claim never uses packs.Pack.discard except [marketplace.run]
+
+// No reply begins without a record of it.
+claim never uses listener.Connection.send except [replies.send]
 
 // The sweep runs only before any upload can begin, and is given the packs that are in use.
 claim before packs.sweep(_, used) {
@@ -52,7 +56,9 @@ fn main() {
   options = cli.read<Options>("copies")
   data: Path = options.data?.path() else "data"
   server = talk.Server { tokens: config.tokens_from_env("TOKENS"), pack_folder: "{data}/packs" }
-  with saved_state.Store = database.open_in(data), Descriptions = descriptions.Cache() {
+  with saved_state.Store = database.open_in(data),
+      Descriptions = descriptions.Cache(),
+      Replies = replies.Unfinished() {
     io.make_folders(server.pack_folder)
     packs.sweep(server.pack_folder, database.state().pack_names())
     database.upkeep().run(() => run_listener(options.listen, server))

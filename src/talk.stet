@@ -3,6 +3,7 @@
 import error
 import io
 import net
+import tasks
 import server/auth_throttle
 import server/config
 import server/listener
@@ -11,6 +12,7 @@ import ./marketplace
 import ./packs
 import ./protocol
 import ./rejection { Rejection }
+import ./replies
 
 pub const options: listener.Options = listener.Options {
   shutdown_timeout: 4s,
@@ -32,7 +34,8 @@ pub fn handle_connection(edit connection: listener.Connection, server: Server) {
       error.Error(failure) => log_as_down("can't save a change: {failure}")
     }
 
-    connection.send("ERR {reason.name}\n")
+    replies.send(edit connection, "ERR {reason.name}\n")
+    _ = replies.end(connection.socket)
   }
 }
 
@@ -51,15 +54,17 @@ fn serve_requests(edit connection: listener.Connection, server: Server) {
       :auth(token) => {
         check_token(connection.socket, token, server.tokens)
         is_marketplace = true
-        connection.send("OK\n")
+        replies.send(edit connection, "OK\n")
       }
       :manage(command) => {
         if not is_marketplace { fail Rejection.denied }
         reply = marketplace.run(edit connection, command, server.pack_folder)
-        connection.send("{reply}\n")
+        replies.send(edit connection, "{reply}\n")
       }
       :query(query) => downloads.answer(edit connection, query, server.pack_folder, edit sent)
     }
+
+    _ = replies.end(connection.socket)
   }
 }
 
@@ -74,9 +79,36 @@ fn check_token(socket: net.Conn, token: Str, tokens: config.Tokens) {
 }
 
 pub fn send_goodbye(socket: net.Conn, reason: listener.EndReason) {
+  // A line never follows part of a reply, where it would be taken for the file's bytes.
+  claim before Net.write(_, _) { replies.end(socket) returned false }
+
+  // Otherwise, a client that there's no room for is told so.
+  claim if reason is :full | :stopped(:memory) {
+    replies.end(socket) returned true or Net.write(socket, "ERR down\n") called
+  }
+
+  was_replying = replies.end(socket)
+  if was_replying { return }
   match reason {
     :full => _ = Net.write(socket, "ERR down\n")
+    :stopped(:memory) => {
+      _ = Net.write(socket, "ERR down\n")
+      wait_for_close(socket)
+    }
     :too_long => _ = Net.write(socket, "ERR large\n")
     :draining | :idle | :stopped(_) | :closed | :aborted => {}
   }
+}
+
+// The listener resets a stopped connection at once, so a client that's still sending would miss the
+// goodbye. This gives it as long as the listener does after any other error.
+fn wait_for_close(socket: net.Conn) {
+  Net.shutdown(socket)
+  tasks.limit_waits(options.close_wait * 4, () => {
+    var unread = List<u8>()
+    while tasks.limit_waits(options.close_wait, () => Net.read(socket, edit unread, 16 << 10))
+        is :ok(_) {
+      unread.clear()
+    }
+  })
 }

@@ -2,6 +2,7 @@
 """Fills a server that has 128 MB, and expects it to say so, and to go on serving downloads."""
 import os
 import shutil
+import time
 import zlib
 
 from support.harness import Client, Marketplace, Server
@@ -29,11 +30,16 @@ def set_largest_details(buyer):
     return reply
 
 
-def publish_icons():
+def publish_icons(pauses=0):
+    """Sends all of the upload before it reads, and takes 0.1 s longer for each pause."""
     shop = Marketplace()
     shop.write("PUBLISH icons")
     for path, contents in icons:
         shop.write(f"FILE {path}\nDATA {len(contents)}", contents)
+    for _ in range(pauses):
+        shop.write("INSERT license")
+        shop.stream.flush()
+        time.sleep(0.1)
     reply = shop.ask("END")
     shop.close()
     return reply
@@ -46,6 +52,7 @@ with Server():
     replies = [set_largest_details(f"buyer-{i}") for i in range(150)]
     assert all(reply in [OK, DOWN] for reply in replies) and DOWN in replies, replies
     assert publish_icons() == DOWN
+    assert publish_icons(pauses=10) == DOWN
     assert os.listdir("data/packs") == packs
     assert zlib.crc32(Client().get(download, 0, size)) == crc
 
