@@ -14,6 +14,8 @@ import zlib
 
 from support.harness import TOKEN, Client, Marketplace, Server, in_parallel
 
+# A larger field may wait 30 s for memory, so slow/large_fields.sh tries those.
+MAX_FIELD = int(os.environ.get("MAX_FIELD", 128 << 10))
 rng = random.Random(4)
 
 
@@ -33,7 +35,7 @@ def draw_request(name):
     header = f"OK {len(part)} {zlib.crc32(part):08x}"
     return rng.choice([
         lambda: (publish(name, rng.choice([1, rng.randint(1, 20_000)])), "OK 1", b""),
-        lambda: (set_details(name, rng.choice([1 << 20, rng.randrange(1 << 20)])), "OK", b""),
+        lambda: (set_details(name, rng.choice([MAX_FIELD, rng.randrange(MAX_FIELD)])), "OK", b""),
         lambda: (f"BEGIN buyer-{rng.randrange(50)} aurora\n".encode(), r"OK \w+ \d+ \w+", b""),
         lambda: (f"STAT {download}\n".encode(), f"OK {size} {crc:08x}", b""),
         lambda: (f"CRC {download} {start} {len(part)}\n".encode(), header, b""),
@@ -91,8 +93,7 @@ for memory in ["24M", "48M"]:
         sign_in = (f"AUTH {TOKEN}\n".encode(), "OK", b"")
         pipelines = [[sign_in] + [draw_request(f"n{i}-{j}") for j in range(3)] for i in range(200)]
         endings = collections.Counter(in_parallel(pipeline, pipelines, threads=8))
-        print(memory, endings)
-        assert endings["whole"] and endings["down"]
+        assert endings["whole"] and endings["down"], endings
         assert Client().get(download, 0, size) == copy
 
     shutil.rmtree("data")
