@@ -2,7 +2,7 @@
 """Has several clients at once send drawn requests to a small server, until long after it's full.
 
 Each request has to get its whole reply, or ERR down and nothing more, or a reply that's cut short
-and right as far as it goes.
+and right as far as it goes. Each edition has to be saved with its pack, or leave none.
 """
 import collections
 import os
@@ -80,6 +80,17 @@ def pipeline(requests):
         client.close()
 
 
+def is_published(bundle):
+    """If it is, this also checks that a copy of it can be downloaded."""
+    shop = Marketplace()
+    shop.set_details("ann", bundle, {})
+    words = shop.ask(f"BEGIN ann {bundle}")
+    if words != ["ERR", "missing"]:
+        shop.get(words[1], 0, int(words[2]))
+    shop.close()
+    return words[0] == "OK"
+
+
 for memory in ["24M", "48M"]:
     os.environ["STET_MEMORY"] = memory
     with Server():
@@ -95,5 +106,13 @@ for memory in ["24M", "48M"]:
         endings = collections.Counter(in_parallel(pipeline, pipelines, threads=8))
         assert endings["whole"] and endings["down"], endings
         assert Client().get(download, 0, size) == copy
+        packs = os.listdir("data/packs")
+
+    del os.environ["STET_MEMORY"]
+    with Server():
+        sent = [request for requests in pipelines for request, _, _ in requests]
+        bundles = [each.split(None, 2)[1].decode() for each in sent if each.startswith(b"PUBLISH")]
+        editions = 1 + sum(map(is_published, bundles))
+        assert len(packs) == editions, f"{len(packs)} packs for {editions} editions"
 
     shutil.rmtree("data")
