@@ -23,4 +23,4 @@
 - Files appear in the order that they were published, dated 1980-01-01, with the mode rw-r--r--.
 - A range may be empty. One that goes past the end is refused, and not shortened.
 - A connection that's silent for 60 seconds, or reads nothing for that long, is closed with no message.
-- At startup, unfinished uploads are removed. A pack that no edition uses is logged and kept, since another copy of the store may need it. A crash or a disk failure while an edition is being saved can leave one, which the owner may remove by hand.
+- At startup, unfinished uploads are removed. A pack that no edition uses is logged and kept, since another copy of the store may need it. A save that ends with its outcome unknown, as in a crash or a disk failure, can leave one, which the owner may remove by hand.

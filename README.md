@@ -75,7 +75,7 @@ A request that's dropped for lack of memory before its reply has begun gets `ERR
 - **Beginning.** `BEGIN` gives a download that has the details which were last set for this buyer and bundle, and the edition that was published last. Its id is the buyer's own last one, or else a new one made of at least 16 random bytes. The size and the CRC that `BEGIN` and `STAT` give are the copy's.
 - **Ranges and checksums.** `GET` sends the range's size and CRC-32, exactly that range of the copy, and nothing else. `CRC` sends the same size and CRC-32. If a transfer is cut short, what it did send is right. It's the copy of the download that was asked for, whether or not its description was cached. A range that goes past the end is refused.
 - **Offsets.** The offset at the end of a copy leads to its directory, and each file's offset in the directory leads to that file's own header and contents.
-- **Downloads.** No command changes or removes what was saved for a download or an edition, and every download's edition is saved. The sweep at startup removes no file that has a pack's name, even one that this store doesn't use. A `PUBLISH` whose save fails gives up its pack only if the store says that nothing was saved.
+- **Downloads.** No command changes or removes what was saved for a download or an edition, and every download's edition is saved. The sweep at startup removes no file that has a pack's name, even one that this store doesn't use. A `PUBLISH` whose save fails gives up its pack only if the store says that nothing was saved, or the runtime says that the save was stopped before it had any effect.
 - **Storage.** A buyer's query writes no file. The estimated sizes of the cached descriptions add up to 128 MiB at most. The memory that a transfer holds is only tested.
 - **A full server.** When the listener ends a connection for lack of memory or of a free connection, `ERR down` is written unless a reply is recorded as begun, and then no line is written. Every reply is recorded before it's sent, and none is held back. That the record is kept up to the moment of a stop, and that the line arrives, are only tested.
 - **Access.** Only the marketplace's commands change the store or start a pack, and a connection runs them only after the token check has accepted it. A query sends nothing until its id has been found, and one that the store lacks always gets `missing`.
@@ -104,7 +104,7 @@ The tests in src/ cover parsing, the limits, that valid requests are accepted, r
 | cost_per_buyer.py | That a transfer takes under 512 KB, and that ranges stay cheap while 50 buyers take turns |
 | many_buyers.py | That 150 buyers can download a bundle of 20,000 files at once from a server with 512 MB |
 | full_server.py | That a full server says `ERR down`, even to a client that's still sending, and goes on serving downloads |
-| short_of_memory.py | That drawn requests from several clients at once each get their reply, `ERR down` or a reply that's cut short, wherever memory runs out. slow/large_fields.sh, which the gate doesn't run, repeats it with fields of 1 MiB |
+| short_of_memory.py | That drawn requests from several clients at once each get their reply, `ERR down` or a reply that's cut short, wherever memory runs out, and that no pack is left without its edition. slow/large_fields.sh, which the gate doesn't run, repeats it with fields of 1 MiB |
 | largest.py | A copy that's at every limit, and the memory that serving it takes |
 
 ## The code

@@ -1,5 +1,7 @@
 // The marketplace's commands. Each gets its reply only once its change is safely on disk.
 import codec
+import error
+import tasks
 import server/listener
 import server/rules
 import ./copies
@@ -30,7 +32,12 @@ pub fn run(edit connection: listener.Connection, command: Command, pack_folder: 
 
   // An edition that may have been saved keeps its pack.
   claim before packs.Pack.discard(pack, _) {
-    any save_edition(_, edition) failed e { pack == edition.pack.value and e.had_no_effect() }
+    any save_edition(_, edition) failed e {
+      pack == edition.pack.value and match e {
+        error.Error(failure) => failure.had_no_effect()
+        tasks.StopReport(stop) => not stop.had_side_effect
+      }
+    }
   }
 
   // Nobody can guess an id, since all of it is random.
@@ -53,7 +60,12 @@ pub fn run(edit connection: listener.Connection, command: Command, pack_folder: 
     :publish(bundle) => {
       edition = read_edition(edit connection, pack_folder)
       number = save_edition(bundle, edition) catch e {
-        if e.had_no_effect() { edition.pack.discard(pack_folder) }
+        saved_nothing = match e {
+          error.Error(failure) => failure.had_no_effect()
+          tasks.StopReport(stop) => not stop.had_side_effect
+        }
+
+        if saved_nothing { edition.pack.discard(pack_folder) }
         fail e
       }
 
@@ -75,9 +87,12 @@ pub fn run(edit connection: listener.Connection, command: Command, pack_folder: 
   }
 }
 
-// Returns the edition's number.
+// Returns the edition's number. It's isolated so that running out of memory is a failure, after
+// which the caller can still remove the pack.
 fn save_edition(bundle: Name, edition: Edition) -> Int {
-  database.change(rules.no_caller(), (state, _) => state.publish(bundle, edition))
+  tasks.isolated(
+    () => database.change(rules.no_caller(), (state, _) => state.publish(bundle, edition))
+  )
 }
 
 // The shared bytes go to a new pack as they arrive, so only a block of them is ever in memory.
