@@ -57,3 +57,18 @@ with Server():
     assert zlib.crc32(Client().get(download, 0, size)) == crc
 
 shutil.rmtree("data")
+
+# Buyers stay connected until there's no connection left.
+with Server():
+    download, size, crc = begin_download()
+    clients, stat = [], ["OK", str(size), f"{crc:08x}"]
+    while len(clients) < 500:
+        clients.append(Client())
+        reply = clients[-1].ask(f"STAT {download}")
+        if reply != stat:
+            break
+
+    assert reply == DOWN, (len(clients), reply)
+    assert clients[0].ask(f"STAT {download}") == stat
+
+shutil.rmtree("data")
