@@ -330,10 +330,12 @@ test "whichever stores were used in between, each still serves its downloads" (s
   })
 }
 
-fn pack_count() -> Int {
+fn pack_paths() -> List<Text> {
   scenarios.main_host()
-    .edit_disk(disk => disk.files.count((path, _) => path.starts_with("data/packs/")))
+    .edit_disk(disk => disk.files.keys().filter(path => path.starts_with("data/packs/")))
 }
+
+fn pack_count() -> Int { pack_paths().size }
 
 test "an edition that there's no room to save gives its pack's room back" {
   with_server(() => {
@@ -343,6 +345,22 @@ test "an edition that there's no room to save gives its pack's room back" {
     scenarios.set_disk_fault(:full)
     expect send("shop", "END\n") == "ERR down\n"
     expect pack_count() == 0
+  })
+}
+
+test "a pack that can't be synced is removed, whether or not it has been renamed" {
+  with_server(() => {
+    (id, expected) = begin_for_ann()
+    before = pack_paths()
+    expect send("shop", "AUTH {token}\nPUBLISH aurora\nFILE a\n{data("x")}") == "OK\n"
+
+    // The pack is synced when it's finished and again before its rename, and the folder after that.
+    scenarios.set_disk_fault(:error_after(each(0..3)))
+    since = checkpoint()
+    expect send("shop", "END\n") == "ERR down\n"
+    expect since.was_logged("can't use a pack")
+    expect pack_paths() == before
+    check_range("ann", id, expected, 0, expected.size)
   })
 }
 
