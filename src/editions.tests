@@ -6,3 +6,9 @@ test "a draft takes 20,000 files and 100,000 parts, and no more" {
   for _ in 0..100_000 { draft.add_part(:insert("license")) }
   expect draft.add_part(:insert("license")) fails :large
 }
+
+test "a path takes every ASCII character but the controls, the backslash and the colon" {
+  code = each(0..128)
+  is_allowed = 32 <= code <= 126 and code != 92 and code != 58
+  expect (FilePath.of("a{Char(u8(code))}b") is not none) == is_allowed
+}

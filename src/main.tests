@@ -509,6 +509,17 @@ test "paths that lose no file are accepted, and go into the copy exactly as give
   })
 }
 
+test "a name may have 64 letters, and a path 255 bytes with no control character" {
+  with_server(() => {
+    (name, path) = ("n".repeat(64), "p".repeat(255))
+    expect manage("PUBLISH {name}\nFILE {path}\nEND\n") == "OK 1"
+    expect manage("PUBLISH {name}n\nFILE a\nEND\n") == "ERR bad"
+    expect publish_paths(["{path}p"]) == "ERR bad"
+    expect publish_paths(["é".repeat(128)]) == "ERR bad"
+    expect publish_paths(["a\u{7f}b"]) == "ERR bad"
+  })
+}
+
 test "the marketplace sets a buyer's details" {
   with_server(() => {
     expect manage("DETAILS ann aurora\n{field("license", "Ann\nEND\n")}END\n") == "OK"
