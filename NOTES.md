@@ -1,10 +1,7 @@
 # Notes
 
 ## Open questions
-- **May a download ever end?** The spec says that buyers resume days later, and gives no deadline. So a download never expires and can't be revoked, and every edition of a bundle is kept. A refunded buyer, or anyone an id has leaked to, can fetch that copy for good. Each download also keeps its details in memory, so the store only grows, and once it's full the marketplace's commands are refused. Ending a download would need a new command, and an exception to rule 4.
-- **Who makes a buyer's text safe?** A value is inserted exactly as given, so a license holder named `*/ evil(); /*` breaks out of a comment in their own copy. Escaping is left to the marketplace. The alternative is for each `INSERT` to name an escape.
-- **What format is a bundle?** The spec only asks for a table of offsets and CRCs. A copy is a ZIP file without compression, so that buyers can open it with what they have.
-- **When has a download begun?** When the marketplace asks for its id, which may be before the buyer fetches a byte.
+None.
 
 ## Rules that must always hold
 1. However I split my download into ranges, they join into the same bytes as my copy built in full.
@@ -17,6 +14,9 @@
 8. I never take an error message for part of my file.
 
 ## Other rules
+- A download begins at `BEGIN`, even if the buyer hasn't fetched a byte, and never expires. Nothing ends one, and every edition is kept, so the store only grows.
+- A value is inserted exactly as given.
+- A copy is a ZIP file, without compression.
 - `BEGIN` returns the buyer's last download again if it has the same edition and details, so it's safe to retry. A repeated `PUBLISH` adds another edition.
 - Details may be set before their bundle is published, and fields that it doesn't insert are ignored.
 - An edition needs at least one file, and is refused if no details could make a copy of it within the limits.

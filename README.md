@@ -7,7 +7,7 @@ A TCP server for a theme marketplace. Each buyer gets a ZIP file with their own 
     stet build
     TOKENS=shop:a-long-random-secret tmp/main --listen 127.0.0.1:9000 --data data
 
-`TOKENS` holds the marketplace's tokens, as comma-separated `name:token` pairs. There's no TLS, so put a proxy in front of it on a network that you don't trust. A backup needs all of the data folder, including `packs/`. After the first start, set `DATA_THERE=1`, and the server refuses to start if its store is missing.
+`TOKENS` holds the marketplace's tokens, as comma-separated `name:token` pairs. There's no TLS, so put a proxy in front of it on a network that you don't trust. A backup needs all of the data folder, including `packs/`. The data folder may be a link, but `packs/` may not lead out of it, or the server won't start. After the first start, set `DATA_THERE=1`, and the server refuses to start if its store is missing.
 
 This publishes a bundle, personalizes it, and fetches the copy in two ranges. Run it in bash:
 
@@ -27,7 +27,7 @@ This publishes a bundle, personalizes it, and fetches the copy in two ranges. Ru
 ## The protocol
 A request is a line of words with one space between them, ending in LF or CR LF. Numbers are decimal, and a CRC is 8 hex digits. Requests may be pipelined, as long as the client reads replies while it sends.
 
-**Buyers** need only a download's id, which the marketplace hands them.
+**Buyers** need only a download's id, which the marketplace hands them. It never expires.
 
 | Request | Reply |
 |-|-|
@@ -45,6 +45,8 @@ A request is a line of words with one space between them, ending in LF or CR LF.
 | `BEGIN buyer bundle` | `OK id size crc` | Begins a download of the latest edition with the present details |
 
 After `PUBLISH`, `FILE path` starts each file. Its contents are the parts that follow it: `DATA size` for bytes that everyone gets, and `INSERT field` for one of the buyer's fields. After `DETAILS`, `FIELD name size` gives each field. `DATA` and `FIELD` lines are followed by that many raw bytes, and then a line ending.
+
+A value is inserted exactly as given, so **escaping a buyer's text is the marketplace's job**. Otherwise a name such as `*/ evil(); /*` breaks out of a comment in that buyer's copy.
 
 A name has 1 to 64 ASCII letters, digits, `-`, `_` and `.`. A path is relative, uses `/`, and has up to 255 bytes of UTF-8. It can't have an ASCII control character, `\` or `:`, or a part that's empty or ends in a dot or a space.
 
