@@ -79,7 +79,7 @@ A request that's dropped for lack of memory before its reply has begun gets `ERR
 - **Offsets.** The offset at the end of a copy leads to its directory, and each file's offset in the directory leads to that file's own header and contents.
 - **Downloads.** No command changes or removes what was saved for a download or an edition, and every download's edition is saved. The sweep at startup removes no file that has a pack's name, even one that this store doesn't use. A `PUBLISH` whose save fails gives up its pack only if the store says that nothing was saved, or the runtime says that the save was stopped before it had any effect.
 - **Storage.** A buyer's query writes no file. The estimated sizes of the cached descriptions add up to 128 MiB at most. The memory that a transfer holds is only tested.
-- **A full server.** When the listener ends a connection for lack of memory or of a free connection, `ERR down` is written unless a reply is recorded as begun, and then no line is written. Every reply is recorded before it's sent, and none is held back. That the record is kept up to the moment of a stop, and that the line arrives, are only tested.
+- **A full server.** A client that's dropped for lack of memory or of a free connection is sent `ERR down`, unless its reply is recorded as begun, when it's sent nothing more. A reply is recorded before any of it is sent, and none is held back. It's only tested that the record is right when a connection is dropped, and that the line arrives.
 - **Access.** Only the marketplace's commands change the store or start a pack, and a connection runs them only after the token check has accepted it. A query sends nothing until its id has been found, and one that the store lacks always gets `missing`.
 
 **Where the proofs stop.**

@@ -162,8 +162,6 @@ fn Outline.add_parts(edit self, index: Size, max_spans: Size) fails Rejection {
   count = @files[index].parts.size
   var from: Size = 0
   while from < count {
-    invariant from <= count and @is_of_same_copy(old self)
-
     // The stretches so far join into the file's first parts.
     invariant every pack: [u8] {
       @in_full(pack)

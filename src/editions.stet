@@ -137,8 +137,6 @@ fn has_folder_in(path: Str, paths: Set<Text>) -> Bool {
   claim result or every other in paths { not is_folder_of(other, path) }
 
   for at, byte in path.bytes {
-    invariant every other in paths { other.size >= at or not is_folder_of(other, path) }
-
     if byte == '/' and paths.has(path[..at]) { return true }
   }
 

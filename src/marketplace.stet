@@ -127,6 +127,7 @@ fn read_edition(edit connection: listener.Connection, pack_folder: Path) -> Edit
 
   var draft = Draft(), writer = packs.Writer(pack_folder)
   loop {
+    // Every part so far has the true checksums for the pack so far.
     invariant files_suit(draft.files, writer.added)
 
     match protocol.parse_bundle_line(connection.read_line(protocol.max_line_size)) {
