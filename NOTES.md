@@ -12,15 +12,23 @@ None.
 6. Only the marketplace can change bundles and details, and only someone with my download's id can read my copy.
 7. No newly published edition has a file that clashes with another file or a folder.
 8. I never take an error message for part of my file.
+9. Once the marketplace is told that a download has ended, its id never works again, even after a restart.
+10. A download that the marketplace didn't end keeps all of its bytes, whatever is removed around it.
+11. An edition's number never comes to mean another edition.
 
 ## Other rules
-- A download begins at `BEGIN`, even if the buyer hasn't fetched a byte, and never expires. Nothing ends one, and every edition is kept, so the store only grows.
+- A download begins at `BEGIN`, even if the buyer hasn't fetched a byte, and never expires. Only `CANCEL`, `REVOKE` and `WITHDRAW` end one, and only `WITHDRAW` and `PRUNE` remove an edition. Each takes effect whole or not at all, even on a server that's too full for new sales.
+- An ended download's id is treated like one that never existed, and a `GET` of it that's under way is cut short.
+- `REVOKE` ends every download that the purchase began. Of those from before downloads recorded their buyers, it ends just the purchase's last.
+- The latest edition is the highest-numbered one that's left. `PUBLISH` never gives a bundle's number twice.
+- The memory of whatever was ended or removed can be used again with no restart.
 - A value is inserted exactly as given.
 - A copy is a ZIP file, without compression.
-- `BEGIN` returns the buyer's last download again if it has the same edition and details, so it's safe to retry. A repeated `PUBLISH` adds another edition.
+- `BEGIN` returns the buyer's last download again if it hasn't ended and has the same edition and details, so it's safe to retry. A repeated `PUBLISH` adds another edition.
 - Details may be set before their bundle is published, and fields that it doesn't insert are ignored.
 - An edition needs at least one file, and is refused if no details could make a copy of it within the limits.
 - Files appear in the order that they were published, dated 1980-01-01, with the mode rw-r--r--.
 - A range may be empty. One that goes past the end is refused, and not shortened.
 - A connection that's silent for 60 seconds, or reads nothing for that long, is closed with no message.
-- At startup, unfinished uploads are removed. A pack that no edition uses is logged and kept, since another copy of the store may need it. A save that ends with its outcome unknown, as in a crash or a disk failure, can leave one, which the owner may remove by hand.
+- A removed edition's pack is deleted before the reply. If a crash or a failing disk prevents that, the edition is still removed, and the next start deletes the pack.
+- At startup, unfinished uploads are removed. Any other pack that no edition uses is logged and kept, since another copy of the store may need it. A save that ends with its outcome unknown, as in a crash or a disk failure, can leave one, which the owner may remove by hand.
