@@ -1,6 +1,6 @@
 // Works out the outline of a download from what was saved when it began. That takes time for each
 // file, so the latest results are kept, and a buyer's connections all share one. A download never
-// changes, so they can't go stale.
+// changes, so they can't go stale, but only the store knows whether it has ended.
 import lru
 import server/saved_state
 import ./copies { Outline }
@@ -8,6 +8,7 @@ import ./editions { Edition }
 import ./full_copy
 import ./packs { Pack }
 import ./state { database, Download, DownloadId, State }
+import ./rejection { Rejection }
 
 // All that's needed to serve a copy. The last three fields say which copy, and are only for proofs.
 pub type Description {
@@ -37,6 +38,8 @@ pub port Descriptions {
 
   put(id: DownloadId, take description: Frozen<Description>, memory: Size)
     proved require description.id == id
+
+  remove(id: DownloadId)
 }
 
 pub shared type Cache { recent: lru.Lru<DownloadId, Frozen<Description>> }
@@ -56,6 +59,8 @@ pub Cache is Descriptions {
   fn put(edit self, id: DownloadId, take description: Frozen<Description>, memory: Size) {
     _ = @recent.put(id, description, weight: memory)
   }
+
+  fn remove(edit self, id: DownloadId) { @recent.remove(id) }
 }
 
 pub fn of(id: DownloadId) -> Frozen<Description> {
@@ -69,8 +74,9 @@ pub fn of(id: DownloadId) -> Frozen<Description> {
     }
   }
 
-  if Descriptions.get(id) is some(description) { return description }
   saved = database.state()
+  if not saved.has_download(id) { fail Rejection.missing }
+  if Descriptions.get(id) is some(description) { return description }
   download = saved.download(id)
   edition = saved.editions.get(download.edition) else panic("editions are never removed")
   description = Frozen.of(describe(id, download, edition))

@@ -547,8 +547,12 @@ test "details that are malformed or too large are rejected" {
 test "only the marketplace may give commands" {
   with_server(() => {
     expect manage("") == ""
-    command =
-      each("PUBLISH aurora\nFILE a\nEND\n", "DETAILS ann aurora\nEND\n", "BEGIN ann aurora\n")
+    command = each(
+      "PUBLISH aurora\nFILE a\nEND\n",
+      "DETAILS ann aurora\nEND\n",
+      "BEGIN ann aurora\n",
+      "CANCEL x\n",
+    )
     expect send("stranger", command) == "ERR denied\n"
     expect send("guesser", "AUTH not-the-right-token\n{command}") == "ERR denied\n"
   })
@@ -611,6 +615,71 @@ test "a shutdown doesn't wait for an idle client" {
     send_sigterm()
     expect since.exit_codes() == [0]
     expect checkpoint().at - since.at < 1000
+  })
+}
+
+// ## Ending downloads and removing editions
+
+// Publishes an edition that has the license and its own number, and checks that it gets that
+// number.
+fn publish_numbered(bundle: Str, number: Int) {
+  files = "FILE LICENSE\nINSERT license\nFILE v\n{data("{number}")}"
+  expect manage("PUBLISH {bundle}\n{files}END\n") == "OK {number}"
+}
+
+fn buy(buyer: Str, bundle: Str, license: Str) {
+  expect manage("DETAILS {buyer} {bundle}\n{field("license", license)}END\n") == "OK"
+}
+
+// A download's id, and the copy that it should give.
+type Begun { id: Text, bytes: List<u8> }
+
+// Begins a download, and checks that it's announced as a copy of this edition with this license.
+fn begin_numbered(buyer: Str, bundle: Str, number: Int, license: Str) -> Begun {
+  bytes = plain.zip_of([("LICENSE", copy license.bytes), ("v", concat(["{number}"]))])
+  reply = manage("BEGIN {buyer} {bundle}\n")
+  id = reply.words().get(1) else panic("the reply has no id")
+  expect reply == "OK {id} {size_and_crc(bytes)}"
+  Begun { id, bytes }
+}
+
+fn Begun.check_whole(self, connection: Str = "buyer") {
+  check_range(connection, @id, @bytes, 0, @bytes.size)
+}
+
+// Checks that the id is treated like one that never existed, even if the range is wrong too.
+fn Begun.check_ended(self) {
+  for request in ["STAT {@id}", "GET {@id} 0 1", "CRC {@id} 0 0", "GET {@id} 0 {@bytes.size + 1}"] {
+    expect send("latecomer", "{request}\n") == "ERR missing\n"
+    scenarios.close("latecomer")
+  }
+
+  expect manage("CANCEL {@id}\n") == "ERR missing"
+}
+
+// Publishes edition 1 of `t`, which Ann and Bob both buy with the license Pro.
+fn sell_first_edition() {
+  publish_numbered("t", 1)
+  for buyer in ["ann", "bob"] { buy(buyer, "t", "Pro") }
+}
+
+test "CANCEL ends one download, even on a connection that was using it, and the purchase stays" {
+  with_server(() => {
+    sell_first_edition()
+    (a, b) = (begin_numbered("ann", "t", 1, "Pro"), begin_numbered("bob", "t", 1, "Pro"))
+    expect size_and_crc(a.bytes) == "194 3e835342"
+    expect send("stranger", "CANCEL {a.id}\n") == "ERR denied\n"
+    a.check_whole("ann")
+
+    expect manage("CANCEL {a.id}\n") == "OK"
+    expect send("ann", "GET {a.id} 0 1\n") == "ERR missing\n"
+    a.check_ended()
+    b.check_whole()
+
+    c = begin_numbered("ann", "t", 1, "Pro")
+    expect c.id != a.id
+    c.check_whole()
+    a.check_ended()
   })
 }
 

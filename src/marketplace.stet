@@ -5,6 +5,7 @@ import tasks
 import server/listener
 import server/rules
 import ./copies
+import ./descriptions { Descriptions }
 import ./details { Details, Name }
 import ./editions { Draft, Edition, files_suit, unpacks_whole }
 import ./layout { Extent }
@@ -24,6 +25,8 @@ pub fn run(edit connection: listener.Connection, command: Command, pack_folder: 
     command == :set_details(buyer, bundle)
       and any read_details returned received { identical(received, details) }
   }
+
+  claim before State.cancel(_, id) { command == :cancel(id) }
 
   // No buyer loses a file by unpacking a newly published edition.
   claim before State.publish(_, _, edition) {
@@ -83,6 +86,15 @@ pub fn run(edit connection: listener.Connection, command: Command, pack_folder: 
         download = state.download(id)
         "OK {id} {download.size} {download.crc.hex(8)}"
       })
+    }
+    :cancel(id) => {
+      database.change(rules.no_caller(), (state, tx) => {
+        tx.allow_when_full()
+        state.cancel(id)
+      })
+
+      Descriptions.remove(id)
+      "OK"
     }
   }
 }

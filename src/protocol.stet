@@ -13,6 +13,7 @@ pub type Command =
   | publish(bundle: Name)
   | set_details(buyer: Name, bundle: Name)
   | begin(buyer: Name, bundle: Name)
+  | cancel(DownloadId)
 
 pub data Range { offset: Size, size: Size }
 
@@ -31,6 +32,7 @@ pub fn parse_request(line: [u8]) -> Request {
     ["PUBLISH", bundle] => :manage(:publish(parse_name(bundle)))
     ["DETAILS", buyer, bundle] => :manage(:set_details(parse_name(buyer), parse_name(bundle)))
     ["BEGIN", buyer, bundle] => :manage(:begin(parse_name(buyer), parse_name(bundle)))
+    ["CANCEL", id] => :manage(:cancel(DownloadId(id)))
     ["STAT", id] => :query(:stat(DownloadId(id)))
     ["GET", id, offset, size] => :query(:get(DownloadId(id), parse_range(offset, size)))
     ["CRC", id, offset, size] => :query(:crc(DownloadId(id), parse_range(offset, size)))

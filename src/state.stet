@@ -49,9 +49,11 @@ pub State is saved_state.Stored {
       tx.keeps_rule("an edition is never changed or removed", editions_are_fixed)
     proved require kept_editions_are_fixed
 
-    downloads_are_fixed = after.downloads.all_old_rows(before.downloads, _ => false)
-    kept_downloads_are_fixed =
-      tx.keeps_rule("a download is never changed or removed", downloads_are_fixed)
+    downloads_are_fixed = after.downloads.all_changes(
+      before.downloads,
+      (_, old_row, new_row) => old_row is none or new_row is none,
+    )
+    kept_downloads_are_fixed = tx.keeps_rule("a download is never changed", downloads_are_fixed)
     proved require kept_downloads_are_fixed
 
     if not tx.skips_proof {
@@ -121,7 +123,8 @@ pub fn State.set_details(edit self, buyer: Name, bundle: Name, take details: Det
 }
 
 // Begins a download of the bundle's latest edition with the buyer's present details, and returns
-// its id. If the buyer's last download is of just that, it's used again, so a retry saves nothing.
+// its id. If the buyer's last download is of just that and hasn't ended, it's used again, so a
+// retry saves nothing.
 pub fn State.begin(edit self, buyer: Name, bundle: Name, new_id: DownloadId) -> DownloadId {
   claim if succeeds {
     @downloads.row(result) is some(download)
@@ -144,7 +147,7 @@ pub fn State.begin(edit self, buyer: Name, bundle: Name, new_id: DownloadId) -> 
 
   purchase = @purchases.get((buyer, bundle)) else fail Rejection.missing
   key: EditionKey = (bundle, @editions.count_under(bundle))
-  if purchase.latest_download is some(id) {
+  if purchase.latest_download is some(id) and @has_download(id) {
     latest = @download(id)
     if latest.edition == key and latest.details == purchase.details { return id }
   }
@@ -163,6 +166,18 @@ pub fn State.begin(edit self, buyer: Name, bundle: Name, new_id: DownloadId) -> 
   new_id
 }
 
+pub fn State.has_download(self, id: DownloadId) -> Bool { @downloads.has(id) }
+
 pub fn State.download(self, id: DownloadId) -> Download {
   @downloads.get(id) else fail Rejection.missing
+}
+
+pub fn State.cancel(edit self, id: DownloadId) {
+  claim succeeds == (old self).has_download(id)
+  claim not @has_download(id)
+  claim if succeeds { @downloads.differs_only_at(old @downloads, id) }
+  claim identical(self, State { ..old self, downloads: @downloads })
+
+  if not @has_download(id) { fail Rejection.missing }
+  @downloads.remove(id)
 }

@@ -28,9 +28,9 @@ test "an edition can be added, but not changed or removed" {
   expect not is_allowed(state => state.editions.remove(("aurora", 1)))
 }
 
-test "a download can't be changed or removed" {
+test "a download can be removed, but not changed" {
   id = DownloadId("first")
-  expect not is_allowed(state => state.downloads.remove(id))
+  expect is_allowed(state => state.downloads.remove(id))
   expect not is_allowed(state => {
     _ = state.downloads.update(id, download => { download.size += 1 })
   })
