@@ -13,7 +13,8 @@ import ./rejection { Rejection }
 import ./replies
 import ./state { database, DownloadId, State }
 
-// A connection has this much of a range in memory at a time.
+// A connection has this much of a range in memory at a time. It's also the most that's sent after
+// a download has ended.
 const window_size = 128 << 10
 
 // For proofs, all that has been sent in reply to queries.
@@ -33,9 +34,19 @@ pub fn answer(
   // A reply counts as unfinished until this has returned.
   claim replies.Replies.end never called
 
-  // An id that isn't saved gets the same refusal, whatever else is saved.
+  // An id that has ended or never existed gets the same refusal, whatever else is saved. If its
+  // reply has begun, that's cut short.
   claim every saved_state.Database<State>.state returned saved {
-    if saved.downloads.row(id_in(query)) is none { fails Rejection.missing and sent == old sent }
+    if not saved.has_download(id_in(query)) {
+      if sent == old sent { fails Rejection.missing } else { fails listener.EndReason.aborted }
+    }
+  }
+
+  // The store is asked again before each part of a reply.
+  claim before send(_, _, _) {
+    send.calls.size < saved_state.Database<State>.state.calls.size
+      and last saved_state.Database<State>.state returned saved
+      and saved.has_download(id_in(query))
   }
 
   // Nothing is sent until a download has been found.
@@ -82,7 +93,7 @@ pub fn answer(
       description = descriptions.of(id)
       var reader = packs.Reader(pack_folder, description.pack)
       send(edit connection, range_header(description.outline, range, edit reader), edit sent)
-      send_range(edit connection, description.outline, range, edit reader, edit sent)
+      send_range(edit connection, id, description.outline, range, edit reader, edit sent)
     }
     :crc(id, range) => {
       description = descriptions.of(id)
@@ -191,6 +202,7 @@ fn crc_up_to(outline: Outline, end: Size, edit reader: packs.Reader) -> u32 {
 // Only one stretch of the range is laid out at a time.
 fn send_range(
   edit connection: listener.Connection,
+  id: DownloadId,
   outline: Outline,
   range: Range,
   edit reader: packs.Reader,
@@ -218,13 +230,14 @@ fn send_range(
 
     (start, spans) = outline.stretch_at(from)
     part = Range { offset: from - start.offset, size: min(start.offset + spans.size, end) - from }
-    send_bytes(edit connection, spans, part, edit reader, edit sent)
+    send_bytes(edit connection, id, spans, part, edit reader, edit sent)
     from += part.size
   }
 }
 
 fn send_bytes(
   edit connection: listener.Connection,
+  id: DownloadId,
   layout: Layout,
   range: Range,
   edit reader: packs.Reader,
@@ -256,6 +269,9 @@ fn send_bytes(
           and sent == old sent + layout.in_full(pack)[range.offset..from]
       }
     }
+
+    // Only sending waits, so that's the only time that the download can have ended.
+    if not database.state().has_download(id) { fail listener.EndReason.aborted }
 
     to = min(from + window_size, end)
     fill(edit window, layout.pieces(from, to), edit reader) catch e {

@@ -683,6 +683,43 @@ test "CANCEL ends one download, even on a connection that was using it, and the 
   })
 }
 
+// A GET of a whole copy, whose reader has paused.
+type Transfer { buyer: Text, id: Text, whole_reply: List<u8>, received: List<u8> }
+
+fn pause_transfer(buyer: Str, expected: [u8]) -> Transfer {
+  id = begin(buyer, expected)
+  received = write_bytes(buyer, "GET {id} 0 {expected.size}\n", 0s).bytes()
+  Transfer { buyer, id, whole_reply: concat(["OK {size_and_crc(expected)}\n", expected]), received }
+}
+
+// Ann and Bob each start on a copy that's over a megabyte.
+fn pause_transfers() -> (Transfer, Transfer) {
+  notes = List.filled_by(220_000, i => "{i}").join("")
+  expect publish(notes) == "OK 1"
+  for buyer in ["ann", "bob"] { expect set_details(buyer, "Pro", "red") == "OK" }
+  expected = full_copy(notes, "Pro", "red")
+  (pause_transfer("ann", expected), pause_transfer("bob", expected))
+}
+
+fn Transfer.check_finishes(self) {
+  expect @received + write_bytes(@buyer, "", 10s).bytes() == @whole_reply
+}
+
+fn Transfer.check_cut_short(self) {
+  rest = write_bytes(@buyer, "", 10s)
+  expect rest.is_closed() and rest.bytes().size <= 256 << 10
+  expect @whole_reply.starts_with(@received + rest.bytes())
+}
+
+test "a transfer is cut short when its download ends, and the command doesn't wait for it" {
+  with_server(() => {
+    (ann, bob) = pause_transfers()
+    expect manage("CANCEL {ann.id}\n") == "OK"
+    ann.check_cut_short()
+    bob.check_finishes()
+  })
+}
+
 // ## The server beside a model that stores every copy in full
 
 type Buyer = ann | bob
