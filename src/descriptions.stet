@@ -69,7 +69,7 @@ pub fn of(id: DownloadId) -> Frozen<Description> {
   // What's described is the download that's saved under this id, with its own edition.
   claim before describe(described, download, edition) {
     any saved_state.Database<State>.state returned saved {
-      identical(saved.downloads.row(described), some(download))
+      identical(saved.served(described), some(download))
         and identical(saved.editions.row(download.edition), some(edition))
     }
   }

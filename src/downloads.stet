@@ -54,8 +54,7 @@ pub fn answer(
 
   claim if succeeds and query is :stat(id) {
     any saved_state.Database<State>.state returned saved {
-      saved.downloads.row(id) is some(download)
-        and sent == old sent + header(download.size, download.crc)
+      saved.served(id) is some(download) and sent == old sent + header(download.size, download.crc)
     }
   }
 

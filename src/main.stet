@@ -11,6 +11,7 @@ import tasks
 import server/config
 import server/listener
 import server/saved_state
+import ./clearing
 import ./descriptions { Descriptions }
 import ./marketplace
 import ./packs
@@ -18,8 +19,9 @@ import ./replies { Replies }
 import ./state { database, State }
 import ./talk
 
-// Nothing is saved, and no pack is written, except by a command that has passed the token check.
-claim never uses saved_state.Database.change except [marketplace.run]
+// Nothing is saved, and no pack is written, except by a command that has passed the token check, or
+// to finish clearing away what one has ended.
+claim never uses saved_state.Database.change except [marketplace.run, clearing.finish]
 claim never uses packs.Writer.new except [marketplace.run]
 claim never uses marketplace.run except [talk.serve_requests]
 
@@ -61,6 +63,9 @@ fn main() {
       Replies = replies.Unfinished() {
     io.make_folders(server.pack_folder)
     packs.sweep(server.pack_folder, database.state().pack_names())
-    database.upkeep().run(() => run_listener(options.listen, server))
+    database.upkeep().run(() => {
+      clearing.finish()
+      run_listener(options.listen, server)
+    })
   }
 }

@@ -552,6 +552,7 @@ test "only the marketplace may give commands" {
       "DETAILS ann aurora\nEND\n",
       "BEGIN ann aurora\n",
       "CANCEL x\n",
+      "REVOKE ann aurora\n",
     )
     expect send("stranger", command) == "ERR denied\n"
     expect send("guesser", "AUTH not-the-right-token\n{command}") == "ERR denied\n"
@@ -683,6 +684,33 @@ test "CANCEL ends one download, even on a connection that was using it, and the 
   })
 }
 
+test "REVOKE ends every download of one purchase, and they stay ended if it's bought again" {
+  with_server(() => {
+    sell_first_edition()
+    (a, b) = (begin_numbered("ann", "t", 1, "Pro"), begin_numbered("bob", "t", 1, "Pro"))
+    expect manage("CANCEL {a.id}\n") == "OK"
+    c = begin_numbered("ann", "t", 1, "Pro")
+    buy("ann", "t", "Team")
+    d = begin_numbered("ann", "t", 1, "Team")
+    expect size_and_crc(d.bytes) == "195 a17caa73"
+    publish_numbered("u", 1)
+    buy("ann", "u", "Pro")
+    other = begin_numbered("ann", "u", 1, "Pro")
+
+    expect manage("REVOKE ann t\n") == "OK 2"
+    for ended in [c, d] { ended.check_ended() }
+    for command in ["BEGIN", "REVOKE"] { expect manage("{command} ann t\n") == "ERR missing" }
+    for kept in [b, other] { kept.check_whole() }
+
+    buy("ann", "t", "Team")
+    again = begin_numbered("ann", "t", 1, "Team")
+    scenarios.kill()
+    start([])
+    again.check_whole("ann")
+    for ended in [a, c, d] { ended.check_ended() }
+  })
+}
+
 // A GET of a whole copy, whose reader has paused.
 type Transfer { buyer: Text, id: Text, whole_reply: List<u8>, received: List<u8> }
 
@@ -714,7 +742,8 @@ fn Transfer.check_cut_short(self) {
 test "a transfer is cut short when its download ends, and the command doesn't wait for it" {
   with_server(() => {
     (ann, bob) = pause_transfers()
-    expect manage("CANCEL {ann.id}\n") == "OK"
+    (command, reply) = each(("CANCEL {ann.id}", "OK"), ("REVOKE ann aurora", "OK 1"))
+    expect manage("{command}\n") == reply
     ann.check_cut_short()
     bob.check_finishes()
   })

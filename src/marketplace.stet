@@ -4,6 +4,7 @@ import error
 import tasks
 import server/listener
 import server/rules
+import ./clearing
 import ./copies
 import ./descriptions { Descriptions }
 import ./details { Details, Name }
@@ -27,6 +28,7 @@ pub fn run(edit connection: listener.Connection, command: Command, pack_folder: 
   }
 
   claim before State.cancel(_, id) { command == :cancel(id) }
+  claim before State.revoke(_, buyer, bundle) { command == :revoke(buyer, bundle) }
 
   // No buyer loses a file by unpacking a newly published edition.
   claim before State.publish(_, _, edition) {
@@ -95,6 +97,15 @@ pub fn run(edit connection: listener.Connection, command: Command, pack_folder: 
 
       Descriptions.remove(id)
       "OK"
+    }
+    :revoke(buyer, bundle) => {
+      count = database.change(rules.no_caller(), (state, tx) => {
+        tx.allow_when_full()
+        state.revoke(buyer, bundle)
+      })
+
+      clearing.clear_revoked()
+      "OK {count}"
     }
   }
 }

@@ -14,6 +14,7 @@ pub type Command =
   | set_details(buyer: Name, bundle: Name)
   | begin(buyer: Name, bundle: Name)
   | cancel(DownloadId)
+  | revoke(buyer: Name, bundle: Name)
 
 pub data Range { offset: Size, size: Size }
 
@@ -33,6 +34,7 @@ pub fn parse_request(line: [u8]) -> Request {
     ["DETAILS", buyer, bundle] => :manage(:set_details(parse_name(buyer), parse_name(bundle)))
     ["BEGIN", buyer, bundle] => :manage(:begin(parse_name(buyer), parse_name(bundle)))
     ["CANCEL", id] => :manage(:cancel(DownloadId(id)))
+    ["REVOKE", buyer, bundle] => :manage(:revoke(parse_name(buyer), parse_name(bundle)))
     ["STAT", id] => :query(:stat(DownloadId(id)))
     ["GET", id, offset, size] => :query(:get(DownloadId(id), parse_range(offset, size)))
     ["CRC", id, offset, size] => :query(:crc(DownloadId(id), parse_range(offset, size)))

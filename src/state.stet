@@ -1,4 +1,6 @@
 // The saved data, and the rules that every change to it has to follow.
+part endings
+
 import crc { crc32_of }
 import server/saved_state
 import server/store
@@ -34,7 +36,22 @@ pub type State {
   pub readonly editions: store.Table<EditionKey, Edition> = store.Table(),
   // The key is the buyer and the bundle.
   pub readonly purchases: store.Table<(Name, Name), Purchase> = store.Table(),
+  // A row here may have ended and not been cleared away yet, so ask `has_download`.
   pub readonly downloads: store.Table<DownloadId, Download> = store.Table(),
+
+  // A purchase's downloads are known by the id of its first, even once that one has ended. These
+  // two give it for each purchase that has begun more than one, and for each of its later ones.
+  // They aren't fields, which would make a full server's rows too large to fit after an upgrade.
+  purchase_firsts: store.Table<(Name, Name), DownloadId> = store.Table(),
+  download_firsts: store.Table<DownloadId, DownloadId, store.InMemory, ByFirst> = store.Table(),
+  // The first download of each revoked purchase, until all of its downloads are cleared away.
+  pub readonly revoked: store.Table<DownloadId, ()> = store.Table(),
+}
+
+data ByFirst { first: store.Index<DownloadId> }
+
+ByFirst is store.Indexes<DownloadId, DownloadId> {
+  fn add_keys(edit self, _id: DownloadId, first: DownloadId) { @first.add(first) }
 }
 
 pub State is store.Tables
@@ -55,6 +72,13 @@ pub State is saved_state.Stored {
     )
     kept_downloads_are_fixed = tx.keeps_rule("a download is never changed", downloads_are_fixed)
     proved require kept_downloads_are_fixed
+
+    revoked_stay_ended = after.revoked.all_changes(
+      before.revoked,
+      (first, _, mark) => mark is not none or not after.has_rows_of(first),
+    )
+    kept_revoked_stay_ended = tx.keeps_rule("a revoked download stays ended", revoked_stay_ended)
+    proved require kept_revoked_stay_ended
 
     if not tx.skips_proof {
       proved require if before.is_valid() { after.is_valid() }
@@ -88,6 +112,24 @@ spec fn State.latest_download(self, buyer: Name, bundle: Name) -> DownloadId? {
   @purchases.row((buyer, bundle))?.latest_download
 }
 
+// Earlier builds didn't record this, so the last download that they began counts as the first.
+fn State.first_download(self, buyer: Name, bundle: Name) -> DownloadId? {
+  @purchase_firsts.get((buyer, bundle)) else @purchases.get((buyer, bundle))?.latest_download
+}
+
+// The first download of the purchase that began this one.
+fn State.first_of(self, id: DownloadId) -> DownloadId { @download_firsts.get(id) else id }
+
+// The download that's served under this id.
+pub spec fn State.served(self, id: DownloadId) -> Download? {
+  if @revoked.row(@first_of(id)) is none { @downloads.row(id) } else { none }
+}
+
+// Whether both states serve the same downloads.
+spec fn State.serves_same(self, other: State) -> Bool {
+  every id: DownloadId { identical(@served(id), other.served(id)) }
+}
+
 // Adds an edition of the bundle, and returns its number.
 pub fn State.publish(edit self, bundle: Name, take edition: Edition) -> Int {
   claim @latest_edition(bundle) == old edition and @editions.row((bundle, result)) == old edition
@@ -115,6 +157,7 @@ pub fn State.pack_names(self) -> Set<Text> {
 pub fn State.set_details(edit self, buyer: Name, bundle: Name, take details: Details) {
   claim identical(@present_details(buyer, bundle), some(old details))
   claim @latest_download(buyer, bundle) == (old self).latest_download(buyer, bundle)
+  claim @first_download(buyer, bundle) == (old self).first_download(buyer, bundle)
   claim @purchases.differs_only_at(old @purchases, (buyer, bundle))
   claim identical(self, State { ..old self, purchases: @purchases })
 
@@ -139,6 +182,15 @@ pub fn State.begin(edit self, buyer: Name, bundle: Name, new_id: DownloadId) -> 
       or (result == new_id and (old @downloads).row(new_id) is none)
   }
 
+  // A new download is one that revoking this purchase would end, along with its earlier ones.
+  claim if succeeds and result != (old self).latest_download(buyer, bundle) {
+    @first_of(result) == @first_download(buyer, bundle)
+  }
+
+  claim if (old self).first_download(buyer, bundle) is some(first) {
+    @first_download(buyer, bundle) == first
+  }
+
   claim if succeeds { @latest_download(buyer, bundle) == result }
   claim identical(@present_details(buyer, bundle), (old self).present_details(buyer, bundle))
   claim identical(@purchases, old @purchases)
@@ -161,23 +213,27 @@ pub fn State.begin(edit self, buyer: Name, bundle: Name, new_id: DownloadId) -> 
     crc: outline.crc,
   }
 
+  if @first_download(buyer, bundle) is some(first) {
+    @purchase_firsts.put((buyer, bundle), first)
+    @download_firsts.insert(new_id, first)
+  }
+
   @downloads.insert(new_id, download)
   @purchases.put((buyer, bundle), Purchase { ..purchase, latest_download: new_id })
+
   new_id
 }
 
-pub fn State.has_download(self, id: DownloadId) -> Bool { @downloads.has(id) }
+// Whether the download has begun, and hasn't ended.
+pub fn State.has_download(self, id: DownloadId) -> Bool {
+  claim result == (@served(id) is not none)
 
-pub fn State.download(self, id: DownloadId) -> Download {
-  @downloads.get(id) else fail Rejection.missing
+  @downloads.has(id) and not @revoked.has(@first_of(id))
 }
 
-pub fn State.cancel(edit self, id: DownloadId) {
-  claim succeeds == (old self).has_download(id)
-  claim not @has_download(id)
-  claim if succeeds { @downloads.differs_only_at(old @downloads, id) }
-  claim identical(self, State { ..old self, downloads: @downloads })
+pub fn State.download(self, id: DownloadId) -> Download {
+  claim if succeeds { identical(@served(id), some(result)) } else { @served(id) is none }
 
   if not @has_download(id) { fail Rejection.missing }
-  @downloads.remove(id)
+  @downloads.get(id) else fail Rejection.missing
 }

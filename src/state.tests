@@ -1,4 +1,4 @@
-// These tests break each rule in `State.rules` on purpose, which the commands never do.
+// Some of these tests break each rule in `State.rules` on purpose, which the commands never do.
 import ./editions { File }
 import ./packs { Pack }
 
@@ -9,13 +9,22 @@ fn edition_with(path: editions.FilePath) -> Edition {
   }
 }
 
-// Returns whether the rules allow this edit, once Ann has begun the download "first".
-fn is_allowed(make_edit: fn(edit State)) -> Bool {
-  var before = State {}
-  _ = before.publish("aurora", edition_with("a"))
-  before.set_details("ann", "aurora", Details())
-  _ = before.begin("ann", "aurora", DownloadId("first"))
+// Ann has begun this many downloads, each of a new edition. They're "first", "2", "3" and so on.
+fn with_downloads(count: Int) -> State {
+  var state = State {}
+  state.set_details("ann", "aurora", Details())
+  for n in 1..=count {
+    _ = state.publish("aurora", edition_with("a"))
+    _ = state.begin("ann", "aurora", DownloadId(if n == 1 { "first" } else { "{n}" }))
+  }
 
+  state
+}
+
+// Returns whether the rules allow this edit, once Ann has begun the download "first".
+fn is_allowed(make_edit: fn(edit State)) -> Bool { is_allowed_after(with_downloads(1), make_edit) }
+
+fn is_allowed_after(before: State, make_edit: fn(edit State)) -> Bool {
   var after = copy before, tx = saved_state.fake_tx("", Moment.epoch())
   make_edit(edit after)
   saved_state.run_rules(before, after, edit tx)
@@ -34,4 +43,32 @@ test "a download can be removed, but not changed" {
   expect not is_allowed(state => {
     _ = state.downloads.update(id, download => { download.size += 1 })
   })
+}
+
+test "a purchase stays marked as revoked while any of its downloads has a row" {
+  var revoked = with_downloads(2)
+  expect revoked.revoke("ann", "aurora") == 2
+  expect is_allowed_after(revoked, state => { _ = state.clear_revoked(9) })
+  expect not is_allowed_after(revoked, state => {
+    state.remove_download(DownloadId(each("first", "2")))
+    state.revoked.remove(DownloadId("first"))
+  })
+}
+
+test "revoked downloads are cleared away in batches of any size, and a new purchase's are kept" {
+  var state = with_downloads(9)
+  expect state.revoke("ann", "aurora") == 9
+  state.set_details("ann", "aurora", Details())
+  _ = state.begin("ann", "aurora", DownloadId("new"))
+
+  limit = each(1, 4, 8, 9)
+  loop {
+    expect state.downloads.all().keys().filter(id => state.has_download(id)) == [DownloadId("new")]
+    batch = state.clear_revoked(limit)
+    expect batch.ids.size <= limit + 1
+    if batch.is_last { break }
+  }
+
+  expect state.downloads.all().keys() == [DownloadId("new")]
+  expect state.revoked.size() + state.purchase_firsts.size() + state.download_firsts.size() == 0
 }

@@ -1,0 +1,88 @@
+// Ends downloads, and clears away what has ended.
+part of state
+
+pub fn State.cancel(edit self, id: DownloadId) {
+  claim succeeds == ((old self).served(id) is not none)
+  claim @served(id) is none
+  claim every other: DownloadId {
+    other == id or identical(@served(other), (old self).served(other))
+  }
+
+  claim identical(self, State {
+    ..old self,
+    downloads: @downloads,
+    download_firsts: @download_firsts,
+  })
+
+  if not @has_download(id) { fail Rejection.missing }
+  @remove_download(id)
+}
+
+fn State.remove_download(edit self, id: DownloadId) {
+  @downloads.remove(id)
+  @download_firsts.remove(id)
+}
+
+// Removes the purchase and ends its downloads. Returns how many hadn't ended already.
+pub fn State.revoke(edit self, buyer: Name, bundle: Name) -> Int {
+  claim succeeds == ((old self).present_details(buyer, bundle) is not none)
+  claim @present_details(buyer, bundle) is none and @first_download(buyer, bundle) is none or fails
+  claim if succeeds { @purchases.differs_only_at(old @purchases, (buyer, bundle)) }
+  claim identical(@editions, old @editions)
+  claim every id: DownloadId {
+    if succeeds and (old self).first_of(id) == (old self).first_download(buyer, bundle) {
+      @served(id) is none
+    } else {
+      identical(@served(id), (old self).served(id))
+    }
+  }
+
+  if not @purchases.has((buyer, bundle)) { fail Rejection.missing }
+  first_download = @first_download(buyer, bundle)
+  @purchases.remove((buyer, bundle))
+  @purchase_firsts.remove((buyer, bundle))
+
+  first = first_download else return 0
+  var count = if @has_download(first) { 1 } else { 0 }
+  for row in @download_firsts.all_with_key(it => it.first, first) {
+    if @has_download(row.key()) { count += 1 }
+  }
+
+  @revoked.put(first, ())
+  count
+}
+
+// ## Clearing away what has ended
+
+// The downloads that one change cleared away, and whether that finished the job.
+pub data Batch { ids: List<DownloadId>, is_last: Bool }
+
+// Removes the rows of about `limit` downloads whose purchases were revoked.
+pub fn State.clear_revoked(edit self, limit: Size) -> Batch {
+  claim @serves_same(old self)
+  claim identical(@editions, old @editions) and identical(@purchases, old @purchases)
+
+  var ids = List<DownloadId>()
+  for first in @revoked.all().limit(limit).keys() {
+    later = @download_firsts.all_with_key(it => it.first, first).limit(limit - ids.size).keys()
+    for id in [first] + later {
+      @clear_download(id)
+      ids.push(id)
+    }
+
+    if @has_rows_of(first) { break }
+    @revoked.remove(first)
+  }
+
+  Batch { ids, is_last: @revoked.size() == 0 }
+}
+
+fn State.clear_download(edit self, id: DownloadId) {
+  if @has_download(id) { panic("only a download that has ended is cleared away") }
+  @remove_download(id)
+}
+
+// Whether any row is left of the downloads that have this as their first.
+fn State.has_rows_of(self, first: DownloadId) -> Bool {
+  @downloads.has(first) or @download_firsts.count_by(it => it.first, first) > 0
+}
