@@ -78,7 +78,7 @@ pub fn of(id: DownloadId) -> Frozen<Description> {
   if not saved.has_download(id) { fail Rejection.missing }
   if Descriptions.get(id) is some(description) { return description }
   download = saved.download(id)
-  edition = saved.editions.get(download.edition) else panic("editions are never removed")
+  edition = saved.editions.get(download.edition) else panic("a download ends with its edition")
   description = Frozen.of(describe(id, download, edition))
   Descriptions.put(id, description, description.outline.estimated_memory())
   description

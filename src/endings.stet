@@ -1,4 +1,4 @@
-// Ends downloads, and clears away what has ended.
+// Ends downloads and removes editions, and clears away what has ended.
 part of state
 
 pub fn State.cancel(edit self, id: DownloadId) {
@@ -50,6 +50,48 @@ pub fn State.revoke(edit self, buyer: Name, bundle: Name) -> Int {
 
   @revoked.put(first, ())
   count
+}
+
+// Removes the edition, which ends its downloads. Returns how many hadn't ended already.
+pub fn State.withdraw(edit self, key: EditionKey) -> Int {
+  claim succeeds == (old self).has_edition(key)
+  claim identical(self, State { ..old self, removals: @removals })
+  claim every other: EditionKey {
+    @has_edition(other) == ((old self).has_edition(other) and other != key)
+  }
+
+  claim every id: DownloadId {
+    if (old self).served(id)?.edition == key {
+      @served(id) is none
+    } else {
+      identical(@served(id), (old self).served(id))
+    }
+  }
+
+  if not @has_edition(key) { fail Rejection.missing }
+
+  // An index would be quicker, but a full server has no memory to build one after an upgrade.
+  var count = 0
+  for row in @downloads.all() {
+    if row.value().edition == key and @has_download(row.key()) { count += 1 }
+  }
+
+  @remove_editions(key.0, [key.1])
+  count
+}
+
+fn State.remove_editions(edit self, bundle: Name, numbers: [Int]) {
+  claim identical(self, State { ..old self, removals: @removals })
+  claim every key: EditionKey {
+    @has_edition(key)
+      == ((old self).has_edition(key) and not (key.0 == bundle and numbers.has(key.1)))
+  }
+
+  earlier = @removals.get(bundle) else Removals {}
+  @removals.put(bundle, Removals {
+    highest: max(earlier.highest, numbers.max() else return),
+    uncleared: earlier.uncleared.union(Set.of(numbers)),
+  })
 }
 
 // ## Clearing away what has ended

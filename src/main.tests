@@ -553,6 +553,7 @@ test "only the marketplace may give commands" {
       "BEGIN ann aurora\n",
       "CANCEL x\n",
       "REVOKE ann aurora\n",
+      "WITHDRAW aurora 1\n",
     )
     expect send("stranger", command) == "ERR denied\n"
     expect send("guesser", "AUTH not-the-right-token\n{command}") == "ERR denied\n"
@@ -711,6 +712,34 @@ test "REVOKE ends every download of one purchase, and they stay ended if it's bo
   })
 }
 
+// Ann has begun edition 1 of `t`, and she and Bob have both begun edition 3. Returns them in order.
+fn sell_three_editions() -> (Begun, Begun, Begun) {
+  sell_first_edition()
+  first = begin_numbered("ann", "t", 1, "Pro")
+  for number in [2, 3] { publish_numbered("t", number) }
+  (first, begin_numbered("ann", "t", 3, "Pro"), begin_numbered("bob", "t", 3, "Pro"))
+}
+
+test "WITHDRAW ends an edition's downloads and rolls the bundle back, but its number is spent" {
+  with_server(() => {
+    (first, anns, bobs) = sell_three_editions()
+    for words in ["t x", "t -1", "t", "t 3 3"] { expect manage("WITHDRAW {words}\n") == "ERR bad" }
+    for words in ["t 0", "t 4", "u 1"] { expect manage("WITHDRAW {words}\n") == "ERR missing" }
+    anns.check_whole()
+
+    expect manage("WITHDRAW t 3\n") == "OK 2"
+    for ended in [anns, bobs] { ended.check_ended() }
+    first.check_whole()
+    rolled_back = begin_numbered("bob", "t", 2, "Pro")
+    expect size_and_crc(rolled_back.bytes) == "194 e4b26f81"
+
+    send_sigterm()
+    start([])
+    publish_numbered("t", 4)
+    for ended in [anns, bobs] { ended.check_ended() }
+  })
+}
+
 // A GET of a whole copy, whose reader has paused.
 type Transfer { buyer: Text, id: Text, whole_reply: List<u8>, received: List<u8> }
 
@@ -746,6 +775,14 @@ test "a transfer is cut short when its download ends, and the command doesn't wa
     expect manage("{command}\n") == reply
     ann.check_cut_short()
     bob.check_finishes()
+  })
+}
+
+test "every transfer of an edition is cut short when it's withdrawn" {
+  with_server(() => {
+    (ann, bob) = pause_transfers()
+    expect manage("WITHDRAW aurora 1\n") == "OK 2"
+    for transfer in [ann, bob] { transfer.check_cut_short() }
   })
 }
 

@@ -29,6 +29,7 @@ pub fn run(edit connection: listener.Connection, command: Command, pack_folder: 
 
   claim before State.cancel(_, id) { command == :cancel(id) }
   claim before State.revoke(_, buyer, bundle) { command == :revoke(buyer, bundle) }
+  claim before State.withdraw(_, key) { command == :withdraw(key.0, key.1) }
 
   // No buyer loses a file by unpacking a newly published edition.
   claim before State.publish(_, _, edition) {
@@ -105,6 +106,14 @@ pub fn run(edit connection: listener.Connection, command: Command, pack_folder: 
       })
 
       clearing.clear_revoked()
+      "OK {count}"
+    }
+    :withdraw(bundle, number) => {
+      count = database.change(rules.no_caller(), (state, tx) => {
+        tx.allow_when_full()
+        state.withdraw((bundle, number))
+      })
+
       "OK {count}"
     }
   }

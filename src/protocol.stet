@@ -15,6 +15,7 @@ pub type Command =
   | begin(buyer: Name, bundle: Name)
   | cancel(DownloadId)
   | revoke(buyer: Name, bundle: Name)
+  | withdraw(bundle: Name, number: Int)
 
 pub data Range { offset: Size, size: Size }
 
@@ -35,6 +36,7 @@ pub fn parse_request(line: [u8]) -> Request {
     ["BEGIN", buyer, bundle] => :manage(:begin(parse_name(buyer), parse_name(bundle)))
     ["CANCEL", id] => :manage(:cancel(DownloadId(id)))
     ["REVOKE", buyer, bundle] => :manage(:revoke(parse_name(buyer), parse_name(bundle)))
+    ["WITHDRAW", bundle, number] => :manage(:withdraw(parse_name(bundle), parse_size(number)))
     ["STAT", id] => :query(:stat(DownloadId(id)))
     ["GET", id, offset, size] => :query(:get(DownloadId(id), parse_range(offset, size)))
     ["CRC", id, offset, size] => :query(:crc(DownloadId(id), parse_range(offset, size)))

@@ -2,7 +2,7 @@
 pub type Rejection =
   | bad        // The request is malformed.
   | denied     // The token is wrong, or the command needs one.
-  | missing    // There's no such bundle, purchase or download.
+  | missing    // There's no such bundle, edition, purchase or download.
   | duplicate  // A field is given twice, or a file clashes with a file or a folder.
   | unfilled   // The bundle inserts a field that the buyer's details lack.
   | range      // The range goes past the end of the copy.

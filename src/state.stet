@@ -32,7 +32,14 @@ pub spec fn Download.totals_match(self, edition: Edition) -> Bool {
   }
 }
 
+// The editions that have been removed from one bundle.
+data Removals {
+  highest: Int = 0,
+  uncleared: Set<Int> = Set(),  // Those that still have a row, and may still have a pack.
+} where uncleared.all(number => number <= highest)
+
 pub type State {
+  // A row here may have been removed and not cleared away yet, so ask `has_edition`.
   pub readonly editions: store.Table<EditionKey, Edition> = store.Table(),
   // The key is the buyer and the bundle.
   pub readonly purchases: store.Table<(Name, Name), Purchase> = store.Table(),
@@ -46,6 +53,7 @@ pub type State {
   download_firsts: store.Table<DownloadId, DownloadId, store.InMemory, ByFirst> = store.Table(),
   // The first download of each revoked purchase, until all of its downloads are cleared away.
   pub readonly revoked: store.Table<DownloadId, ()> = store.Table(),
+  removals: store.Table<Name, Removals> = store.Table(),
 }
 
 data ByFirst { first: store.Index<DownloadId> }
@@ -61,10 +69,27 @@ pub const database = saved_state.Database<State>.new()
 pub State is saved_state.Stored {
   // This runs after every change, and nothing is saved if a rule is broken.
   fn rules(before: State, after: State, edit tx: saved_state.Tx) {
-    editions_are_fixed = after.editions.all_old_rows(before.editions, _ => false)
+    editions_are_fixed = after.editions.all_changes(
+      before.editions,
+      (key, old_row, new_row) => match (old_row, new_row) {
+        (none, _) => key.1 > before.highest_removed(key.0)
+        (some(_), none) => before.is_uncleared(key)
+        (some(_), some(_)) => false
+      },
+    )
     kept_editions_are_fixed =
-      tx.keeps_rule("an edition is never changed or removed", editions_are_fixed)
+      tx.keeps_rule("a number never means another edition", editions_are_fixed)
     proved require kept_editions_are_fixed
+
+    removed_stay_removed = after.removals.all_changes(before.removals, (bundle, old_row, _) => {
+      earlier = old_row else return true
+      after.highest_removed(bundle) >= earlier.highest
+        and earlier.uncleared.all(number => not after.has_edition((bundle, number)))
+    })
+
+    kept_removed_stay_removed =
+      tx.keeps_rule("a removed edition stays removed", removed_stay_removed)
+    proved require kept_removed_stay_removed
 
     downloads_are_fixed = after.downloads.all_changes(
       before.downloads,
@@ -86,21 +111,50 @@ pub State is saved_state.Stored {
   }
 }
 
-// Every download has its edition, and the size and the CRC that BEGIN and STAT announce are true.
+// The size and the CRC that BEGIN and STAT announce are true. If a download's edition has no row,
+// its number can't be given again.
 spec fn State.is_valid(self) -> Bool {
   every id: DownloadId {
     if @downloads.row(id) is some(download) {
-      @editions.row(download.edition) is some(edition) and download.totals_match(edition)
+      match @editions.row(download.edition) {
+        some(edition) => download.totals_match(edition)
+        none => download.edition.1 <= @highest_removed(download.edition.0)
+      }
     }
   }
 }
 
 pub proof fn new_state_is_valid() { claim State {}.is_valid() }
 
-// `publish` claims that this is the edition that was published last.
-spec fn State.latest_edition(self, bundle: Name) -> Edition? {
-  count = @editions.count_in(:under(bundle))
-  if count <= Int.max_value() { @editions.row((bundle, count)) } else { none }
+// Whether the edition has been published, and hasn't been removed.
+pub fn State.has_edition(self, key: EditionKey) -> Bool {
+  @editions.has(key) and not @is_uncleared(key)
+}
+
+fn State.is_uncleared(self, key: EditionKey) -> Bool {
+  @removals.read(key.0, removals => removals.uncleared.has(key.1)) == true
+}
+
+fn State.highest_removed(self, bundle: Name) -> Int {
+  @removals.read(bundle, removals => removals.highest) else 0
+}
+
+// Whether this is the highest-numbered edition that's left of its bundle.
+spec fn State.is_latest(self, key: EditionKey) -> Bool {
+  @has_edition(key) and every number: Int { number <= key.1 or not @has_edition((key.0, number)) }
+}
+
+fn State.latest_number(self, bundle: Name) -> Int? {
+  claim match result {
+    some(number) => @is_latest((bundle, number))
+    none => every number: Int { not @has_edition((bundle, number)) }
+  }
+
+  for row in @editions.all().under(bundle).reversed() {
+    if not @is_uncleared(row.key()) { return row.key().1 }
+  }
+
+  none
 }
 
 // `set_details` claims that these are the details that were set last.
@@ -122,7 +176,12 @@ fn State.first_of(self, id: DownloadId) -> DownloadId { @download_firsts.get(id)
 
 // The download that's served under this id.
 pub spec fn State.served(self, id: DownloadId) -> Download? {
-  if @revoked.row(@first_of(id)) is none { @downloads.row(id) } else { none }
+  download = try @downloads.row(id)
+  if @has_edition(download.edition) and @revoked.row(@first_of(id)) is none {
+    download
+  } else {
+    none
+  }
 }
 
 // Whether both states serve the same downloads.
@@ -132,14 +191,12 @@ spec fn State.serves_same(self, other: State) -> Bool {
 
 // Adds an edition of the bundle, and returns its number.
 pub fn State.publish(edit self, bundle: Name, take edition: Edition) -> Int {
-  claim @latest_edition(bundle) == old edition and @editions.row((bundle, result)) == old edition
-  claim every other: Name {
-    other == bundle or @latest_edition(other) == (old self).latest_edition(other)
-  }
-
+  claim @is_latest((bundle, result)) and @editions.row((bundle, result)) == old edition
+  claim result > (old self).highest_removed(bundle)
+  claim @editions.differs_only_at(old @editions, (bundle, result))
   claim identical(self, State { ..old self, editions: @editions })
 
-  number = @editions.count_under(bundle) + 1
+  number = max(@latest_number(bundle) else 0, @highest_removed(bundle)) + 1
   @editions.insert((bundle, number), edition)
   number
 }
@@ -173,7 +230,7 @@ pub fn State.begin(edit self, buyer: Name, bundle: Name, new_id: DownloadId) -> 
     @downloads.row(result) is some(download)
       and download.details == (old self).present_details(buyer, bundle)
       and download.edition.0 == bundle
-      and @editions.row(download.edition) == (old self).latest_edition(bundle)
+      and (old self).is_latest(download.edition)
   }
 
   // A buyer is never handed the id of someone else's download.
@@ -198,7 +255,7 @@ pub fn State.begin(edit self, buyer: Name, bundle: Name, new_id: DownloadId) -> 
   claim identical(@editions, old @editions)
 
   purchase = @purchases.get((buyer, bundle)) else fail Rejection.missing
-  key: EditionKey = (bundle, @editions.count_under(bundle))
+  key: EditionKey = (bundle, @latest_number(bundle) else fail Rejection.missing)
   if purchase.latest_download is some(id) and @has_download(id) {
     latest = @download(id)
     if latest.edition == key and latest.details == purchase.details { return id }
@@ -228,7 +285,8 @@ pub fn State.begin(edit self, buyer: Name, bundle: Name, new_id: DownloadId) -> 
 pub fn State.has_download(self, id: DownloadId) -> Bool {
   claim result == (@served(id) is not none)
 
-  @downloads.has(id) and not @revoked.has(@first_of(id))
+  @downloads.read(id, download => @has_edition(download.edition)) == true
+    and not @revoked.has(@first_of(id))
 }
 
 pub fn State.download(self, id: DownloadId) -> Download {

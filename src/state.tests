@@ -31,10 +31,28 @@ fn is_allowed_after(before: State, make_edit: fn(edit State)) -> Bool {
   tx.broken_rule is none
 }
 
-test "an edition can be added, but not changed or removed" {
+test "an edition can be added, but not changed or dropped without a record" {
   expect is_allowed(state => { _ = state.publish("aurora", edition_with("b")) })
   expect not is_allowed(state => state.editions.put(("aurora", 1), edition_with("b")))
   expect not is_allowed(state => state.editions.remove(("aurora", 1)))
+}
+
+test "a removed edition can't come back, and its number can't be given again" {
+  var withdrawn = with_downloads(2)
+  expect withdrawn.withdraw(("aurora", 2)) == 1
+  expect not is_allowed_after(withdrawn, state => state.removals.put("aurora", Removals {
+    highest: 2,
+  }))
+
+  var cleared = copy withdrawn
+  cleared.editions.remove(("aurora", 2))
+  cleared.removals.put("aurora", Removals { highest: 2 })
+  expect is_allowed_after(cleared, state => { _ = state.publish("aurora", edition_with("b")) })
+  expect not is_allowed_after(
+    cleared,
+    state => state.editions.put(("aurora", 2), edition_with("b")),
+  )
+  expect not is_allowed_after(cleared, state => state.removals.remove("aurora"))
 }
 
 test "a download can be removed, but not changed" {
