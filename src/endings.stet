@@ -119,6 +119,25 @@ pub fn State.clear_revoked(edit self, limit: Size) -> Batch {
   Batch { ids, is_last: @revoked.size() == 0 }
 }
 
+// Removes the rows of up to `limit` downloads whose editions were removed, from this id on.
+pub fn State.clear_withdrawn(edit self, from: DownloadId, limit: Size) -> Batch {
+  claim @serves_same(old self)
+  claim identical(self, State {
+    ..old self,
+    downloads: @downloads,
+    download_firsts: @download_firsts,
+  })
+
+  var ids = List<DownloadId>()
+  for row in @downloads.all().from(from) {
+    if not @has_edition(row.value().edition) { ids.push(row.key()) }
+    if ids.size == limit { break }
+  }
+
+  for id in ids { @clear_download(id) }
+  Batch { ids, is_last: ids.size < limit }
+}
+
 fn State.clear_download(edit self, id: DownloadId) {
   if @has_download(id) { panic("only a download that has ended is cleared away") }
   @remove_download(id)
@@ -127,4 +146,42 @@ fn State.clear_download(edit self, id: DownloadId) {
 // Whether any row is left of the downloads that have this as their first.
 fn State.has_rows_of(self, first: DownloadId) -> Bool {
   @downloads.has(first) or @download_firsts.count_by(it => it.first, first) > 0
+}
+
+pub fn State.bundles_to_clear(self) -> List<Name> {
+  var bundles = List<Name>()
+  for row in @removals.all() {
+    if not row.value().uncleared.is_empty() { bundles.push(row.key()) }
+  }
+
+  bundles
+}
+
+// The bundle's editions that have been removed, but still have their rows.
+pub fn State.editions_to_clear(self, bundle: Name) -> List<Int> {
+  @removals.read(bundle, removals => removals.uncleared.keys()) else []
+}
+
+// Returns the name of the edition's pack, if it has been removed but still has its row.
+pub fn State.pack_to_clear(self, key: EditionKey) -> Text? {
+  claim if result is some(name) {
+    @editions.row(key)?.pack.name == name and not @has_edition(key)
+  }
+
+  if not @is_uncleared(key) { return none }
+  @editions.read(key, edition => edition.pack.name)
+}
+
+// Removes the rows of these removed editions. Nothing then records that their packs were this
+// store's, so delete those first.
+pub fn State.clear_editions(edit self, bundle: Name, numbers: [Int]) {
+  claim every key: EditionKey { @has_edition(key) == (old self).has_edition(key) }
+  claim identical(self, State { ..old self, editions: @editions, removals: @removals })
+
+  var removals = @removals.get(bundle) else return
+  for number in numbers {
+    if removals.uncleared.swap_remove(number) { @editions.remove((bundle, number)) }
+  }
+
+  @removals.put(bundle, removals)
 }

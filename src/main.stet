@@ -25,8 +25,9 @@ claim never uses saved_state.Database.change except [marketplace.run, clearing.f
 claim never uses packs.Writer.new except [marketplace.run]
 claim never uses marketplace.run except [talk.serve_requests]
 
-// A finished pack is only ever removed when its own edition couldn't be saved.
+// A finished pack is only ever removed when its own edition couldn't be saved, or has been removed.
 claim never uses packs.Pack.discard except [marketplace.run]
+claim never uses packs.delete except [clearing.delete_pack]
 
 // No reply begins without a record of it.
 claim never uses listener.Connection.send except [replies.send]
@@ -64,7 +65,7 @@ fn main() {
     io.make_folders(server.pack_folder)
     packs.sweep(server.pack_folder, database.state().pack_names())
     database.upkeep().run(() => {
-      clearing.finish()
+      clearing.finish(server.pack_folder)
       run_listener(options.listen, server)
     })
   }

@@ -728,6 +728,7 @@ test "WITHDRAW ends an edition's downloads and rolls the bundle back, but its nu
     anns.check_whole()
 
     expect manage("WITHDRAW t 3\n") == "OK 2"
+    expect pack_count() == 2
     for ended in [anns, bobs] { ended.check_ended() }
     first.check_whole()
     rolled_back = begin_numbered("bob", "t", 2, "Pro")
@@ -737,6 +738,53 @@ test "WITHDRAW ends an edition's downloads and rolls the bundle back, but its nu
     start([])
     publish_numbered("t", 4)
     for ended in [anns, bobs] { ended.check_ended() }
+  })
+}
+
+// Publishes editions 1 and 2 of `t`, and returns the paths of their packs.
+fn publish_two_editions() -> (Text, Text) {
+  publish_numbered("t", 1)
+  [first] = pack_paths() else panic("there isn't one pack")
+  publish_numbered("t", 2)
+  [second] = pack_paths().filter(path => path != first) else panic("there isn't a second pack")
+  (first, second)
+}
+
+test "the next start deletes a withdrawn edition's pack after a crash, and keeps any other" {
+  with_server(() => {
+    (first, second) = publish_two_editions()
+    expect send("editor", "AUTH {token}\n") == "OK\n"
+
+    // The change is written, and the server is killed while it waits for the sync.
+    scenarios.set_disk_fault(:slow(5s))
+    expect write_bytes("editor", "WITHDRAW t 1\n", 1s).bytes().is_empty()
+    scenarios.kill()
+    scenarios.set_disk_fault(:ok)
+    expect pack_paths().has(first)
+
+    foreign: Text = "data/packs/{"0123456789abcdef".repeat(2)}"
+    scenarios.write_file(foreign, "from another data folder")
+    start([])
+    expect Set.of(pack_paths()) == Set.of([second, foreign])
+    expect manage("WITHDRAW t 1\n") == "ERR missing"
+  })
+}
+
+test "an edition is removed even if its pack can't be deleted, and each start tries again" {
+  with_server(() => {
+    (first, second) = publish_two_editions()
+    scenarios.remove_file(first)
+    scenarios.write_file("{first}/obstacle", "")
+    expect manage("WITHDRAW t 1\n") == "OK 0"
+    scenarios.kill()
+    start([])
+    expect manage("WITHDRAW t 1\n") == "ERR missing"
+
+    scenarios.kill()
+    scenarios.remove_file("{first}/obstacle")
+    start([])
+    power_loss()
+    expect pack_paths() == [second]
   })
 }
 

@@ -114,6 +114,7 @@ pub fn run(edit connection: listener.Connection, command: Command, pack_folder: 
         state.withdraw((bundle, number))
       })
 
+      clearing.clear_removed(bundle, pack_folder)
       "OK {count}"
     }
   }

@@ -160,6 +160,15 @@ pub fn Writer.finish(take self) -> Pack {
   pack
 }
 
+// Deletes the pack of an edition that has been removed. A power failure may bring it back until the
+// folder is synced.
+pub fn delete(folder: Path, name: Str) {
+  claim before io.remove(path, _) { path == path_of(folder, name) }
+  claim if succeeds { io.remove returned _ }
+
+  io.remove(path_of(folder, name), durable: false)
+}
+
 // Removes the uploads that a crash left unfinished, so none may be under way. A pack that this
 // store doesn't use is only logged, since the store may be standing in for a newer or a mislaid
 // one.

@@ -90,3 +90,33 @@ test "revoked downloads are cleared away in batches of any size, and a new purch
   expect state.downloads.all().keys() == [DownloadId("new")]
   expect state.revoked.size() + state.purchase_firsts.size() + state.download_firsts.size() == 0
 }
+
+test "a withdrawn edition is cleared away in batches of any size, and nothing else is" {
+  var state = with_downloads(2)
+  for n in 0..8 {
+    state.set_details("buyer-{n}", "aurora", Details())
+    _ = state.begin("buyer-{n}", "aurora", DownloadId("{n}-of-2"))
+  }
+
+  expect state.withdraw(("aurora", 2)) == 9
+  var from = DownloadId("")
+  limit = each(1, 4, 9, 10)
+  loop {
+    batch = state.clear_withdrawn(from, limit)
+    expect batch.ids.size <= limit
+    if batch.is_last { break }
+    from = batch.ids[limit - 1]
+  }
+
+  state.clear_editions("aurora", [1, 2])
+  expect state.downloads.all().keys() == [DownloadId("first")] and state.download_firsts.size() == 0
+  expect state.editions.all().keys() == [("aurora", 1)] and state.bundles_to_clear().is_empty()
+}
+
+test "a download that has ended isn't counted again while it waits to be cleared away" {
+  var state = with_downloads(3)
+  expect state.withdraw(("aurora", 2)) == 1
+  expect state.revoke("ann", "aurora") == 2
+  expect state.withdraw(("aurora", 3)) == 0
+  expect state.cancel(DownloadId("first")) fails Rejection.missing
+}
