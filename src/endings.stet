@@ -80,6 +80,49 @@ pub fn State.withdraw(edit self, key: EditionKey) -> Int {
   count
 }
 
+// Removes each edition that has no download left, except the latest. Returns how many there were.
+pub fn State.prune(edit self, bundle: Name) -> Int {
+  claim fails == every number: Int { not (old self).has_edition((bundle, number)) }
+  claim identical(self, State { ..old self, removals: @removals })
+  claim @serves_same(old self)
+  claim every key: EditionKey {
+    @has_edition(key)
+      == ((old self).has_edition(key)
+        and (key.0 != bundle or (old self).is_latest(key) or (old self).is_in_use(key)))
+  }
+
+  latest = @latest_number(bundle) else fail Rejection.missing
+  in_use = @numbers_in_use(bundle)
+  var unused = List<Int>()
+  for row in @editions.all().under(bundle) {
+    number = row.key().1
+    if number != latest and not in_use.has(number) and @has_edition(row.key()) {
+      unused.push(number)
+    }
+  }
+
+  @remove_editions(bundle, unused)
+  unused.size
+}
+
+spec fn State.is_in_use(self, key: EditionKey) -> Bool {
+  any id: DownloadId { @served(id)?.edition == key }
+}
+
+fn State.numbers_in_use(self, bundle: Name) -> Set<Int> {
+  claim every number: Int { result.has(number) == @is_in_use((bundle, number)) }
+
+  var numbers = Set<Int>()
+  for row in @downloads.all() {
+    edition = row.value().edition
+    if edition.0 == bundle and not numbers.has(edition.1) and @has_download(row.key()) {
+      _ = numbers.add(edition.1)
+    }
+  }
+
+  numbers
+}
+
 fn State.remove_editions(edit self, bundle: Name, numbers: [Int]) {
   claim identical(self, State { ..old self, removals: @removals })
   claim every key: EditionKey {

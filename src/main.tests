@@ -554,6 +554,7 @@ test "only the marketplace may give commands" {
       "CANCEL x\n",
       "REVOKE ann aurora\n",
       "WITHDRAW aurora 1\n",
+      "PRUNE aurora\n",
     )
     expect send("stranger", command) == "ERR denied\n"
     expect send("guesser", "AUTH not-the-right-token\n{command}") == "ERR denied\n"
@@ -738,6 +739,33 @@ test "WITHDRAW ends an edition's downloads and rolls the bundle back, but its nu
     start([])
     publish_numbered("t", 4)
     for ended in [anns, bobs] { ended.check_ended() }
+  })
+}
+
+test "PRUNE keeps the latest edition and those in use, and numbers go on after all are removed" {
+  with_server(() => {
+    (first, _, _) = sell_three_editions()
+    expect manage("WITHDRAW t 3\n") == "OK 2"
+    bobs = begin_numbered("bob", "t", 2, "Pro")
+    publish_numbered("t", 4)
+
+    expect manage("PRUNE t\n") == "OK 0"
+    expect manage("CANCEL {bobs.id}\n") == "OK"
+    expect manage("PRUNE t\n") == "OK 1"
+    expect pack_count() == 2
+    first.check_whole()
+    expect manage("WITHDRAW t 2\n") == "ERR missing"
+    expect manage("WITHDRAW t 4\n") == "OK 0"
+    expect manage("WITHDRAW t 1\n") == "OK 1"
+    expect pack_count() == 0
+    for command in ["BEGIN ann t", "PRUNE t", "PRUNE u"] {
+      expect manage("{command}\n") == "ERR missing"
+    }
+
+    send_sigterm()
+    start([])
+    publish_numbered("t", 5)
+    expect size_and_crc(begin_numbered("ann", "t", 5, "Pro").bytes) == "194 c24e0407"
   })
 }
 

@@ -30,6 +30,7 @@ pub fn run(edit connection: listener.Connection, command: Command, pack_folder: 
   claim before State.cancel(_, id) { command == :cancel(id) }
   claim before State.revoke(_, buyer, bundle) { command == :revoke(buyer, bundle) }
   claim before State.withdraw(_, key) { command == :withdraw(key.0, key.1) }
+  claim before State.prune(_, bundle) { command == :prune(bundle) }
 
   // No buyer loses a file by unpacking a newly published edition.
   claim before State.publish(_, _, edition) {
@@ -91,33 +92,34 @@ pub fn run(edit connection: listener.Connection, command: Command, pack_folder: 
       })
     }
     :cancel(id) => {
-      database.change(rules.no_caller(), (state, tx) => {
-        tx.allow_when_full()
-        state.cancel(id)
-      })
-
+      save_ending(state => state.cancel(id))
       Descriptions.remove(id)
       "OK"
     }
     :revoke(buyer, bundle) => {
-      count = database.change(rules.no_caller(), (state, tx) => {
-        tx.allow_when_full()
-        state.revoke(buyer, bundle)
-      })
-
+      count = save_ending(state => state.revoke(buyer, bundle))
       clearing.clear_revoked()
       "OK {count}"
     }
     :withdraw(bundle, number) => {
-      count = database.change(rules.no_caller(), (state, tx) => {
-        tx.allow_when_full()
-        state.withdraw((bundle, number))
-      })
-
+      count = save_ending(state => state.withdraw((bundle, number)))
+      clearing.clear_removed(bundle, pack_folder)
+      "OK {count}"
+    }
+    :prune(bundle) => {
+      count = save_ending(state => state.prune(bundle))
       clearing.clear_removed(bundle, pack_folder)
       "OK {count}"
     }
   }
+}
+
+// Saves a change that's allowed even when the server is too full for new sales.
+fn save_ending<T: Copy + Owned>(end: pure fn(edit State) -> T fails Rejection) -> T {
+  database.change(rules.no_caller(), (state, tx) => {
+    tx.allow_when_full()
+    end(edit state)
+  })
 }
 
 // Returns the edition's number. It's isolated so that running out of memory is a failure, after

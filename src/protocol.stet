@@ -16,6 +16,7 @@ pub type Command =
   | cancel(DownloadId)
   | revoke(buyer: Name, bundle: Name)
   | withdraw(bundle: Name, number: Int)
+  | prune(bundle: Name)
 
 pub data Range { offset: Size, size: Size }
 
@@ -37,6 +38,7 @@ pub fn parse_request(line: [u8]) -> Request {
     ["CANCEL", id] => :manage(:cancel(DownloadId(id)))
     ["REVOKE", buyer, bundle] => :manage(:revoke(parse_name(buyer), parse_name(bundle)))
     ["WITHDRAW", bundle, number] => :manage(:withdraw(parse_name(bundle), parse_size(number)))
+    ["PRUNE", bundle] => :manage(:prune(parse_name(bundle)))
     ["STAT", id] => :query(:stat(DownloadId(id)))
     ["GET", id, offset, size] => :query(:get(DownloadId(id), parse_range(offset, size)))
     ["CRC", id, offset, size] => :query(:crc(DownloadId(id), parse_range(offset, size)))
