@@ -19,9 +19,10 @@ fn send(connection: Str, bytes: [u8]) -> Text {
 
 // Sends a command on a new connection that has the marketplace's token, and returns the reply.
 fn manage(command: [u8], connection: Str = "shop") -> Text {
-  reply = send(connection, concat(["AUTH {token}\n", command]))
+  request = concat(["AUTH {token}\n", command])
+  reply = scenarios.write_bytes_until(connection, request, 10s, so_far => so_far.bytes() != "OK\n")
   scenarios.close(connection)
-  reply.trim_prefix("OK\n").trim_end()
+  reply.bytes().utf8_lossy().trim_prefix("OK\n").trim_end()
 }
 
 fn field(name: Str, value: Str) -> Text { "FIELD {name} {value.size}\n{value}\n" }
@@ -813,6 +814,118 @@ test "an edition is removed even if its pack can't be deleted, and each start tr
     start([])
     power_loss()
     expect pack_paths() == [second]
+  })
+}
+
+fn Begun.is_served(self) -> Bool { manage("STAT {@id}\n") != "ERR missing" }
+
+test "whatever fails, a command ends all of its downloads or none, and what was confirmed is kept" {
+  with_server(() => {
+    (first, anns, bobs) = sell_three_editions()
+    (command, confirmation, ended, packs_left) = each(
+      ("CANCEL {anns.id}", "OK", [false, true, false], 3),
+      ("REVOKE ann t", "OK 2", [true, true, false], 3),
+      ("WITHDRAW t 3", "OK 2", [false, true, true], 2),
+    )
+    reply = simulate(() => manage("{command}\n"))
+
+    power_loss()
+    start([])
+    took_effect = not anns.is_served()
+    expect took_effect or reply != confirmation
+    expect pack_count() == if took_effect { packs_left } else { 3 }
+    for i, begun in [first, anns, bobs] {
+      if took_effect and ended[i] { begun.check_ended() } else { begun.check_whole() }
+    }
+  })
+}
+
+test "whatever fails, PRUNE removes all of the unused editions or none" {
+  with_server(() => {
+    (first, _, _) = sell_three_editions()
+    for number in [4, 5] { publish_numbered("t", number) }
+    reply = simulate(() => manage("PRUNE t\n"))
+
+    power_loss()
+    start([])
+    took_effect = pack_count() == 3
+    expect took_effect or (pack_count() == 5 and reply != "OK 2")
+    expect manage("PRUNE t\n") == if took_effect { "OK 0" } else { "OK 2" }
+    first.check_whole()
+  })
+}
+
+test "whatever fails, a download stays ended once either of two CANCELs at once has said so" {
+  with_server(() => {
+    sell_first_edition()
+    begun = begin_numbered("ann", "t", 1, "Pro")
+    replies = simulate(() => tasks.map_index(2, i => manage("CANCEL {begun.id}\n", "shop-{i}")))
+
+    power_loss()
+    start([])
+    expect replies.count(reply => reply == "OK") <= 1
+    if replies.has("OK") or replies.has("ERR missing") { begun.check_ended() }
+  })
+}
+
+test "a BEGIN that overlaps with REVOKE or WITHDRAW is either ended and counted, or refused" {
+  with_server(() => {
+    sell_first_edition()
+    command = each("REVOKE ann t\n", "WITHDRAW t 1\n")
+    (begun, ended) = simulate(
+      only: [],
+      () => tasks.all(() => manage("BEGIN ann t\n"), () => manage(command, "editor")),
+    )
+
+    if begun.words().list() is ["OK", id, _, _] {
+      expect ended == "OK 1" and manage("STAT {id}\n") == "ERR missing"
+    } else {
+      expect (begun, ended) == ("ERR missing", "OK 0")
+    }
+  })
+}
+
+test "commands that overlap count each download once, and a download that's left is served" {
+  with_server(() => {
+    (first, anns, bobs) = sell_three_editions()
+    commands: List<Text> = ["REVOKE bob t", "WITHDRAW t 3", "PRUNE t", "GET {first.id} 0 0"]
+    [revoked, withdrawn, pruned, got] = simulate(
+      only: [],
+      () => tasks.map_index(4, i => manage("{commands[i]}\n", "shop-{i}")),
+    ) else panic("there aren't four replies")
+
+    expect "{revoked}, {withdrawn}" is "OK 1, OK 1" | "OK 0, OK 2"
+    expect (pruned[..], pack_count()) is ("OK 1", 1) | ("OK 0", 2)
+    expect got == "OK 0 00000000"
+    first.check_whole()
+    for ended in [anns, bobs] { ended.check_ended() }
+  })
+}
+
+fn is_in_data_folder(text: Str) -> Bool {
+  scenarios.main_host().edit_disk(disk => disk.files.any((_, bytes) => bytes.contains(text)))
+}
+
+test "a revoked buyer's details leave the data folder within a day" {
+  with_server(() => {
+    publish_numbered("t", 1)
+    for license in ["Ann of Elm Street", "Ann of Oak Street"] {
+      buy("ann", "t", license)
+      _ = begin_numbered("ann", "t", 1, license)
+    }
+
+    expect is_in_data_folder("Ann of")
+    expect manage("REVOKE ann t\n") == "OK 2"
+    restarts = each(false, true)
+    for _ in 0..4 {
+      wait(6h, jumps: 10)
+      if restarts {
+        scenarios.kill()
+        start([])
+      }
+    }
+
+    expect not is_in_data_folder("Ann of")
   })
 }
 
