@@ -1,14 +1,14 @@
-// Frees the room of what has been ended or removed. A command only marks it, since a full server
-// has too little memory to remove thousands of rows in one change. Nothing here changes what's
-// served, so a failure is only logged, and the next command of that kind or the next start finishes
-// the job.
+// Frees the room of what has been ended or removed. A command leaves its downloads' rows to this,
+// since a full server has too little memory to remove thousands of them in one change. Nothing here
+// changes what's served, so a failure is only logged, and the next command of that kind or the next
+// start finishes the job.
 import io
 import tasks
 import server/rules
 import ./descriptions { Descriptions }
 import ./details { Name }
 import ./packs
-import ./state { database, DownloadId, EditionKey, State }
+import ./state { database, DownloadId, State }
 
 const max_batch_size = 512
 
@@ -30,34 +30,39 @@ pub fn clear_revoked() {
   }
 }
 
-// Clears away the bundle's removed editions. Their own rows go last, since those say what's left
-// to do.
+// Clears away the packs and the downloads of the bundle's removed editions. The packs are forgotten
+// last, since their names are what says that there's work left.
 pub fn clear_removed(bundle: Name, pack_folder: Path) {
-  numbers = database.state().editions_to_clear(bundle)
-  if numbers.is_empty() { return }
-  deleted = numbers.filter(number => delete_pack((bundle, number), pack_folder))
+  // Only a removed edition's pack is deleted.
+  claim before packs.delete(_, name) {
+    any State.packs_to_clear returned names { names.has(name) }
+  }
+
+  // A pack is forgotten only once no power failure can bring it back.
+  claim before State.forget_packs(_, _, forgotten) {
+    every name in forgotten { packs.delete(pack_folder, name) returned _ }
+      and after packs.delete returned _ { io.sync(pack_folder) returned _ }
+  }
+
+  names = database.state().packs_to_clear(bundle)
+  if names.is_empty() { return }
+  var deleted = Set<Text>()
+  for name in names {
+    packs.delete(pack_folder, name) catch e {
+      Log.line("can't delete the pack of a removed edition: {e}")
+      continue
+    }
+
+    _ = deleted.add(name)
+  }
+
   {
     clear_withdrawn()
     io.sync(pack_folder)
-    clear_editions(bundle, deleted)
+    save_batch((state, _) => state.forget_packs(bundle, deleted))
   } catch e {
     Log.line("can't clear away removed editions of {bundle}: {e}")
   }
-}
-
-// Returns whether the pack is gone.
-fn delete_pack(key: EditionKey, pack_folder: Path) -> Bool {
-  claim before packs.delete(_, deleted) {
-    last State.pack_to_clear(_, key) returned name and name == deleted
-  }
-
-  name = database.state().pack_to_clear(key) else return false
-  packs.delete(pack_folder, name) catch e {
-    Log.line("can't delete the pack of a removed edition: {e}")
-    return false
-  }
-
-  true
 }
 
 fn clear_withdrawn() {
@@ -67,17 +72,6 @@ fn clear_withdrawn() {
     for id in batch.ids { Descriptions.remove(id) }
     if batch.is_last { return }
     from = batch.ids[batch.ids.size - 1]
-  }
-}
-
-fn clear_editions(bundle: Name, numbers: [Int]) {
-  var done: Size = 0
-  while done < numbers.size {
-    done += save_batch((state, limit) => {
-      batch = numbers[done..].first_items(limit)
-      state.clear_editions(bundle, batch)
-      batch.size
-    })
   }
 }
 

@@ -54,12 +54,10 @@ pub fn State.revoke(edit self, buyer: Name, bundle: Name) -> Int {
 
 // Removes the edition, which ends its downloads. Returns how many hadn't ended already.
 pub fn State.withdraw(edit self, key: EditionKey) -> Int {
-  claim succeeds == (old self).has_edition(key)
-  claim identical(self, State { ..old self, removals: @removals })
-  claim every other: EditionKey {
-    @has_edition(other) == ((old self).has_edition(other) and other != key)
-  }
-
+  claim succeeds == (old @editions).has(key)
+  claim identical(self, State { ..old self, editions: @editions, removals: @removals })
+  claim @editions.row(key) is none
+  claim if succeeds { @editions.differs_only_at(old @editions, key) }
   claim every id: DownloadId {
     if (old self).served(id)?.edition == key {
       @served(id) is none
@@ -68,7 +66,7 @@ pub fn State.withdraw(edit self, key: EditionKey) -> Int {
     }
   }
 
-  if not @has_edition(key) { fail Rejection.missing }
+  if not @editions.has(key) { fail Rejection.missing }
 
   // An index would be quicker, but a full server has no memory to build one after an upgrade.
   var count = 0
@@ -82,13 +80,15 @@ pub fn State.withdraw(edit self, key: EditionKey) -> Int {
 
 // Removes each edition that has no download left, except the latest. Returns how many there were.
 pub fn State.prune(edit self, bundle: Name) -> Int {
-  claim fails == every number: Int { not (old self).has_edition((bundle, number)) }
-  claim identical(self, State { ..old self, removals: @removals })
+  claim fails == every number: Int { not (old @editions).has((bundle, number)) }
+  claim identical(self, State { ..old self, editions: @editions, removals: @removals })
   claim @serves_same(old self)
   claim every key: EditionKey {
-    @has_edition(key)
-      == ((old self).has_edition(key)
-        and (key.0 != bundle or (old self).is_latest(key) or (old self).is_in_use(key)))
+    if key.0 != bundle or (old self).is_latest(key) or (old self).is_in_use(key) {
+      identical(@editions.row(key), (old @editions).row(key))
+    } else {
+      @editions.row(key) is none
+    }
   }
 
   latest = @latest_number(bundle) else fail Rejection.missing
@@ -96,12 +96,10 @@ pub fn State.prune(edit self, bundle: Name) -> Int {
   var unused = List<Int>()
   for row in @editions.all().under(bundle) {
     number = row.key().1
-    if number != latest and not in_use.has(number) and @has_edition(row.key()) {
-      unused.push(number)
-    }
+    if number != latest and not in_use.has(number) { unused.push(number) }
   }
 
-  @remove_editions(bundle, unused)
+  if not unused.is_empty() { @remove_editions(bundle, unused) }
   unused.size
 }
 
@@ -123,18 +121,17 @@ fn State.numbers_in_use(self, bundle: Name) -> Set<Int> {
   numbers
 }
 
+// A full store refuses a change that only adds data, so these rows can't just be marked.
 fn State.remove_editions(edit self, bundle: Name, numbers: [Int]) {
-  claim identical(self, State { ..old self, removals: @removals })
-  claim every key: EditionKey {
-    @has_edition(key)
-      == ((old self).has_edition(key) and not (key.0 == bundle and numbers.has(key.1)))
+  var removals = @removals.get(bundle) else Removals {}
+  for number in numbers {
+    edition = @editions.get((bundle, number)) else panic("only an edition that's there is removed")
+    removals.highest = max(removals.highest, number)
+    removals.packs.push(edition.pack.name)
+    @editions.remove((bundle, number))
   }
 
-  earlier = @removals.get(bundle) else Removals {}
-  @removals.put(bundle, Removals {
-    highest: max(earlier.highest, numbers.max() else return),
-    uncleared: earlier.uncleared.union(Set.of(numbers)),
-  })
+  @removals.put(bundle, removals)
 }
 
 // ## Clearing away what has ended
@@ -173,7 +170,7 @@ pub fn State.clear_withdrawn(edit self, from: DownloadId, limit: Size) -> Batch 
 
   var ids = List<DownloadId>()
   for row in @downloads.all().from(from) {
-    if not @has_edition(row.value().edition) { ids.push(row.key()) }
+    if not @editions.has(row.value().edition) { ids.push(row.key()) }
     if ids.size == limit { break }
   }
 
@@ -194,37 +191,20 @@ fn State.has_rows_of(self, first: DownloadId) -> Bool {
 pub fn State.bundles_to_clear(self) -> List<Name> {
   var bundles = List<Name>()
   for row in @removals.all() {
-    if not row.value().uncleared.is_empty() { bundles.push(row.key()) }
+    if not row.value().packs.is_empty() { bundles.push(row.key()) }
   }
 
   bundles
 }
 
-// The bundle's editions that have been removed, but still have their rows.
-pub fn State.editions_to_clear(self, bundle: Name) -> List<Int> {
-  @removals.read(bundle, removals => removals.uncleared.keys()) else []
+// The packs of the bundle's removed editions that may still be on the disk.
+pub fn State.packs_to_clear(self, bundle: Name) -> List<Text> {
+  @removals.get(bundle)?.packs else []
 }
 
-// Returns the name of the edition's pack, if it has been removed but still has its row.
-pub fn State.pack_to_clear(self, key: EditionKey) -> Text? {
-  claim if result is some(name) {
-    @editions.row(key)?.pack.name == name and not @has_edition(key)
-  }
+// Nothing then records that these packs were this store's, so delete them first.
+pub fn State.forget_packs(edit self, bundle: Name, names: Set<Text>) {
+  claim identical(self, State { ..old self, removals: @removals })
 
-  if not @is_uncleared(key) { return none }
-  @editions.read(key, edition => edition.pack.name)
-}
-
-// Removes the rows of these removed editions. Nothing then records that their packs were this
-// store's, so delete those first.
-pub fn State.clear_editions(edit self, bundle: Name, numbers: [Int]) {
-  claim every key: EditionKey { @has_edition(key) == (old self).has_edition(key) }
-  claim identical(self, State { ..old self, editions: @editions, removals: @removals })
-
-  var removals = @removals.get(bundle) else return
-  for number in numbers {
-    if removals.uncleared.swap_remove(number) { @editions.remove((bundle, number)) }
-  }
-
-  @removals.put(bundle, removals)
+  _ = @removals.update(bundle, removals => removals.packs.retain(name => not names.has(name)))
 }

@@ -27,7 +27,7 @@ claim never uses marketplace.run except [talk.serve_requests]
 
 // A finished pack is only ever removed when its own edition couldn't be saved, or has been removed.
 claim never uses packs.Pack.discard except [marketplace.run]
-claim never uses packs.delete except [clearing.delete_pack]
+claim never uses packs.delete except [clearing.clear_removed]
 
 // No reply begins without a record of it.
 claim never uses listener.Connection.send except [replies.send]
@@ -63,9 +63,9 @@ fn main() {
       Descriptions = descriptions.Cache(),
       Replies = replies.Unfinished() {
     io.make_folders(server.pack_folder)
-    packs.sweep(server.pack_folder, database.state().pack_names())
     database.upkeep().run(() => {
       clearing.finish(server.pack_folder)
+      packs.sweep(server.pack_folder, database.state().pack_names())
       run_listener(options.listen, server)
     })
   }

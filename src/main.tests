@@ -1,5 +1,6 @@
 // These tests run the real main on a simulated network, disk and clock.
 import crc
+import runtime
 import tasks
 import server/scenarios { checkpoint, power_loss, send_sigterm, start, wait, write_bytes }
 import ./plain
@@ -814,6 +815,22 @@ test "an edition is removed even if its pack can't be deleted, and each start tr
     start([])
     power_loss()
     expect pack_paths() == [second]
+  })
+}
+
+test "a server whose memory is too full for new sales still takes all four commands" {
+  with_server(() => {
+    (first, _, bobs) = sell_three_editions()
+    runtime.simulate_memory_shortage(true)
+    expect manage("DETAILS cy t\n{field("license", "Pro")}END\n") == "ERR down"
+
+    since = checkpoint()
+    expect manage("PRUNE t\n") == "OK 1"
+    expect manage("CANCEL {bobs.id}\n") == "OK"
+    expect manage("WITHDRAW t 3\n") == "OK 1"
+    first.check_whole()
+    expect manage("REVOKE ann t\n") == "OK 1"
+    expect pack_count() == 1 and not since.was_logged("can't clear")
   })
 }
 

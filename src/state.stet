@@ -32,14 +32,13 @@ pub spec fn Download.totals_match(self, edition: Edition) -> Bool {
   }
 }
 
-// The editions that have been removed from one bundle.
+// What's kept of the editions that have been removed from one bundle.
 data Removals {
-  highest: Int = 0,
-  uncleared: Set<Int> = Set(),  // Those that still have a row, and may still have a pack.
-} where uncleared.all(number => number <= highest)
+  highest: Int = 0,        // No number up to this one is given again.
+  packs: List<Text> = [],  // The names of their packs, until those have been cleared away.
+}
 
 pub type State {
-  // A row here may have been removed and not cleared away yet, so ask `has_edition`.
   pub readonly editions: store.Table<EditionKey, Edition> = store.Table(),
   // The key is the buyer and the bundle.
   pub readonly purchases: store.Table<(Name, Name), Purchase> = store.Table(),
@@ -73,7 +72,7 @@ pub State is saved_state.Stored {
       before.editions,
       (key, old_row, new_row) => match (old_row, new_row) {
         (none, _) => key.1 > before.highest_removed(key.0)
-        (some(_), none) => before.is_uncleared(key)
+        (some(_), none) => key.1 <= after.highest_removed(key.0)
         (some(_), some(_)) => false
       },
     )
@@ -81,15 +80,12 @@ pub State is saved_state.Stored {
       tx.keeps_rule("a number never means another edition", editions_are_fixed)
     proved require kept_editions_are_fixed
 
-    removed_stay_removed = after.removals.all_changes(before.removals, (bundle, old_row, _) => {
-      earlier = old_row else return true
-      after.highest_removed(bundle) >= earlier.highest
-        and earlier.uncleared.all(number => not after.has_edition((bundle, number)))
-    })
-
-    kept_removed_stay_removed =
-      tx.keeps_rule("a removed edition stays removed", removed_stay_removed)
-    proved require kept_removed_stay_removed
+    numbers_stay_spent = after.removals.all_changes(
+      before.removals,
+      (bundle, _, _) => after.highest_removed(bundle) >= before.highest_removed(bundle),
+    )
+    kept_numbers_stay_spent = tx.keeps_rule("a removed number stays spent", numbers_stay_spent)
+    proved require kept_numbers_stay_spent
 
     downloads_are_fixed = after.downloads.all_changes(
       before.downloads,
@@ -126,35 +122,22 @@ spec fn State.is_valid(self) -> Bool {
 
 pub proof fn new_state_is_valid() { claim State {}.is_valid() }
 
-// Whether the edition has been published, and hasn't been removed.
-pub fn State.has_edition(self, key: EditionKey) -> Bool {
-  @editions.has(key) and not @is_uncleared(key)
-}
-
-fn State.is_uncleared(self, key: EditionKey) -> Bool {
-  @removals.read(key.0, removals => removals.uncleared.has(key.1)) == true
-}
-
 fn State.highest_removed(self, bundle: Name) -> Int {
   @removals.read(bundle, removals => removals.highest) else 0
 }
 
 // Whether this is the highest-numbered edition that's left of its bundle.
 spec fn State.is_latest(self, key: EditionKey) -> Bool {
-  @has_edition(key) and every number: Int { number <= key.1 or not @has_edition((key.0, number)) }
+  @editions.has(key) and every number: Int { number <= key.1 or not @editions.has((key.0, number)) }
 }
 
 fn State.latest_number(self, bundle: Name) -> Int? {
   claim match result {
     some(number) => @is_latest((bundle, number))
-    none => every number: Int { not @has_edition((bundle, number)) }
+    none => every number: Int { not @editions.has((bundle, number)) }
   }
 
-  for row in @editions.all().under(bundle).reversed() {
-    if not @is_uncleared(row.key()) { return row.key().1 }
-  }
-
-  none
+  @editions.all().under(bundle).reversed().limit(1).keys().first()?.1
 }
 
 // `set_details` claims that these are the details that were set last.
@@ -177,7 +160,7 @@ fn State.first_of(self, id: DownloadId) -> DownloadId { @download_firsts.get(id)
 // The download that's served under this id.
 pub spec fn State.served(self, id: DownloadId) -> Download? {
   download = try @downloads.row(id)
-  if @has_edition(download.edition) and @revoked.row(@first_of(id)) is none {
+  if @editions.has(download.edition) and @revoked.row(@first_of(id)) is none {
     download
   } else {
     none
@@ -285,7 +268,7 @@ pub fn State.begin(edit self, buyer: Name, bundle: Name, new_id: DownloadId) -> 
 pub fn State.has_download(self, id: DownloadId) -> Bool {
   claim result == (@served(id) is not none)
 
-  @downloads.read(id, download => @has_edition(download.edition)) == true
+  @downloads.read(id, download => @editions.has(download.edition)) == true
     and not @revoked.has(@first_of(id))
 }
 

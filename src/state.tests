@@ -37,22 +37,15 @@ test "an edition can be added, but not changed or dropped without a record" {
   expect not is_allowed(state => state.editions.remove(("aurora", 1)))
 }
 
-test "a removed edition can't come back, and its number can't be given again" {
+test "a removed edition's number can't be given again" {
   var withdrawn = with_downloads(2)
   expect withdrawn.withdraw(("aurora", 2)) == 1
-  expect not is_allowed_after(withdrawn, state => state.removals.put("aurora", Removals {
-    highest: 2,
-  }))
-
-  var cleared = copy withdrawn
-  cleared.editions.remove(("aurora", 2))
-  cleared.removals.put("aurora", Removals { highest: 2 })
-  expect is_allowed_after(cleared, state => { _ = state.publish("aurora", edition_with("b")) })
+  expect is_allowed_after(withdrawn, state => { _ = state.publish("aurora", edition_with("b")) })
   expect not is_allowed_after(
-    cleared,
+    withdrawn,
     state => state.editions.put(("aurora", 2), edition_with("b")),
   )
-  expect not is_allowed_after(cleared, state => state.removals.remove("aurora"))
+  expect not is_allowed_after(withdrawn, state => state.removals.remove("aurora"))
 }
 
 test "a download can be removed, but not changed" {
@@ -108,7 +101,7 @@ test "a withdrawn edition is cleared away in batches of any size, and nothing el
     from = batch.ids[limit - 1]
   }
 
-  state.clear_editions("aurora", [1, 2])
+  state.forget_packs("aurora", Set.of(state.packs_to_clear("aurora")))
   expect state.downloads.all().keys() == [DownloadId("first")] and state.download_firsts.size() == 0
   expect state.editions.all().keys() == [("aurora", 1)] and state.bundles_to_clear().is_empty()
 }
