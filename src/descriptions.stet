@@ -2,6 +2,7 @@
 // file, so the latest results are kept, and a buyer's connections all share one. A download never
 // changes, so they can't go stale, but only the store knows whether it has ended.
 import lru
+import server/config
 import server/saved_state
 import ./copies { Outline }
 import ./editions { Edition }
@@ -39,6 +40,7 @@ pub port Descriptions {
   put(id: DownloadId, take description: Frozen<Description>, memory: Size)
     proved require description.id == id
 
+  make_room(memory: Size)
   remove(id: DownloadId)
 }
 
@@ -60,6 +62,8 @@ pub Cache is Descriptions {
     _ = @recent.put(id, description, weight: memory)
   }
 
+  fn make_room(edit self, memory: Size) { @recent.shrink_before_put(memory, min_weight: 1 << 20) }
+
   fn remove(edit self, id: DownloadId) { @recent.remove(id) }
 }
 
@@ -80,7 +84,11 @@ pub fn of(id: DownloadId) -> Frozen<Description> {
   download = saved.download(id)
   edition = saved.editions.get(download.edition) else panic("a download ends with its edition")
   description = Frozen.of(describe(id, download, edition))
-  Descriptions.put(id, description, description.outline.estimated_memory())
+  memory = description.outline.estimated_memory()
+
+  // Otherwise the cache would take the memory that a full server needs for removals.
+  if not config.has_memory_for_growth() { Descriptions.make_room(memory) }
+  Descriptions.put(id, description, memory)
   description
 }
 
