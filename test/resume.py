@@ -25,6 +25,10 @@ def check_resumes(download, copy):
         assert copy[:have] + client.get(download, have, size - have) == copy
 
 
+def has_ended(download):
+    return Client().ask(f"STAT {download}") == ["ERR", "missing"]
+
+
 @contextmanager
 def unpacked(path):
     """Puts an archive's data folder in place, and gives its copies."""
@@ -71,3 +75,36 @@ with unpacked(earlier_builds / "2027-01-09-clashing-paths.tar.gz") as copies, Se
     shop.write("FILE notes.")
     shop.write("DATA 1", b"x")
     assert shop.ask("END") == ["ERR", "duplicate"]
+
+# In this one, which didn't record buyers, Ann began A and then B of the bundle `t`, and Bob began C.
+with unpacked(earlier_builds / "2027-01-09-before-endings.tar.gz") as copies, Server():
+    a = "e86740790340a4a3388072c2cc595176"
+    b = "91fa71147703abf53b7e4bae83c0a434"
+    c = "b1780164d6a5d0e226592c00215648a0"
+    shop = Marketplace()
+    shop.publish("t", {"LICENSE": ["license"], "v": [b"2"]})
+    assert shop.ok("PRUNE t") == ["0"]
+    d, size, crc = shop.begin("ann", "t")
+    assert (size, crc) == (195, 0x7B4D96B0)
+
+    assert shop.ok("REVOKE ann t") == ["2"]
+    assert has_ended(b) and has_ended(d)
+    for download in [a, c]:
+        assert shop.ok(f"STAT {download}") == ["194", "3e835342"]
+        check_resumes(download, copies[download])
+
+    assert shop.ok("WITHDRAW t 1") == ["2"]
+    assert has_ended(a) and has_ended(c)
+
+    # Zoe has begun nothing since the upgrade, so her earlier download takes a CANCEL.
+    assert shop.ok("REVOKE zoe aurora") == ["1"]
+    [earlier] = [id for id, copy in copies.items() if b"teal" in copy]
+    check_resumes(earlier, copies[earlier])
+    shop.ok(f"CANCEL {earlier}")
+    assert has_ended(earlier)
+
+# This one records both of Zoe's downloads, and that edition 2 of `birch` was withdrawn.
+with unpacked(earlier_builds / "2027-01-09-endings.tar.gz"), Server():
+    shop = Marketplace()
+    assert shop.ok("REVOKE zoe aurora") == ["2"]
+    assert shop.ask("PUBLISH birch\nFILE key\nEND") == ["OK", "3"]

@@ -45,6 +45,8 @@ with tarfile.open(sys.argv[1], "x:gz") as archive, tempfile.TemporaryDirectory()
         shop.publish("aurora", {**first_edition, "NEWS": [b"The second edition"]})
         shop.set_details("zoe", "aurora", {**zoe, "color": b"red"})
         save_copy(shop, "zoe", "aurora")
+        shop.publish("birch", {"key": ["key"]})
+        shop.ok("WITHDRAW birch 2")
 
     archive.add("data")
     archive.add("copies")
