@@ -5,6 +5,7 @@
 import io
 import tasks
 import server/rules
+import server/saved_state
 import ./descriptions { Descriptions }
 import ./details { Name }
 import ./packs
@@ -14,6 +15,8 @@ const max_batch_size = 512
 
 // Finishes whatever a crash or a failure left undone.
 pub fn finish(pack_folder: Path) {
+  claim never uses saved_state.Database.change except [save_batch]
+
   if database.state().revoked.size() > 0 { clear_revoked() }
   for bundle in database.state().bundles_to_clear() { clear_removed(bundle, pack_folder) }
 }
@@ -39,7 +42,7 @@ pub fn clear_removed(bundle: Name, pack_folder: Path) {
   }
 
   // A pack is forgotten only once no power failure can bring it back.
-  claim before State.forget_packs(_, _, forgotten) {
+  claim before forget_packs(_, forgotten) {
     every name in forgotten { packs.delete(pack_folder, name) returned _ }
       and after packs.delete returned _ { io.sync(pack_folder) returned _ }
   }
@@ -59,7 +62,7 @@ pub fn clear_removed(bundle: Name, pack_folder: Path) {
   {
     clear_withdrawn()
     io.sync(pack_folder)
-    save_batch((state, _) => state.forget_packs(bundle, deleted))
+    forget_packs(bundle, deleted)
   } catch e {
     Log.line("can't clear away removed editions of {bundle}: {e}")
   }
@@ -75,17 +78,34 @@ fn clear_withdrawn() {
   }
 }
 
+fn forget_packs(bundle: Name, names: Set<Text>) {
+  save_batch((state, _) => state.forget_packs(bundle, names))
+}
+
 // Saves one change of about `limit` rows, with as high a limit as there's memory for.
 fn save_batch<T: Copy + Owned>(clear: pure fn(edit State, Size) -> T) -> T {
   var limit: Size = max_batch_size
   loop {
     return tasks.isolated(() => database.change(rules.no_caller(), (state, tx) => {
       tx.allow_when_full()
-      clear(edit state, limit)
+      apply(clear, edit state, limit)
     })) catch tasks.StopReport(stop) {
       if stop.reason is not :memory or limit == 1 { fail stop }
       limit /= 8
       continue
     }
   }
+}
+
+fn apply<T: Copy + Owned>(
+  clear: pure fn(edit State, Size) -> T,
+  edit state: State,
+  limit: Size,
+) -> T {
+  // Clearing away changes nothing that a client could see.
+  claim state.serves_same(old state)
+  claim identical(state.editions, old state.editions)
+    and identical(state.purchases, old state.purchases)
+
+  clear(edit state, limit)
 }

@@ -209,6 +209,10 @@ fn send_range(
 ) fails listener.EndReason {
   require range.offset + range.size <= outline.size
 
+  claim every saved_state.Database<State>.state returned saved {
+    saved.has_download(id) or fails listener.EndReason.aborted
+  }
+
   // A transfer that's cut short has sent only the right bytes.
   claim every pack: [u8] {
     if outline.suits(pack) and reads(old reader, pack) {
@@ -244,6 +248,10 @@ fn send_bytes(
 ) fails listener.EndReason {
   require range.offset + range.size <= layout.size
   claim reader.file.name == old reader.file.name
+  claim every saved_state.Database<State>.state returned saved {
+    saved.has_download(id) or fails listener.EndReason.aborted
+  }
+
   claim every pack: [u8] {
     if layout.suits(pack) and reads(old reader, pack) {
       whole = old sent + bytes_in(range, layout.in_full(pack))

@@ -57,7 +57,11 @@ pub fn State.withdraw(edit self, key: EditionKey) -> Int {
   claim succeeds == (old @editions).has(key)
   claim identical(self, State { ..old self, editions: @editions, removals: @removals })
   claim @editions.row(key) is none
-  claim if succeeds { @editions.differs_only_at(old @editions, key) }
+  claim every other: EditionKey {
+    other == key or identical(@editions.row(other), (old @editions).row(other))
+  }
+
+  claim @records_removals(old self)
   claim every id: DownloadId {
     if (old self).served(id)?.edition == key {
       @served(id) is none
@@ -82,7 +86,7 @@ pub fn State.withdraw(edit self, key: EditionKey) -> Int {
 pub fn State.prune(edit self, bundle: Name) -> Int {
   claim fails == every number: Int { not (old @editions).has((bundle, number)) }
   claim identical(self, State { ..old self, editions: @editions, removals: @removals })
-  claim @serves_same(old self)
+  claim @serves_same(old self) and @records_removals(old self)
   claim every key: EditionKey {
     if key.0 != bundle or (old self).is_latest(key) or (old self).is_in_use(key) {
       identical(@editions.row(key), (old @editions).row(key))
@@ -95,11 +99,19 @@ pub fn State.prune(edit self, bundle: Name) -> Int {
   in_use = @numbers_in_use(bundle)
   var unused = List<Int>()
   for row in @editions.all().under(bundle) {
+    invariant every number: Int {
+      unused.has(number)
+        == (@editions.has((bundle, number))
+          and _rest.rows_left().get((bundle, number)) is none
+          and number != latest
+          and not in_use.has(number))
+    }
+
     number = row.key().1
     if number != latest and not in_use.has(number) { unused.push(number) }
   }
 
-  if not unused.is_empty() { @remove_editions(bundle, unused) }
+  @remove_editions(bundle, unused)
   unused.size
 }
 
@@ -112,6 +124,12 @@ fn State.numbers_in_use(self, bundle: Name) -> Set<Int> {
 
   var numbers = Set<Int>()
   for row in @downloads.all() {
+    invariant every id: DownloadId {
+      if @served(id) is some(download) and download.edition.0 == bundle {
+        numbers.has(download.edition.1) or _rest.rows_left().get(id) is not none
+      }
+    }
+
     edition = row.value().edition
     if edition.0 == bundle and not numbers.has(edition.1) and @has_download(row.key()) {
       _ = numbers.add(edition.1)
@@ -121,17 +139,57 @@ fn State.numbers_in_use(self, bundle: Name) -> Set<Int> {
   numbers
 }
 
+spec fn State.records_removals(self, before: State) -> Bool {
+  @records_each_removal(before) and @records_nothing_else(before)
+}
+
+// Whether each edition that has gone has its number spent, and its pack among those to delete.
+spec fn State.records_each_removal(self, before: State) -> Bool {
+  every key: EditionKey {
+    if before.editions.row(key) is some(edition) and @editions.row(key) is none {
+      key.1 <= @highest_removed(key.0) and @packs_to_clear(key.0).has(edition.pack.name)
+    }
+  }
+}
+
+// Whether no number has been freed, and each further pack to delete is of an edition that has gone.
+spec fn State.records_nothing_else(self, before: State) -> Bool {
+  every bundle: Name {
+    @highest_removed(bundle) >= before.highest_removed(bundle)
+      and every name in @packs_to_clear(bundle) {
+        before.packs_to_clear(bundle).has(name) or @has_removed_pack(before, bundle, name)
+      }
+  }
+}
+
+spec fn State.has_removed_pack(self, before: State, bundle: Name, name: Text) -> Bool {
+  any number: Int {
+    before.editions.row((bundle, number))?.pack.name == name
+      and @editions.row((bundle, number)) is none
+  }
+}
+
 // A full store refuses a change that only adds data, so these rows can't just be marked.
 fn State.remove_editions(edit self, bundle: Name, numbers: [Int]) {
-  var removals = @removals.get(bundle) else Removals {}
-  for number in numbers {
-    edition = @editions.get((bundle, number)) else panic("only an edition that's there is removed")
-    removals.highest = max(removals.highest, number)
-    removals.packs.push(edition.pack.name)
-    @editions.remove((bundle, number))
+  claim identical(self, State { ..old self, editions: @editions, removals: @removals })
+  claim @records_removals(old self)
+  claim every key: EditionKey {
+    if key.0 == bundle and numbers.has(key.1) {
+      @editions.row(key) is none
+    } else {
+      identical(@editions.row(key), (old @editions).row(key))
+    }
   }
 
-  @removals.put(bundle, removals)
+  names = numbers.map(number => {
+    @editions.read((bundle, number), edition => edition.pack.name)
+      else panic("only an edition that's there is removed")
+  })
+
+  earlier = @removals.get(bundle) else Removals {}
+  highest = max(earlier.highest, numbers.max() else return)
+  @removals.put(bundle, Removals { highest, packs: earlier.packs + names })
+  for number in numbers { @editions.remove((bundle, number)) }
 }
 
 // ## Clearing away what has ended

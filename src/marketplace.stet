@@ -32,6 +32,11 @@ pub fn run(edit connection: listener.Connection, command: Command, pack_folder: 
   claim before State.withdraw(_, key) { command == :withdraw(key.0, key.1) }
   claim before State.prune(_, bundle) { command == :prune(bundle) }
 
+  // The marketplace is told that something has ended only once that's saved.
+  claim if succeeds and command is :cancel(_) | :revoke(_, _) | :withdraw(_, _) | :prune(_) {
+    save_ending returned _
+  }
+
   // No buyer loses a file by unpacking a newly published edition.
   claim before State.publish(_, _, edition) {
     any read_edition returned received { received == edition and unpacks_whole(received.files) }

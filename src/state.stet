@@ -103,6 +103,15 @@ pub State is saved_state.Stored {
 
     if not tx.skips_proof {
       proved require if before.is_valid() { after.is_valid() }
+
+      // No change brings back a download that has ended, or moves one to another purchase.
+      proved require if before.is_valid() {
+        every id: DownloadId {
+          if before.downloads.row(id) is not none and after.served(id) is not none {
+            before.served(id) is not none and after.first_of(id) == before.first_of(id)
+          }
+        }
+      }
     }
   }
 }
@@ -116,6 +125,8 @@ spec fn State.is_valid(self) -> Bool {
         some(edition) => download.totals_match(edition)
         none => download.edition.1 <= @highest_removed(download.edition.0)
       }
+    } else {
+      @download_firsts.row(id) is none
     }
   }
 }
@@ -168,7 +179,7 @@ pub spec fn State.served(self, id: DownloadId) -> Download? {
 }
 
 // Whether both states serve the same downloads.
-spec fn State.serves_same(self, other: State) -> Bool {
+pub spec fn State.serves_same(self, other: State) -> Bool {
   every id: DownloadId { identical(@served(id), other.served(id)) }
 }
 
@@ -223,12 +234,20 @@ pub fn State.begin(edit self, buyer: Name, bundle: Name, new_id: DownloadId) -> 
   }
 
   // A new download is one that revoking this purchase would end, along with its earlier ones.
-  claim if succeeds and result != (old self).latest_download(buyer, bundle) {
+  claim if succeeds
+      and (old self).is_valid()
+      and result != (old self).latest_download(buyer, bundle) {
     @first_of(result) == @first_download(buyer, bundle)
   }
 
   claim if (old self).first_download(buyer, bundle) is some(first) {
     @first_download(buyer, bundle) == first
+  }
+
+  claim if succeeds {
+    every id: DownloadId {
+      id == result or identical(@served(id), (old self).served(id))
+    }
   }
 
   claim if succeeds { @latest_download(buyer, bundle) == result }
@@ -260,7 +279,6 @@ pub fn State.begin(edit self, buyer: Name, bundle: Name, new_id: DownloadId) -> 
 
   @downloads.insert(new_id, download)
   @purchases.put((buyer, bundle), Purchase { ..purchase, latest_download: new_id })
-
   new_id
 }
 
