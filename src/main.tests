@@ -919,6 +919,20 @@ test "commands that overlap count each download once, and a download that's left
   })
 }
 
+test "a restored store undoes later endings, but can't bring back a pack" {
+  with_server(() => {
+    (first, anns, _) = sell_three_editions()
+    backup = swap_store(Map())
+    _ = swap_store(backup)
+    expect manage("CANCEL {first.id}\n") == "OK" and manage("WITHDRAW t 3\n") == "OK 2"
+
+    _ = swap_store(backup)
+    first.check_whole()
+    expect send("ann", "GET {anns.id} 0 1\n") == "ERR down\n"
+    expect manage("WITHDRAW t 3\n") == "OK 2"
+  })
+}
+
 fn is_in_data_folder(text: Str) -> Bool {
   scenarios.main_host().edit_disk(disk => disk.files.any((_, bytes) => bytes.contains(text)))
 }

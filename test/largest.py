@@ -58,5 +58,8 @@ try:
         timed("GET of it all", stream_whole)
         timed("500 connections", lambda: in_parallel(fetch_small_range, range(500), threads=100))
         assert server.peak_memory() < 250_000_000
+
+        assert timed("WITHDRAW", lambda: Marketplace().ok("WITHDRAW huge 1")) == ["1"]
+        assert os.listdir("data/packs") == []
 finally:
     shutil.rmtree("data", ignore_errors=True)
