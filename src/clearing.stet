@@ -1,7 +1,7 @@
-// Frees the room of what has been ended or removed. A command leaves its downloads' rows to this,
-// since a full server has too little memory to remove thousands of them in one change. Nothing here
-// changes what's served, so a failure is only logged, and the next command of that kind or the next
-// start finishes the job.
+// Frees the room of what has been ended or removed. REVOKE and WITHDRAW leave their downloads' rows
+// to this, since a full server has too little memory to remove thousands of them in one change.
+// Nothing here changes what's served, so a failure is only logged, and the next command of that
+// kind or the next start finishes the job.
 import io
 import tasks
 import server/rules

@@ -26,8 +26,13 @@ fn State.remove_download(edit self, id: DownloadId) {
 // Removes the purchase and ends its downloads. Returns how many hadn't ended already.
 pub fn State.revoke(edit self, buyer: Name, bundle: Name) -> Int {
   claim succeeds == ((old self).present_details(buyer, bundle) is not none)
-  claim @present_details(buyer, bundle) is none and @first_download(buyer, bundle) is none or fails
-  claim if succeeds { @purchases.differs_only_at(old @purchases, (buyer, bundle)) }
+  claim if succeeds {
+    @present_details(buyer, bundle) is none
+      and @first_download(buyer, bundle) is none
+      and @purchases.differs_only_at(old @purchases, (buyer, bundle))
+      and @purchase_firsts.differs_only_at(old @purchase_firsts, (buyer, bundle))
+  }
+
   claim identical(@editions, old @editions)
   claim every id: DownloadId {
     if succeeds and (old self).first_of(id) == (old self).first_download(buyer, bundle) {

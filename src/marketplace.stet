@@ -4,6 +4,7 @@ import error
 import tasks
 import server/listener
 import server/rules
+import server/saved_state
 import ./clearing
 import ./copies
 import ./descriptions { Descriptions }
@@ -33,8 +34,14 @@ pub fn run(edit connection: listener.Connection, command: Command, pack_folder: 
   claim before State.prune(_, bundle) { command == :prune(bundle) }
 
   // The marketplace is told that something has ended only once that's saved.
-  claim if succeeds and command is :cancel(_) | :revoke(_, _) | :withdraw(_, _) | :prune(_) {
-    save_ending returned _
+  claim if succeeds {
+    match command {
+      :cancel(_) => save_ending returned _ and State.cancel returned _
+      :revoke(_, _) => save_ending returned _ and State.revoke returned _
+      :withdraw(_, _) => save_ending returned _ and State.withdraw returned _
+      :prune(_) => save_ending returned _ and State.prune returned _
+      :publish(_) | :set_details(_, _) | :begin(_, _) => true
+    }
   }
 
   // No buyer loses a file by unpacking a newly published edition.
@@ -121,6 +128,8 @@ pub fn run(edit connection: listener.Connection, command: Command, pack_folder: 
 
 // Saves a change that's allowed even when the server is too full for new sales.
 fn save_ending<T: Copy + Owned>(end: pure fn(edit State) -> T fails Rejection) -> T {
+  claim if succeeds { saved_state.Database.change returned _ }
+
   database.change(rules.no_caller(), (state, tx) => {
     tx.allow_when_full()
     end(edit state)

@@ -254,6 +254,8 @@ pub fn State.begin(edit self, buyer: Name, bundle: Name, new_id: DownloadId) -> 
   claim identical(@present_details(buyer, bundle), (old self).present_details(buyer, bundle))
   claim identical(@purchases, old @purchases)
     or @purchases.differs_only_at(old @purchases, (buyer, bundle))
+  claim identical(@purchase_firsts, old @purchase_firsts)
+    or @purchase_firsts.differs_only_at(old @purchase_firsts, (buyer, bundle))
   claim identical(@editions, old @editions)
 
   purchase = @purchases.get((buyer, bundle)) else fail Rejection.missing
