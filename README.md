@@ -27,7 +27,7 @@ This publishes a bundle, personalizes it, and fetches the copy in two ranges. Ru
 ## The protocol
 A request is a line of words with one space between them, ending in LF or CR LF. Numbers are decimal, and a CRC is 8 hex digits. Requests may be pipelined, as long as the client reads replies while it sends.
 
-**Buyers** need only a download's id, which the marketplace hands them. It never expires.
+**Buyers** need only a download's id, which the marketplace hands them. It works until the marketplace ends it.
 
 | Request | Reply |
 |-|-|
@@ -43,6 +43,12 @@ A request is a line of words with one space between them, ending in LF or CR LF.
 | `PUBLISH bundle` … `END` | `OK edition` | Adds an edition, which later downloads use |
 | `DETAILS buyer bundle` … `END` | `OK` | Records a purchase, or replaces all of its fields |
 | `BEGIN buyer bundle` | `OK id size crc` | Begins a download of the latest edition with the present details |
+| `CANCEL id` | `OK` | Ends that download. The purchase stays |
+| `REVOKE buyer bundle` | `OK count` | Removes the purchase, and ends every download that it began |
+| `WITHDRAW bundle edition` | `OK count` | Removes that edition, and ends all of its downloads. Purchases stay |
+| `PRUNE bundle` | `OK count` | Removes each edition that has no download left, except the latest |
+
+The count is of the downloads that this command ended, or for `PRUNE`, of the editions removed.
 
 After `PUBLISH`, `FILE path` starts each file. Its contents are the parts that follow it: `DATA size` for bytes that everyone gets, and `INSERT field` for one of the buyer's fields. After `DETAILS`, `FIELD name size` gives each field. `DATA` and `FIELD` lines are followed by that many raw bytes, and then a line ending.
 
@@ -58,29 +64,47 @@ An error is `ERR word`, and **closes the connection**:
 |-|-|
 | `bad` | The request is malformed |
 | `denied` | The token is wrong, or the command needs one |
-| `missing` | There's no such bundle, purchase or download |
+| `missing` | There's no such bundle, edition, purchase or download |
 | `duplicate` | A field is given twice, or a file clashes with another file or a folder |
 | `unfilled` | The bundle inserts a field that the buyer's details lack |
 | `range` | The range goes past the end of the copy |
 | `large` | It's over a limit: 4,000,000,000 bytes in a copy, 20,000 files and 100,000 parts in an edition, 256 fields and 1 MiB in a buyer's details, or 1,024 bytes in a line |
 | `down` | The server is full, or its disk has failed. A write may or may not have been saved |
 
-A request that's dropped for lack of memory before its reply has begun gets `ERR down`, and so does a client that finds no free connection. A large `FIELD` may first wait up to a minute for memory. A reply that has begun is only ever cut short, with no error line after it: if the disk fails or memory runs out after `GET` has said `OK`, the connection is reset.
+A request that's dropped for lack of memory before its reply has begun gets `ERR down`, and so does a client that finds no free connection. A large `FIELD` may first wait up to a minute for memory. A reply that has begun is only ever cut short, with no error line after it: if the disk fails, memory runs out or the download is ended after `GET` has said `OK`, the connection is reset.
 
 **A client can miss an error line** if it goes on sending without reading. The server resets the connection 8 seconds after the error, or once the client has been silent for 2. That's cut to half a second if there was no free connection, or if the request had been waiting for memory. And if very many clients find no free connection at once, some are reset with no line. So read while you send a long upload.
+
+## Ending downloads, and getting their room back
+An ended download's id gets `ERR missing`, like one that never existed. A `GET` that's under way sends at most 128 KB more, and is then reset. If a buyer's last download has ended, `BEGIN` gives a new id. The latest edition is the highest-numbered one that's left, so withdrawing it rolls the bundle back, and its number is never given again.
+
+**Room.** A removed edition's pack leaves `packs/` before the reply. If a crash or a failing disk prevents that, the next start deletes it. A paused reader keeps the deleted file open, so the disk gets its space back once they read on or time out, which takes a minute. Memory can be used again at once, and a server that's too full for new sales still takes these commands, with two exceptions:
+- `PRUNE` needs memory for each edition that it removes. A full server with 128 MB can prune 5,000 at once, but says `ERR down` to 10,000 and removes none. Withdraw some first.
+- With under 32 MB, small sales can fill the server so far that it refuses every request until it's restarted.
+
+`WITHDRAW` and `PRUNE` read every download, and other requests wait for about a second for each million. `CANCEL` and `REVOKE` read only their own.
+
+**Downloads from before these commands** didn't record their buyers. So `REVOKE` ends just one of them, which is the one that was that purchase's last at the upgrade. `CANCEL` and `WITHDRAW` reach them all, and `PRUNE` keeps their editions. An earlier build won't start on a data folder once this one has saved something that it would lose, so take a backup before you upgrade.
+
+**Restoring an earlier backup** undoes all that came after it. Ended downloads work again, and revoked purchases and removed editions come back, so give those commands again before you let buyers in. An edition that was published after the backup is forgotten, and its number will be given again. If you restore the store without its `packs/`, a removed edition comes back without its bytes, and its downloads get `ERR down`.
+
+**Removed details can stay in the data folder for a day,** until the store rewrites its files. That takes longer if the server isn't running, or has too little memory or disk space to rewrite them. It doesn't wipe backups or the disk's free blocks. `CANCEL` and `WITHDRAW` leave the purchase's present details, and a download that hasn't ended keeps its own.
 
 ## What's proved
 "The copy" here is the ZIP file built in full, which src/full_copy.stet defines.
 - **Publishing.** Each `FILE` line starts a file, and each `DATA` or `INSERT` line adds its part to the end of the latest one. The bytes that follow each `DATA` line are written to the edition's pack, in order, and every checksum that's saved with the edition is the true one for what was written.
 - **Paths.** No newly published edition has a file that clashes with another file or a folder, or a path with a part that ends in a dot or a space. The proof compares whole paths by the same key as the code, so it's only tested that this key is Unicode's canonical caseless match, and that nothing else is refused.
 - **Details.** `DETAILS` saves just the fields that were given, each with the bytes that were read for it.
-- **Beginning.** `BEGIN` gives a download that has the details which were last set for this buyer and bundle, and the edition that was published last. Its id is the buyer's own last one, or else a new one made of at least 16 random bytes. The size and the CRC that `BEGIN` and `STAT` give are the copy's.
+- **Beginning.** `BEGIN` gives a download that has the details which were last set for this buyer and bundle, and the highest-numbered edition that's left. Its id is the buyer's own last one, or else a new one made of at least 16 random bytes. The size and the CRC that `BEGIN` and `STAT` give are the copy's.
 - **Ranges and checksums.** `GET` sends the range's size and CRC-32, exactly that range of the copy, and nothing else. `CRC` sends the same size and CRC-32. If a transfer is cut short, what it did send is right. It's the copy of the download that was asked for, whether or not its description was cached. A range that goes past the end is refused.
 - **Offsets.** The offset at the end of a copy leads to its directory, and each file's offset in the directory leads to that file's own header and contents.
-- **Downloads.** No command changes or removes what was saved for a download or an edition, and every download's edition is saved. The sweep at startup removes no file that has a pack's name, even one that this store doesn't use. A `PUBLISH` whose save fails gives up its pack only if the store says that nothing was saved, or the runtime says that the save was stopped before it had any effect.
-- **Storage.** A buyer's query writes no file. The estimated sizes of the cached descriptions add up to 128 MiB at most. The memory that a transfer holds is only tested.
+- **Endings.** `CANCEL` ends just its download, and `WITHDRAW` just its edition's. `REVOKE` ends just those that are filed under the purchase's first download, which is where `BEGIN` files each new one. `PRUNE` ends none, and removes exactly the editions that aren't the latest and have no download left. Each says `OK` only once that's saved. No change brings an ended download back. Once its row is cleared away, that rests on random ids not repeating, and so does keeping two purchases apart. The counts in the replies are only tested.
+- **Cutting short.** The store is asked about the download before each part of a reply, and nothing more is sent once it says that it has ended. The size of a part is only tested.
+- **Editions.** No command changes what was saved for a download or an edition, and a bundle's number is never given twice.
+- **Packs.** Removing an edition adds its pack's name to those to delete, and no other. A name is dropped from those only once its file has been deleted and the folder synced. That two editions don't share a pack rests on their random names. The sweep at startup removes no file that has a pack's name, even one that this store doesn't use. A `PUBLISH` whose save fails gives up its pack only if the store says that nothing was saved, or the runtime says that the save was stopped before it had any effect.
+- **Storage.** A buyer's query writes no file. The estimated sizes of the cached descriptions add up to 128 MiB at most. The memory that a transfer holds is only tested, and so is that the cache shrinks when memory is short.
 - **A full server.** A client that's dropped for lack of memory or of a free connection is sent `ERR down`, unless its reply is recorded as begun, when it's sent nothing more. A reply is recorded before any of it is sent, and none is held back. It's only tested that the record is right when a connection is dropped, and that the line arrives.
-- **Access.** Only the marketplace's commands change the store or start a pack, and a connection runs them only after the token check has accepted it. A query sends nothing until its id has been found, and one that the store lacks always gets `missing`.
+- **Access.** Only the marketplace's commands change the store or start a pack, and a connection runs them only after the token check has accepted it. The one exception is that startup finishes clearing away what has ended, which changes no edition or purchase. A query sends nothing until its id has been found, and one that has ended or that the store lacks always gets `missing`.
 
 **Where the proofs stop.**
 - They suppose that the store gives back what was saved, and that a pack's file still holds what was written to it. Rows that an earlier build saved are taken to be right too.
@@ -91,15 +115,16 @@ A request that's dropped for lack of memory before its reply has begun gets `ERR
 ## What's checked at run time
 - Each block of shared bytes is compared with its saved checksum when it's read, and isn't sent if they differ.
 - Whenever a download is described again, it's served only if it has the size and the CRC that it began with. It's proved that no description skips this check.
-- The store refuses any change to a download or an edition.
+- The store refuses any edit to a download or an edition, and any reuse of an edition's number.
+- A download's row is cleared away only if it has ended. It's proved that no clearing skips this check.
 
 ## What's only tested
-The tests in src/ cover parsing, the limits, that valid requests are accepted, requests that overlap, and recovery from crashes, power failures and restored backups. They compare the server with a model that stores every copy in full, and check that one buyer's replies don't show that another has a download. The scripts in test/ run the built server:
+The tests in src/ cover parsing, the limits, that valid requests are accepted, requests that overlap, that removed details are erased, and recovery from crashes, power failures and restored backups. They compare the server with a model that stores every copy in full, and check that one buyer's replies don't show that another has a download. The scripts in test/ run the built server:
 
 | Script | What it checks |
 |-|-|
 | downloads.py | Copies against Python's ZIP reader and CRC, the disk that they use, and a damaged pack |
-| resume.py | That downloads resume, byte for byte, from the data folders in test/earlier_builds/, and that an old edition whose paths clash is still served |
+| resume.py | That downloads resume, byte for byte, from the data folders in test/earlier_builds/, that an old edition whose paths clash is still served, and what ends an old download |
 | clashing_paths.py | Which bundles are refused, against a folder that ignores case and Unicode form by Python's tables |
 | privacy.py | That ids vary in every bit, that the data folder is private to the server's user, and that the log has no id, token or license text |
 | cache_memory.py | That the cache's real memory isn't much more than its estimate |
@@ -107,10 +132,12 @@ The tests in src/ cover parsing, the limits, that valid requests are accepted, r
 | many_buyers.py | That 150 buyers can download a bundle of 20,000 files at once from a server with 512 MB |
 | full_server.py | That a server with no memory or no free connection says `ERR down`, even to a client that's still sending, and goes on serving downloads |
 | short_of_memory.py | That drawn requests from several clients at once each get their reply, `ERR down` or a reply that's cut short, wherever memory runs out, and that no pack is left without its edition. slow/large_fields.sh, which the gate doesn't run, repeats it with fields of 1 MiB |
+| cut_short.py | That each command cuts short a paused transfer of 200 MB without waiting for it, and spares another buyer's |
+| room.py | That a full server takes each command and then uses the memory again, and that `CANCEL` and `REVOKE` stay quick beside 10,000 other downloads |
 | largest.py | A copy that's at every limit, and the memory that serving it takes |
 
 ## The code
 - **checksum.stet** joins and splits CRCs, and **layout.stet** finds a range's pieces and checksum.
 - **copies.stet** outlines a copy of an edition (**editions.stet**) with a buyer's details (**details.stet**). An outline divides it into stretches of a few hundred spans, and **stretches.stet** lays one out when a range needs it, with the records in **zip.stet**.
-- **packs.stet** keeps the shared bytes in files, and **state.stet** has everything else that's saved.
+- **packs.stet** keeps the shared bytes in files, and **state.stet** has everything else that's saved. Its part **endings.stet** ends downloads and removes editions, and **clearing.stet** then frees their room.
 - **talk.stet** handles a connection. It parses with **protocol.stet**, and passes requests to **marketplace.stet** or **downloads.stet**, which gets outlines from **descriptions.stet**. Replies go out through **replies.stet**.
