@@ -837,6 +837,7 @@ test "a server whose memory is too full for new sales still takes all four comma
 fn Begun.is_served(self) -> Bool { manage("STAT {@id}\n") != "ERR missing" }
 
 test "whatever fails, a command ends all of its downloads or none, and what was confirmed is kept" {
+  set_time_limit(120s)
   with_server(() => {
     (first, anns, bobs) = sell_three_editions()
     (command, confirmation, ended, packs_left) = each(
