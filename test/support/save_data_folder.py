@@ -20,6 +20,8 @@ first_edition = {
     "photos/été 1.jpg": [photo],
     "css/site.css": [b"/* ", "license", b" */ a { color: ", "color", b"", b" }"],
 }
+# The last file has too many parts for one stretch.
+tools = {"README": [b"Run it"], "install.sh": [b"echo ", "license"], "bin/long": ["license"] * 300}
 zoe = {"license": "Licensed to Zoë\n".encode(), "color": b"teal"}
 
 
@@ -47,6 +49,10 @@ with tarfile.open(sys.argv[1], "x:gz") as archive, tempfile.TemporaryDirectory()
         save_copy(shop, "zoe", "aurora")
         shop.publish("birch", {"key": ["key"]})
         shop.ok("WITHDRAW birch 2")
+        shop.publish("tools", tools)
+        shop.set_details("ann", "tools", {"license": b"Pro"})
+        save_copy(shop, "ann", "tools")
+        shop.publish("s", {"LICENSE": ["license"], "install.sh": [b"#!/bin/sh\necho ", "license", b"\n"]})
 
     archive.add("data")
     archive.add("copies")
