@@ -9,6 +9,7 @@ import ./details { Details }
 import ./editions { File, files_suit }
 import ./full_copy
 import ./layout { Generated, Layout }
+import ./modes { Modes }
 import ./rejection { Rejection }
 import ./stretches { checked_size, Stretch, Values }
 import ./zip
@@ -48,6 +49,7 @@ pub spec fn Outline.in_full(self, pack: [u8]) -> [u8] {
 pub fn describe(
   files: Frozen<List<File>>,
   details: Details,
+  modes: Modes,
   max_spans: Size = max_spans_per_stretch,
 ) -> Outline fails Rejection {
   require files.size <= editions.max_files, max_spans >= 1
@@ -55,7 +57,7 @@ pub fn describe(
   claim if succeeds {
     every pack: [u8] {
       if files_suit(files.value, pack) {
-        whole = full_copy.built(files.value, details, pack)
+        whole = full_copy.built(files.value, details, modes, pack)
         result.suits(pack)
           and result.in_full(pack) == whole
           and result.size == whole.size
@@ -74,16 +76,16 @@ pub fn describe(
       if files_suit(files.value, pack) {
         outline.in_full(pack) == full_copy.body(files.value, done, details, pack)
           and joined(directory, directory.size, files.value, details, pack)
-            == full_copy.directory(files.value, done, details, pack)
+            == full_copy.directory(files.value, done, details, modes, pack)
       }
     }
 
     count = count_that_fit(files[done..], max_spans)
     if count == 0 {
-      directory.push(outline.add_long_file(done, max_spans))
+      directory.push(outline.add_long_file(done, modes, max_spans))
       done += 1
     } else {
-      directory.push(outline.add_files(done, done + count))
+      directory.push(outline.add_files(done, done + count, modes))
       done += count
     }
   }
@@ -101,7 +103,7 @@ pub fn check_possible(files: Frozen<List<File>>) fails Rejection {
     }
   }
 
-  _ = describe(files, blank)
+  _ = describe(files, blank, :executable_scripts)
 }
 
 // Returns how many of the first files fit in one stretch. Each has a span for its header.
@@ -118,30 +120,33 @@ fn count_that_fit(files: [File], max_spans: Size) -> Size {
 }
 
 // Adds some files as one stretch, and returns their records for the directory.
-fn Outline.add_files(edit self, from: Size, to: Size) -> Stretch fails Rejection {
+fn Outline.add_files(edit self, from: Size, to: Size, modes: Modes) -> Stretch fails Rejection {
   require from <= to <= @files.size
   claim @is_of_same_copy(old self)
   claim if succeeds {
-    every pack: [u8] { @has_added_files(old self, from, to, result, pack) }
+    every pack: [u8] { @has_added_files(old self, from, to, result, modes, pack) }
   } by {
-    stretches.files_follow(@files.value, from, to, to - from, @values.details, pack)
+    stretches.files_follow(@files.value, from, to, to - from, @values.details, modes, pack)
   }
 
   offset = @size
   @add(:sections(from, to))
-  :records(from, to, offset)
+  :records(from, to, offset, modes)
 }
 
 // Adds a file that has too many parts for one stretch, and returns its record for the directory.
-fn Outline.add_long_file(edit self, index: Size, max_spans: Size) -> Stretch fails Rejection {
+fn Outline.add_long_file(edit self, index: Size, modes: Modes, max_spans: Size) -> Stretch
+    fails Rejection {
   require index < @files.size, max_spans >= 1
   claim @is_of_same_copy(old self)
   claim if succeeds {
-    every pack: [u8] { @has_added_files(old self, index, index + 1, result, pack) }
+    every pack: [u8] {
+      @has_added_files(old self, index, index + 1, result, modes, pack)
+    }
   }
 
   entry = stretches.entry_of(@files[index], @values)
-  record = zip.directory_record(entry, checked_size(@size))
+  record = zip.directory_record(entry, checked_size(@size), modes)
   @add(:generated(Generated(zip.local_header(entry))))
   @add_parts(index, max_spans)
   :generated(Generated(record))

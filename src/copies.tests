@@ -7,6 +7,13 @@ type Field = license | color
 type MaxSpans = Int where 1 <= it <= 12
 type SamplePart = bytes(List<u8>) | insert(Field)
 
+table Place | before: Str | after: Str {
+  theme     | "thème/"    | ""
+  shell     | "thème/"    | ".sh"
+  bin       | "bin/"      | ""
+  below_bin | "bin/lib/"  | ""
+}
+
 fn details_of(license: [u8], color: [u8]) -> Details {
   var details = Details()
   details.add("license", copy license)
@@ -15,13 +22,14 @@ fn details_of(license: [u8], color: [u8]) -> Details {
 }
 
 test "a described copy is the ZIP file that's built in full" (
-  samples: List<List<SamplePart>>,
+  samples: List<(Place, List<SamplePart>)>,
   license: List<u8>,
   color: List<u8>,
+  modes: Modes,
   max_spans: MaxSpans,
 ) {
   var pack = List<u8>(), files = List<File>(), unpacked = List<(Text, List<u8>)>()
-  for i, sample in samples {
+  for i, (place, sample) in samples {
     var parts = List<Part>(), contents = List<u8>()
     for part in sample {
       match part {
@@ -39,13 +47,18 @@ test "a described copy is the ZIP file that's built in full" (
       }
     }
 
-    files.push(File { path: "thème/{i}", parts })
-    unpacked.push(("thème/{i}", contents))
+    path = "{place.before}{i}{place.after}"
+    files.push(File { path, parts })
+    unpacked.push((path, contents))
   }
 
-  expected = plain.zip_of(unpacked)
-  outline =
-    describe(Frozen.of(files), details_of(license, color), each(max_spans, max_spans_per_stretch))
+  expected = plain.zip_of(unpacked, scripts_are_executable: modes is :executable_scripts)
+  outline = describe(
+    Frozen.of(files),
+    details_of(license, color),
+    modes,
+    each(max_spans, max_spans_per_stretch),
+  )
   var joined = List<u8>()
   while joined.size < outline.size {
     (start, spans) = outline.stretch_at(joined.size)
@@ -65,16 +78,17 @@ test "a described copy is the ZIP file that's built in full" (
 
 test "a copy isn't described without every field that it inserts" {
   files = [File { path: "a", parts: [:insert("license"), :insert("font")] }]
-  expect describe(Frozen.of(files), details_of("Ann", "red")) fails :unfilled
+  expect describe(Frozen.of(files), details_of("Ann", "red"), each(Modes.all)) fails :unfilled
 }
 
 test "a copy may have 4,000,000,000 bytes, and no more" {
   // The records of one file with a name of one letter take 100 bytes.
   extent = Extent { at: 0, size: 4_000_000_000 - 103, crc_before: 0, crc_after: 0 }
   file = File { path: "a", parts: [:shared(extent), :insert("license")] }
-  expect describe(Frozen.of([file]), details_of("Ann", "")).size == 4_000_000_000
-  expect describe(Frozen.of([file]), details_of("Anne", "")) fails :large
-  expect describe(Frozen.of([file, file, file]), details_of("Ann", "")) fails :large
+  modes = each(Modes.all)
+  expect describe(Frozen.of([file]), details_of("Ann", ""), modes).size == 4_000_000_000
+  expect describe(Frozen.of([file]), details_of("Anne", ""), modes) fails :large
+  expect describe(Frozen.of([file, file, file]), details_of("Ann", ""), modes) fails :large
 }
 
 test "files are refused if no details could make a copy of them" {

@@ -24,13 +24,14 @@ pub type Description {
   claim every pack: [u8] {
     if @edition.suits(pack) {
       @outline.suits(pack)
-        and @outline.in_full(pack) == full_copy.built(@edition.files, @download.details, pack)
+        and @outline.in_full(pack)
+          == full_copy.built(@edition.files, @download.details, @download.modes, pack)
     }
   }
 
 // The buyer's copy, built in full.
 pub spec fn Description.in_full(self, pack: [u8]) -> [u8] {
-  full_copy.built(@edition.files, @download.details, pack)
+  full_copy.built(@edition.files, @download.details, @download.modes, pack)
 }
 
 pub port Descriptions {
@@ -97,7 +98,7 @@ fn describe(id: DownloadId, download: Download, edition: Edition) -> Description
     result.id == id and identical(result.download, download) and identical(result.edition, edition)
   }
 
-  outline = copies.describe(edition.files, download.details)
+  outline = copies.describe(edition.files, download.details, download.modes)
 
   // Only a build that lays out copies differently could cause this, and it mustn't serve the rest
   // of a download that another began.

@@ -2,19 +2,21 @@ import sim
 import tasks
 import ./details { Details }
 import ./editions { File }
+import ./modes { Modes }
 
 fn edition() -> Edition {
   Edition {
     pack: Frozen.of(Pack { name: "p", size: 0, running_crcs: [] }),
-    files: Frozen.of([File { path: "LICENSE", parts: [:insert("license")] }]),
+    files: Frozen.of([File { path: "install.sh", parts: [:insert("license")] }]),
   }
 }
 
 fn download_for(license: Str) -> Download {
   var details = Details()
   details.add("license", copy license.bytes)
-  outline = copies.describe(edition().files, details)
-  Download { edition: ("aurora", 1), details, size: outline.size, crc: outline.crc }
+  modes = Modes.executable_scripts
+  outline = copies.describe(edition().files, details, modes)
+  Download { edition: ("aurora", 1), details, size: outline.size, crc: outline.crc, modes }
 }
 
 fn is_served(download: Download) -> Bool {
@@ -26,10 +28,11 @@ fn is_served(download: Download) -> Bool {
 }
 
 test "a download is served only if it has both the size and the CRC that it began with" {
-  sim.allow_panics(3)
+  sim.allow_panics(4)
   ann = download_for("Ann")
   expect is_served(ann)
   expect not is_served(Download { ..ann, details: download_for("Bob").details })
   expect not is_served(Download { ..ann, size: ann.size + 1 })
   expect not is_served(Download { ..ann, details: download_for("Annabel").details })
+  expect not is_served(Download { ..ann, modes: :all_plain })
 }

@@ -5,10 +5,11 @@ part proofs/full_copy
 import crc { crc32_of }
 import ./details { Details }
 import ./editions { File, Part }
+import ./modes { Modes }
 
-pub spec fn built(files: [File], details: Details, pack: [u8]) -> [u8] {
+pub spec fn built(files: [File], details: Details, modes: Modes, pack: [u8]) -> [u8] {
   sections = body(files, files.size, details, pack)
-  records = directory(files, files.size, details, pack)
+  records = directory(files, files.size, details, modes, pack)
   sections + records + end_record(files.size, records.size, sections.size)
 }
 
@@ -27,17 +28,24 @@ pub spec fn section(file: File, details: Details, pack: [u8]) -> [u8] {
 }
 
 // The directory's records for the first `count` files.
-pub spec fn directory(files: [File], count: Int, details: Details, pack: [u8]) -> [u8] {
+pub spec fn directory(
+  files: [File],
+  count: Int,
+  details: Details,
+  modes: Modes,
+  pack: [u8],
+) -> [u8] {
   decreases count
 
   if count <= 0 or count > files.size { return [] }
   offset = body(files, count - 1, details, pack).size
-  directory(files, count - 1, details, pack) + record_of(files[count - 1], offset, details, pack)
+  directory(files, count - 1, details, modes, pack)
+    + record_of(files[count - 1], offset, details, modes, pack)
 }
 
-pub spec fn record_of(file: File, offset: Int, details: Details, pack: [u8]) -> [u8] {
+pub spec fn record_of(file: File, offset: Int, details: Details, modes: Modes, pack: [u8]) -> [u8] {
   bytes = contents(file.parts, file.parts.size, details, pack)
-  directory_record(file.path, bytes.size, crc32_of(0, bytes), offset)
+  directory_record(file.path, bytes.size, crc32_of(0, bytes), offset, modes)
 }
 
 // The bytes of a file's first `count` parts.
@@ -59,16 +67,32 @@ pub spec fn part_bytes(part: Part, details: Details, pack: [u8]) -> [u8] {
   }
 }
 
+// ## Modes
+
+spec fn mode_of(path: [u8], modes: Modes) -> Int {
+  if modes is :executable_scripts and is_script(path) { 0o100_755 } else { 0o100_644 }
+}
+
+// Whether the file's name ends in `.sh`, or it's directly inside a folder named `bin`.
+pub spec fn is_script(path: [u8]) -> Bool {
+  appears_at(path, ".sh", path.size - 3) or any at in 0..path.size {
+    (at == 0 or path[at - 1] == '/')
+      and appears_at(path, "bin/", at)
+      and every later in at + 4..path.size { path[later] != '/' }
+  }
+}
+
 // ## Records
 
 pub spec fn local_header(path: [u8], size: Int, crc: u32) -> [u8] {
   ['P', 'K', 3, 4] + common_fields(path, size, crc) + path
 }
 
-pub spec fn directory_record(path: [u8], size: Int, crc: u32, offset: Int) -> [u8] {
+pub spec fn directory_record(path: [u8], size: Int, crc: u32, offset: Int, modes: Modes) -> [u8] {
   ['P', 'K', 1, 2, 20, 3]
     + common_fields(path, size, crc)
-    + [0, 0, 0, 0, 0, 0, 0, 0, 0xa4, 0x81]
+    + [0, 0, 0, 0, 0, 0, 0, 0]
+    + two_bytes(mode_of(path, modes))
     + four_bytes(offset)
     + path
 }
@@ -106,19 +130,25 @@ spec fn number_at(bytes: [u8], at: Int) -> Int {
 
 // A reader takes the directory's offset from the end of the copy, steps over the earlier records,
 // and takes a file's offset from its record. There it finds that file's own header and contents.
-pub proof fn offsets_lead_to_sections(files: [File], index: Int, details: Details, pack: [u8]) {
-  spec whole = built(files, details, pack)
+pub proof fn offsets_lead_to_sections(
+  files: [File],
+  index: Int,
+  details: Details,
+  modes: Modes,
+  pack: [u8],
+) {
+  spec whole = built(files, details, modes, pack)
 
   require 0 <= index < files.size, whole.size < 1 << 32
 
   spec directory_at = number_at(whole, whole.size - 6)
-  spec record_at = directory_at + directory(files, index, details, pack).size
+  spec record_at = directory_at + directory(files, index, details, modes, pack).size
   spec section_at = number_at(whole, record_at + 42)
-  claim appears_at(whole, directory(files, files.size, details, pack), directory_at)
-  claim appears_at(whole, record_of(files[index], section_at, details, pack), record_at)
+  claim appears_at(whole, directory(files, files.size, details, modes, pack), directory_at)
+  claim appears_at(whole, record_of(files[index], section_at, details, modes, pack), record_at)
   claim appears_at(whole, section(files[index], details, pack), section_at)
 
-  file_is_in_place(files, index, details, pack)
+  file_is_in_place(files, index, details, modes, pack)
   spec offset = body(files, index, details, pack).size
-  record_has_offset(whole, record_at, files[index], offset, details, pack)
+  record_has_offset(whole, record_at, files[index], offset, details, modes, pack)
 }

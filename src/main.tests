@@ -1007,6 +1007,68 @@ test "every transfer of an edition is cut short when it's withdrawn" {
   })
 }
 
+// ## Scripts
+
+// Begins Ann's download of `s`, and checks its size and CRC, and that it's a copy of these files.
+fn begin_with_files(files: [(Text, List<u8>)], totals: Str) -> Begun {
+  reply = manage("BEGIN ann s\n")
+  id = reply.words().get(1) else panic("the reply has no id")
+  expect reply == "OK {id} {totals}"
+  expect send("ann", "STAT {id}\n") == "OK {totals}\n"
+  begun = Begun { id, bytes: plain.zip_of(files) }
+  begun.check_whole("ann")
+  scenarios.close("ann")
+  begun
+}
+
+fn installer_for(license: Str) -> List<(Text, List<u8>)> {
+  [("LICENSE", copy license.bytes), ("install.sh", concat(["#!/bin/sh\necho {license}\n"]))]
+}
+
+test "a script is executable in every range and checksum, and still is after a restart" {
+  with_server(() => {
+    script = "FILE install.sh\n{data("#!/bin/sh\necho ")}INSERT license\n{data("\n")}"
+    expect manage("PUBLISH s\nFILE LICENSE\nINSERT license\n{script}END\n") == "OK 1"
+    buy("ann", "s", "Pro")
+    a = begin_with_files(installer_for("Pro"), "230 f95bc907")
+
+    expect a.bytes[192] == 0xed
+    for (from, size, sum) in [(0, 192, "407a7354"), (192, 1, "0cb97148"), (193, 37, "d6a43390")] {
+      expect send("buyer", "CRC {a.id} {from} {size}\n") == "OK {size} {sum}\n"
+      check_range("buyer", a.id, a.bytes, from, from + size)
+    }
+
+    scenarios.kill()
+    start([])
+    expect begin_with_files(installer_for("Pro"), "230 f95bc907").id == a.id
+    buy("ann", "s", "Team")
+    expect begin_with_files(installer_for("Team"), "232 3519ae19").id != a.id
+  })
+}
+
+// Publishes `s`, each of whose files has these contents, and checks Ann's copy.
+fn check_copy_of(paths: [Text], contents: Str, totals: Str) {
+  files = paths.map(path => "FILE {path}\n{data(contents)}").join("")
+  expect manage("PUBLISH s\n{files}END\n") == "OK 1"
+  buy("ann", "s", "Pro")
+  _ = begin_with_files(paths.map(path => (copy path, copy contents.bytes)), totals)
+}
+
+test "a file is a script if its name ends in .sh, or it's directly inside a folder named bin" {
+  paths: List<Text> = [
+    "a.sh", ".sh", "tools/set up.sh", "bin/build", "bin/notes.txt", "vendor/bin/lint",
+  ]
+  with_server(() => check_copy_of(paths, "", "596 9b4dd161"))
+}
+
+test "no other file is a script, even if it begins with #!" {
+  paths: List<Text> = [
+    "RUN.SH", "a.sh.txt", "crash", "old.sh/readme", "sbin/x", "bin/lib/x", "tools/bin",
+    "vendor/Bin/x",
+  ]
+  with_server(() => check_copy_of(paths, "#!/bin/sh", "838 cd7dcdc4"))
+}
+
 // ## The server beside a model that stores every copy in full
 
 type Buyer = ann | bob

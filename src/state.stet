@@ -8,6 +8,7 @@ import ./copies
 import ./details { Details, Name }
 import ./editions { Edition, files_suit }
 import ./full_copy
+import ./modes { Modes }
 import ./rejection { Rejection }
 
 // A bundle, and the number of one of its editions. They count from 1.
@@ -20,13 +21,19 @@ pub type DownloadId = distinct Text
 pub data Purchase { details: Details, latest_download: DownloadId? }
 
 // All that's kept of a copy. It has its own details, so it doesn't depend on the purchase.
-pub data Download { edition: EditionKey, details: Details, size: Size, crc: u32 }
+pub data Download {
+  edition: EditionKey,
+  details: Details,
+  size: Size,
+  crc: u32,
+  modes: Modes = :all_plain,  // The default is for rows that were saved without this field.
+}
 
 // Whether the download's size and CRC are those of its copy, built in full from this edition.
 pub spec fn Download.totals_match(self, edition: Edition) -> Bool {
   every pack: [u8] {
     if files_suit(edition.files, pack) {
-      whole = full_copy.built(edition.files, @details, pack)
+      whole = full_copy.built(edition.files, @details, @modes, pack)
       @size == whole.size and @crc == crc32_of(0, whole)
     }
   }
@@ -265,13 +272,15 @@ pub fn State.begin(edit self, buyer: Name, bundle: Name, new_id: DownloadId) -> 
     if latest.edition == key and latest.details == purchase.details { return id }
   }
 
-  outline = @editions.read(key, edition => copies.describe(edition.files, purchase.details))
+  modes = Modes.executable_scripts
+  outline = @editions.read(key, edition => copies.describe(edition.files, purchase.details, modes))
     else fail Rejection.missing
   download = Download {
     edition: key,
     details: purchase.details,
     size: outline.size,
     crc: outline.crc,
+    modes,
   }
 
   if @first_download(buyer, bundle) is some(first) {

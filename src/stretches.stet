@@ -7,6 +7,7 @@ import ./details { Details, Name }
 import ./editions { File, files_suit, Part, parts_suit }
 import ./full_copy { contents }
 import ./layout { Generated, Layout, Span }
+import ./modes { Modes }
 import ./rejection { Rejection }
 import ./zip
 
@@ -14,16 +15,19 @@ import ./zip
 const max_copy_size = 4_000_000_000
 
 pub type Stretch =
-  | sections(from: Size, to: Size)               // The headers and contents of these files.
-  | records(from: Size, to: Size, offset: Size)  // Their records, if the first file is at `offset`.
-  | parts(file: Size, from: Size, to: Size)      // Some of one file's contents.
+  // The headers and contents of these files.
+  | sections(from: Size, to: Size)
+  // Their records, if the first file is at `offset`.
+  | records(from: Size, to: Size, offset: Size, modes: Modes)
+  // Some of one file's contents.
+  | parts(file: Size, from: Size, to: Size)
   | generated(Generated)
 
 pub spec fn Stretch.bytes(self, files: [File], details: Details, pack: [u8]) -> [u8] {
   match self {
     :sections(from, to) => full_copy.body(between(files, from, to), to - from, details, pack)
-    :records(from, to, offset) =>
-      records_at(offset, between(files, from, to), to - from, details, pack)
+    :records(from, to, offset, modes) =>
+      records_at(offset, between(files, from, to), to - from, details, modes, pack)
     :parts(file, from, to) => if file < files.size {
       contents(between(files[file].parts, from, to), to - from, details, pack)
     } else {
@@ -62,8 +66,8 @@ pub fn Stretch.lay_out(self, files: [File], values: Values) -> Layout fails Reje
   var layout = Layout()
   match self {
     :sections(from, to) => layout = sections_of(files[from..to], values)
-    :records(from, to, offset) =>
-      layout.add(:generated(Generated(records_of(files[from..to], offset, values))))
+    :records(from, to, offset, modes) =>
+      layout.add(:generated(Generated(records_of(files[from..to], offset, values, modes))))
     :parts(file, from, to) => add_contents(edit layout, files[file].parts[from..to], values)
     :generated(generated) => layout.add(:generated(generated))
   }
@@ -97,11 +101,12 @@ fn sections_of(files: [File], values: Values) -> Layout fails Rejection {
   archive
 }
 
-fn records_of(files: [File], first_offset: Size, values: Values) -> List<u8> fails Rejection {
+fn records_of(files: [File], first_offset: Size, values: Values, modes: Modes) -> List<u8>
+    fails Rejection {
   claim if succeeds {
     every pack: [u8] {
       if files_suit(files, pack) {
-        result == records_at(first_offset, files, files.size, values.details, pack)
+        result == records_at(first_offset, files, files.size, values.details, modes, pack)
       }
     }
   }
@@ -111,12 +116,12 @@ fn records_of(files: [File], first_offset: Size, values: Values) -> List<u8> fai
     invariant every pack: [u8] {
       if files_suit(files, pack) {
         offset == first_offset + full_copy.body(files, index, values.details, pack).size
-          and records == records_at(first_offset, files, index, values.details, pack)
+          and records == records_at(first_offset, files, index, values.details, modes, pack)
       }
     }
 
     entry = entry_of(file, values)
-    records.extend(zip.directory_record(entry, checked_size(offset)))
+    records.extend(zip.directory_record(entry, checked_size(offset), modes))
     offset += zip.local_header(entry).size + entry.size
   }
 

@@ -4,6 +4,7 @@
 // never change.
 import ./editions { FilePath }
 import ./full_copy as format
+import ./modes { Modes }
 
 const version: u16 = 20  // 2.0, which every reader supports.
 const made_on_unix: u16 = 0x0300
@@ -12,6 +13,7 @@ const no_compression: u16 = 0
 const midnight: u16 = 0
 const first_of_1980: u16 = 0x0021         // The earliest date that ZIP has.
 const plain_file_mode: u32 = 0x81a4_0000  // A regular file, rw-r--r--.
+const executable_mode: u32 = 0x81ed_0000  // A regular file, rwxr-xr-x.
 
 // One file in the archive.
 pub data Entry { path: FilePath, size: u32, crc: u32 }
@@ -29,8 +31,8 @@ pub fn local_header(entry: Entry) -> List<u8> {
 
 // A file's row in the central directory, which is the archive's table of offsets. `offset` is
 // where the file's local header begins.
-pub fn directory_record(entry: Entry, offset: u32) -> List<u8> {
-  claim result == format.directory_record(entry.path, entry.size, entry.crc, offset)
+pub fn directory_record(entry: Entry, offset: u32, modes: Modes) -> List<u8> {
+  claim result == format.directory_record(entry.path, entry.size, entry.crc, offset, modes)
 
   var record = List<u8>()
   record.put_le32(0x0201_4b50)
@@ -39,7 +41,7 @@ pub fn directory_record(entry: Entry, offset: u32) -> List<u8> {
   record.put_le16(0)  // the size of its comment
   record.put_le16(0)  // the disk that it starts on
   record.put_le16(0)  // its internal attributes
-  record.put_le32(plain_file_mode)
+  record.put_le32(if modes.is_executable(entry.path) { executable_mode } else { plain_file_mode })
   record.put_le32(offset)
   record.extend(entry.path)
   record

@@ -10,7 +10,7 @@ import zlib
 from contextlib import contextmanager
 from pathlib import Path
 
-from support.harness import Client, Marketplace, Server
+from support.harness import Client, Marketplace, Server, modes_in
 
 earlier_builds = Path(__file__).parent / "earlier_builds"
 archives = sorted(earlier_builds.glob("*.tar.gz"))
@@ -108,3 +108,14 @@ with unpacked(earlier_builds / "2027-01-09-endings.tar.gz"), Server():
     shop = Marketplace()
     assert shop.ok("REVOKE zoe aurora") == ["2"]
     assert shop.ask("PUBLISH birch\nFILE key\nEND") == ["OK", "3"]
+
+# This one is from before scripts were executable. It has the bundle `s`, which nobody has bought.
+with unpacked(earlier_builds / "2027-01-09-before-scripts.tar.gz"), Server():
+    shop = Marketplace()
+    shop.set_details("ann", "s", {"license": b"Pro"})
+    download, size, crc = shop.begin("ann", "s")
+    assert (size, crc) == (230, 0xF95BC907)
+    assert modes_in(Client().get(download, 0, size)) == {
+        "LICENSE": "-rw-r--r--",
+        "install.sh": "-rwxr-xr-x",
+    }

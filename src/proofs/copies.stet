@@ -33,13 +33,15 @@ spec fn Outline.has_added_files(
   from: Int,
   to: Int,
   records: Stretch,
+  modes: Modes,
   pack: [u8],
 ) -> Bool {
   (files, details) = (@files.value, @values.details)
   if @suits(pack) and before.in_full(pack) == full_copy.body(files, from, details, pack) {
     @in_full(pack) == full_copy.body(files, to, details, pack)
-      and full_copy.directory(files, to, details, pack)
-        == full_copy.directory(files, from, details, pack) + records.bytes(files, details, pack)
+      and full_copy.directory(files, to, details, modes, pack)
+        == full_copy.directory(files, from, details, modes, pack)
+          + records.bytes(files, details, pack)
   }
 }
 

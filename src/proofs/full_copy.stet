@@ -6,9 +6,11 @@ proof fn record_has_offset(
   file: File,
   offset: Int,
   details: Details,
+  modes: Modes,
   pack: [u8],
 ) {
-  require 0 <= offset < 1 << 32, appears_at(whole, record_of(file, offset, details, pack), at)
+  require 0 <= offset < 1 << 32,
+    appears_at(whole, record_of(file, offset, details, modes, pack), at)
   claim number_at(whole, at + 42) == offset
 }
 
@@ -17,6 +19,7 @@ proof fn later_files_move_nothing(
   index: Int,
   count: Int,
   details: Details,
+  modes: Modes,
   pack: [u8],
 ) {
   require 0 <= index < count <= files.size
@@ -24,28 +27,28 @@ proof fn later_files_move_nothing(
   spec offset = body(files, index, details, pack).size
   claim appears_at(body(files, count, details, pack), section(files[index], details, pack), offset)
   claim appears_at(
-    directory(files, count, details, pack),
-    record_of(files[index], offset, details, pack),
-    directory(files, index, details, pack).size,
+    directory(files, count, details, modes, pack),
+    record_of(files[index], offset, details, modes, pack),
+    directory(files, index, details, modes, pack).size,
   )
 
   decreases count
 
   if index < count - 1 {
-    later_files_move_nothing(files, index, count - 1, details, pack)
+    later_files_move_nothing(files, index, count - 1, details, modes, pack)
   }
 }
 
-proof fn file_is_in_place(files: [File], index: Int, details: Details, pack: [u8]) {
+proof fn file_is_in_place(files: [File], index: Int, details: Details, modes: Modes, pack: [u8]) {
   require 0 <= index < files.size
 
-  spec whole = built(files, details, pack)
+  spec whole = built(files, details, modes, pack)
   spec sections = body(files, files.size, details, pack)
   spec offset = body(files, index, details, pack).size
-  spec record = record_of(files[index], offset, details, pack)
-  spec records_before = directory(files, index, details, pack).size
+  spec record = record_of(files[index], offset, details, modes, pack)
+  spec records_before = directory(files, index, details, modes, pack).size
   claim appears_at(whole, section(files[index], details, pack), offset)
   claim appears_at(whole, record, sections.size + records_before)
 
-  later_files_move_nothing(files, index, files.size, details, pack)
+  later_files_move_nothing(files, index, files.size, details, modes, pack)
 }

@@ -1,7 +1,10 @@
 """Starts the built server, and speaks its protocol over real sockets."""
+import io
 import os
 import socket
+import stat
 import subprocess
+import zipfile
 import zlib
 from concurrent.futures import ThreadPoolExecutor
 
@@ -35,8 +38,8 @@ class Server:
 
     def processor_time(self):
         """Returns seconds, which other work on the machine hardly adds to."""
-        with open(f"/proc/{self.process.pid}/stat") as stat:
-            user, system = stat.read().rpartition(")")[2].split()[11:13]
+        with open(f"/proc/{self.process.pid}/stat") as file:
+            user, system = file.read().rpartition(")")[2].split()[11:13]
         return (int(user) + int(system)) / os.sysconf("SC_CLK_TCK")
 
     def __exit__(self, *_):
@@ -109,6 +112,12 @@ class Marketplace(Client):
 def in_parallel(work, items, threads=16):
     with ThreadPoolExecutor(threads) as pool:
         return list(pool.map(work, items))
+
+
+def modes_in(copy):
+    """Returns each path's mode, as `ls -l` would show it."""
+    files = zipfile.ZipFile(io.BytesIO(copy)).infolist()
+    return {file.filename: stat.filemode(file.external_attr >> 16) for file in files}
 
 
 def size_on_disk(folder):
