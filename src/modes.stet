@@ -2,7 +2,7 @@
 //
 // A download is saved with its `Modes`, and is described again from them. So what a case means must
 // never change, and a different rule needs a case of its own.
-import ./editions { FilePath }
+import ./editions { File, FilePath }
 import ./full_copy
 
 pub type Modes =
@@ -14,6 +14,14 @@ pub fn Modes.is_executable(self, path: FilePath) -> Bool {
     :all_plain => false
     :executable_scripts => is_script(path)
   }
+}
+
+// Whether these modes make every script among the files executable.
+pub fn Modes.covers_scripts(self, files: [File]) -> Bool {
+  claim result
+    == (self is :executable_scripts or every file in files { not full_copy.is_script(file.path) })
+
+  self is :executable_scripts or not files.any(file => is_script(file.path))
 }
 
 fn is_script(path: Str) -> Bool {

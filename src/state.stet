@@ -224,14 +224,22 @@ pub fn State.set_details(edit self, buyer: Name, bundle: Name, take details: Det
 }
 
 // Begins a download of the bundle's latest edition with the buyer's present details, and returns
-// its id. If the buyer's last download is of just that and hasn't ended, it's used again, so a
-// retry saves nothing.
+// its id. If the buyer's last download is of just that copy and hasn't ended, it's used again,
+// so a retry saves nothing.
 pub fn State.begin(edit self, buyer: Name, bundle: Name, new_id: DownloadId) -> DownloadId {
   claim if succeeds {
     @downloads.row(result) is some(download)
       and download.details == (old self).present_details(buyer, bundle)
       and download.edition.0 == bundle
       and (old self).is_latest(download.edition)
+  }
+
+  // Its scripts are executable, even if the buyer's last download is from before any were.
+  claim if succeeds {
+    @downloads.row(result) is some(download)
+      and @editions.row(download.edition) is some(edition)
+      and (download.modes is :executable_scripts
+        or every file in edition.files { not full_copy.is_script(file.path) })
   }
 
   // A buyer is never handed the id of someone else's download.
@@ -269,7 +277,11 @@ pub fn State.begin(edit self, buyer: Name, bundle: Name, new_id: DownloadId) -> 
   key: EditionKey = (bundle, @latest_number(bundle) else fail Rejection.missing)
   if purchase.latest_download is some(id) and @has_download(id) {
     latest = @download(id)
-    if latest.edition == key and latest.details == purchase.details { return id }
+    if latest.edition == key
+        and latest.details == purchase.details
+        and @editions.read(key, edition => latest.modes.covers_scripts(edition.files)) == true {
+      return id
+    }
   }
 
   modes = Modes.executable_scripts

@@ -66,6 +66,21 @@ test "a purchase stays marked as revoked while any of its downloads has a row" {
   })
 }
 
+test "a download from before scripts were executable is used again only if it has no script" {
+  (path, expected) = each(("site.css", "old"), ("install.sh", "new"))
+  var state = State {}
+  state.set_details("ann", "aurora", Details())
+  _ = state.publish("aurora", edition_with(path))
+  id = state.begin("ann", "aurora", DownloadId("old"))
+  _ = state.downloads.update(id, download => { download.modes = :all_plain })
+
+  for new_id in ["new", "retried"] {
+    expect state.begin("ann", "aurora", DownloadId(new_id)) == DownloadId(expected)
+  }
+
+  expect state.download(id).modes == :all_plain
+}
+
 test "revoked downloads are cleared away in batches of any size, and a new purchase's are kept" {
   var state = with_downloads(9)
   expect state.revoke("ann", "aurora") == 9

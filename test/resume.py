@@ -109,13 +109,31 @@ with unpacked(earlier_builds / "2027-01-09-endings.tar.gz"), Server():
     assert shop.ok("REVOKE zoe aurora") == ["2"]
     assert shop.ask("PUBLISH birch\nFILE key\nEND") == ["OK", "3"]
 
-# This one is from before scripts were executable. It has the bundle `s`, which nobody has bought.
-with unpacked(earlier_builds / "2027-01-09-before-scripts.tar.gz"), Server():
-    shop = Marketplace()
-    shop.set_details("ann", "s", {"license": b"Pro"})
-    download, size, crc = shop.begin("ann", "s")
-    assert (size, crc) == (230, 0xF95BC907)
-    assert modes_in(Client().get(download, 0, size)) == {
-        "LICENSE": "-rw-r--r--",
-        "install.sh": "-rwxr-xr-x",
-    }
+# This one is from before scripts were executable. Nobody has bought `s`, and Ann has begun `tools`.
+with unpacked(earlier_builds / "2027-01-09-before-scripts.tar.gz") as copies:
+    earlier = "73d7f4d0d16e7f8d22c61168302042f7"
+    with Server():
+        shop = Marketplace()
+        shop.set_details("ann", "s", {"license": b"Pro"})
+        download, size, crc = shop.begin("ann", "s")
+        assert (size, crc) == (230, 0xF95BC907)
+        assert modes_in(Client().get(download, 0, size)) == {
+            "LICENSE": "-rw-r--r--",
+            "install.sh": "-rwxr-xr-x",
+        }
+
+        # She gets a second download, which differs only in one byte for each script.
+        later, size, _ = shop.begin("ann", "tools")
+        copy = Client().get(later, 0, size)
+        assert list(modes_in(copy).values()) == ["-rw-r--r--", "-rwxr-xr-x", "-rwxr-xr-x"]
+        assert size == len(copies[earlier])
+        assert [(a, b) for a, b in zip(copies[earlier], copy) if a != b] == [(0xA4, 0xED)] * 2
+        check_resumes(earlier, copies[earlier])
+
+    with Server():
+        shop = Marketplace()
+        assert shop.begin("ann", "tools")[0] == later
+        check_resumes(earlier, copies[earlier])
+        check_resumes(later, copy)
+        assert shop.ok("REVOKE ann tools") == ["2"]
+        assert has_ended(earlier) and has_ended(later)
