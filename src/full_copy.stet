@@ -152,3 +152,49 @@ pub proof fn offsets_lead_to_sections(
   spec offset = body(files, index, details, pack).size
   record_has_offset(whole, record_at, files[index], offset, details, modes, pack)
 }
+
+// A reader takes a file's mode from its record. Every file is a regular one, and only a script is
+// ever executable, whichever modes the download has.
+pub proof fn only_scripts_are_executable(
+  files: [File],
+  index: Int,
+  details: Details,
+  modes: Modes,
+  pack: [u8],
+) {
+  spec whole = built(files, details, modes, pack)
+
+  require 0 <= index < files.size
+
+  spec mode = number_at(whole, record_position(files, index, details, modes, pack) + 38) / 65_536
+  claim mode == 0o100_644 or (mode == 0o100_755 and is_script(files[index].path))
+  claim if modes is :executable_scripts and is_script(files[index].path) { mode == 0o100_755 }
+
+  file_is_in_place(files, index, details, modes, pack)
+}
+
+// A copy with executable scripts is the same as one without, but for one byte of each script's
+// record, which is in its mode.
+pub proof fn modes_change_nothing_else(files: [File], details: Details, pack: [u8]) {
+  spec plain = built(files, details, :all_plain, pack)
+  spec executable = built(files, details, :executable_scripts, pack)
+  claim executable.size == plain.size
+  claim every at in 0..plain.size {
+    executable[at] == plain[at] or any index in 0..files.size {
+      is_script(files[index].path)
+        and at == record_position(files, index, details, :all_plain, pack) + 40
+    }
+  }
+
+  directories_differ_in_modes(files, files.size, details, pack)
+}
+
+spec fn record_position(
+  files: [File],
+  index: Int,
+  details: Details,
+  modes: Modes,
+  pack: [u8],
+) -> Int {
+  body(files, files.size, details, pack).size + directory(files, index, details, modes, pack).size
+}

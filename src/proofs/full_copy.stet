@@ -52,3 +52,21 @@ proof fn file_is_in_place(files: [File], index: Int, details: Details, modes: Mo
 
   later_files_move_nothing(files, index, files.size, details, modes, pack)
 }
+
+proof fn directories_differ_in_modes(files: [File], count: Int, details: Details, pack: [u8]) {
+  require 0 <= count <= files.size
+
+  spec plain = directory(files, count, details, :all_plain, pack)
+  spec executable = directory(files, count, details, :executable_scripts, pack)
+  claim executable.size == plain.size
+  claim every at in 0..plain.size {
+    executable[at] == plain[at] or any index in 0..count {
+      is_script(files[index].path)
+        and at == directory(files, index, details, :all_plain, pack).size + 40
+    }
+  }
+
+  decreases count
+
+  if count > 0 { directories_differ_in_modes(files, count - 1, details, pack) }
+}
