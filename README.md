@@ -75,6 +75,15 @@ A request that's dropped for lack of memory before its reply has begun gets `ERR
 
 **A client can miss an error line** if it goes on sending without reading. The server resets the connection 8 seconds after the error, or once the client has been silent for 2. That's cut to half a second if there was no free connection, or if the request had been waiting for memory. And if very many clients find no free connection at once, some are reset with no line. So read while you send a long upload.
 
+## Scripts
+A script has the mode rwxr-xr-x in a buyer's copy, and every other file has rw-r--r--. A file is a script if either of these is true:
+- Its name ends in `.sh`.
+- It's directly inside a folder named `bin`, at any depth, as in `bin/build` or `vendor/bin/lint`.
+
+Only the path decides, and case matters. So `RUN.SH`, `bin/lib/x` and a file that's itself named `bin` aren't scripts, even if they begin with `#!`. This goes for editions that were published earlier too.
+
+**A download that began before scripts were executable keeps rw-r--r-- for every file,** since its buyer may be partway through it. If its edition has a script, the buyer's next `BEGIN` gives a new id, whose copy has the new modes, and the earlier id goes on working until it's ended. An earlier build won't start on a data folder once this one has begun a download there, so take a backup before you upgrade.
+
 ## Ending downloads, and getting their room back
 An ended download's id gets `ERR missing`, like one that never existed. A `GET` that's under way sends at most 128 KB more, and is then reset. If a buyer's last download has ended, `BEGIN` gives a new id. The latest edition is the highest-numbered one that's left, so withdrawing it rolls the bundle back, and its number is never given again.
 
@@ -98,6 +107,7 @@ An ended download's id gets `ERR missing`, like one that never existed. A `GET` 
 - **Beginning.** `BEGIN` gives a download that has the details which were last set for this buyer and bundle, and the highest-numbered edition that's left. Its id is the buyer's own last one, or else a new one made of at least 16 random bytes. The size and the CRC that `BEGIN` and `STAT` give are the copy's.
 - **Ranges and checksums.** `GET` sends the range's size and CRC-32, exactly that range of the copy, and nothing else. `CRC` sends the same size and CRC-32. If a transfer is cut short, what it did send is right. It's the copy of the download that was asked for, whether or not its description was cached. A range that goes past the end is refused.
 - **Offsets.** The offset at the end of a copy leads to its directory, and each file's offset in the directory leads to that file's own header and contents.
+- **Modes.** No file but a script is ever executable. In a download that `BEGIN` gives, every script is. A copy with executable scripts differs from one without in nothing but one byte of each script's mode. That a download from before them is read back as one without is only tested.
 - **Endings.** `CANCEL` ends just its download, and `WITHDRAW` just its edition's. `REVOKE` ends just those that are filed under the purchase's first download, which is where `BEGIN` files each new one. `PRUNE` ends none, and removes exactly the editions that aren't the latest and have no download left. Each says `OK` only once that's saved. No change brings an ended download back. Once its row is cleared away, that rests on random ids not repeating, and so does keeping two purchases apart. The counts in the replies are only tested.
 - **Cutting short.** The store is asked about the download before each part of a reply, and nothing more is sent once it says that it has ended. The size of a part is only tested.
 - **Editions.** No command changes what was saved for a download or an edition, and a bundle's number is never given twice.
@@ -124,7 +134,8 @@ The tests in src/ cover parsing, the limits, that valid requests are accepted, r
 | Script | What it checks |
 |-|-|
 | downloads.py | Copies against Python's ZIP reader and CRC, the disk that they use, and a damaged pack |
-| resume.py | That downloads resume, byte for byte, from the data folders in test/earlier_builds/, that an old edition whose paths clash is still served, and what ends an old download |
+| resume.py | That downloads resume, byte for byte, from the data folders in test/earlier_builds/, that an old edition whose paths clash is still served, that an old edition's scripts are executable in new downloads only, and what ends an old download |
+| executable.py | The modes that Python's ZIP reader finds in a copy of 20,000 files, and that a script runs after `unzip` |
 | clashing_paths.py | Which bundles are refused, against a folder that ignores case and Unicode form by Python's tables |
 | privacy.py | That ids vary in every bit, that the data folder is private to the server's user, and that the log has no id, token or license text |
 | cache_memory.py | That the cache's real memory isn't much more than its estimate |
@@ -138,6 +149,6 @@ The tests in src/ cover parsing, the limits, that valid requests are accepted, r
 
 ## The code
 - **checksum.stet** joins and splits CRCs, and **layout.stet** finds a range's pieces and checksum.
-- **copies.stet** outlines a copy of an edition (**editions.stet**) with a buyer's details (**details.stet**). An outline divides it into stretches of a few hundred spans, and **stretches.stet** lays one out when a range needs it, with the records in **zip.stet**.
+- **copies.stet** outlines a copy of an edition (**editions.stet**) with a buyer's details (**details.stet**). An outline divides it into stretches of a few hundred spans, and **stretches.stet** lays one out when a range needs it, with the records in **zip.stet**. **modes.stet** says which files are executable.
 - **packs.stet** keeps the shared bytes in files, and **state.stet** has everything else that's saved. Its part **endings.stet** ends downloads and removes editions, and **clearing.stet** then frees their room.
 - **talk.stet** handles a connection. It parses with **protocol.stet**, and passes requests to **marketplace.stet** or **downloads.stet**, which gets outlines from **descriptions.stet**. Replies go out through **replies.stet**.
