@@ -100,27 +100,29 @@ An ended download's id gets `ERR missing`, like one that never existed. A `GET` 
 **Removed details can stay in the data folder for a day,** until the store rewrites its files. That takes longer if the server isn't running, or has too little memory or disk space to rewrite them. It doesn't wipe backups or the disk's free blocks. `CANCEL` and `WITHDRAW` leave the purchase's present details, and a download that hasn't ended keeps its own.
 
 ## What's proved
-"The copy" here is the ZIP file built in full, which src/full_copy.stet defines.
+"The copy" here is the ZIP file built in full, which src/full_copy.stet defines. A *pack* is the file in `packs/` that holds an edition's shared bytes.
 - **Publishing.** Each `FILE` line starts a file, and each `DATA` or `INSERT` line adds its part to the end of the latest one. The bytes that follow each `DATA` line are written to the edition's pack, in order, and every checksum that's saved with the edition is the true one for what was written.
-- **Paths.** No newly published edition has a file that clashes with another file or a folder, or a path with a part that ends in a dot or a space. The proof compares whole paths by the same key as the code, so it's only tested that this key is Unicode's canonical caseless match, and that nothing else is refused.
-- **Details.** `DETAILS` saves just the fields that were given, each with the bytes that were read for it.
-- **Beginning.** `BEGIN` gives a download that has the details which were last set for this buyer and bundle, and the highest-numbered edition that's left. Its id is the buyer's own last one, or else a new one made of at least 16 random bytes. The size and the CRC that `BEGIN` and `STAT` give are the copy's.
-- **Ranges and checksums.** `GET` sends the range's size and CRC-32, exactly that range of the copy, and nothing else. `CRC` sends the same size and CRC-32. If a transfer is cut short, what it did send is right. It's the copy of the download that was asked for, whether or not its description was cached. A range that goes past the end is refused.
+- **Paths.** No newly published edition has a file that clashes with another file or a folder, or a path with a part that ends in a dot or a space. It's only tested that case and Unicode form are ignored just as Unicode says, and that no other path is refused.
+- **Details.** What `DETAILS` saves is just the fields that were given, each with the bytes that were sent for it.
+- **Beginning.** `BEGIN` gives a download of the latest edition, with the details that were last saved for this buyer and bundle. Its id is the buyer's own last one, or else a new one made of at least 16 random bytes. The size and the CRC that `BEGIN` and `STAT` give are the copy's.
+- **Ranges and checksums.** `GET` sends the range's size and CRC-32, and then exactly that range of the copy that was asked for. `CRC` sends the same size and CRC-32. A range that goes past the end is refused. If a transfer is cut short, the part of the range that it sent is right. That no error line follows that part is only tested.
 - **Offsets.** The offset at the end of a copy leads to its directory, and each file's offset in the directory leads to that file's own header and contents.
-- **Modes.** No file but a script is ever executable. In a download that `BEGIN` gives, every script is. A copy with executable scripts differs from one without in nothing but one byte of each script's mode. That a download from before them is read back as one without is only tested.
-- **Endings.** `CANCEL` ends just its download, and `WITHDRAW` just its edition's. `REVOKE` ends just those that are filed under the purchase's first download, which is where `BEGIN` files each new one. `PRUNE` ends none, and removes exactly the editions that aren't the latest and have no download left. Each says `OK` only once that's saved. No change brings an ended download back. Once its row is cleared away, that rests on random ids not repeating, and so does keeping two purchases apart. The counts in the replies are only tested.
-- **Cutting short.** The store is asked about the download before each part of a reply, and nothing more is sent once it says that it has ended. The size of a part is only tested.
-- **Editions.** No command changes what was saved for a download or an edition, and a bundle's number is never given twice.
-- **Packs.** Removing an edition adds its pack's name to those to delete, and no other. A name is dropped from those only once its file has been deleted and the folder synced. That two editions don't share a pack rests on their random names. The sweep at startup removes no file that has a pack's name, even one that this store doesn't use. A `PUBLISH` whose save fails gives up its pack only if the store says that nothing was saved, or the runtime says that the save was stopped before it had any effect.
-- **Storage.** A buyer's query writes no file. The estimated sizes of the cached descriptions add up to 128 MiB at most. The memory that a transfer holds is only tested, and so is that the cache shrinks when memory is short.
-- **A full server.** A client that's dropped for lack of memory or of a free connection is sent `ERR down`, unless its reply is recorded as begun, when it's sent nothing more. A reply is recorded before any of it is sent, and none is held back. It's only tested that the record is right when a connection is dropped, and that the line arrives.
-- **Access.** Only the marketplace's commands change the store or start a pack, and a connection runs them only after the token check has accepted it. The one exception is that startup finishes clearing away what has ended, which changes no edition or purchase. A query sends nothing until its id has been found, and one that has ended or that the store lacks always gets `missing`.
+- **Modes.** No file but a script is ever executable. In a download that `BEGIN` gives, every script is. That changes one byte of the copy for each script, and nothing else. That a download from before scripts were executable keeps its modes after the upgrade is only tested.
+- **Endings.** `CANCEL` ends just its download, `WITHDRAW` just its edition's, and `REVOKE` just those that were recorded for its purchase. `BEGIN` records each new one. `PRUNE` ends none, and removes exactly those of the bundle's editions that aren't the latest and have no download left. Each of the four says `OK` only once that's saved, and no later command brings an ended download back.
+- **Cutting short.** Before each part of a reply, the server checks that the download hasn't ended, and if it has, it sends no more of it. That a part is at most 128 KB is only tested.
+- **Editions.** No command changes what was saved for a download or an edition, and no edition is saved under a number that its bundle has had before.
+- **Packs.** `WITHDRAW` and `PRUNE` mark for deletion the packs of just the editions that they remove, and delete only marked packs. It's only tested that each marked pack does get deleted, even after a crash or a failing disk. Startup's removal of unfinished uploads takes no finished pack, even one that this store doesn't use. A `PUBLISH` whose save fails gives up its pack only if the edition is known not to have been saved.
+- **Storage.** A buyer's query writes no file. The cache holds at most 128 MiB, by its own estimate. The memory that a transfer holds is only tested, and so is that the cache shrinks when memory is short.
+- **A full server.** A client that's dropped for lack of memory or of a free connection is sent `ERR down`, unless the server has noted that its reply has begun, when it's sent nothing more. Each reply is noted before any of it is sent. It's only tested that the note is still right when the client is dropped, and that the line arrives.
+- **Access.** Only the marketplace's commands change the store or start a pack, and a connection runs them only after its token has been accepted. The one exception is that startup finishes clearing away what has ended, which changes no edition or purchase. A query sends nothing until its id has been found, and an id that has ended or never existed is refused as `missing`.
 
 **Where the proofs stop.**
-- They suppose that the store gives back what was saved, and that a pack's file still holds what was written to it. Rows that an earlier build saved are taken to be right too.
-- They begin with a request that has been parsed, and end where bytes are handed to the connection or the file. The spelling of an `OK` line is only tested, and so is that a pack is read from the path that it was written to.
+- It's only tested that `PUBLISH`, `DETAILS` and `BEGIN` have saved their change when they say `OK`, and that the edition numbers and the counts in replies are right.
+- They suppose that the store gives back what was last saved, which restoring a backup breaks, and that a pack still holds what was written to it. What an earlier build saved is taken to be right too.
+- They suppose that random ids and packs' random names never repeat. That's what keeps ended ids from coming back, and keeps purchases and packs apart.
+- They begin with a request that has been parsed, and end where bytes are handed to the connection or the file. The spelling of an `OK` or `ERR` line is only tested, and so is that a pack is read from the path that it was written to.
 - They're about one build. They don't show that two builds serve the same copy, since an edit could change both the code and src/full_copy.stet.
-- They don't show that a valid request succeeds, and say nothing of timing.
+- They don't show that a valid request succeeds, even one that frees a full server's memory, and they say nothing of timing.
 
 ## What's checked at run time
 - Each block of shared bytes is compared with its saved checksum when it's read, and isn't sent if they differ.
