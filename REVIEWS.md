@@ -35,3 +35,36 @@ In a scratch copy, these five edits together passed `stet prove`, so README.md n
 - `handle_connection` sends `ERR down` after a transfer that was cut short.
 - `remove_editions` drops the earlier names from the packs to delete.
 - `State.forget_packs` keeps the names that were deleted, and drops the others.
+
+## 2027-01-09, of 7fa8ad0
+A second look at the same code, where the review above didn't go. Two more bugs, both on a server whose memory has been full. I saw no wrong byte, checksum or mode, and no panic.
+
+Below, a *sale* is `DETAILS` and then `BEGIN` for a new buyer, of a bundle whose one file inserts `license`. To *fill* the server is to make sales, pipelined on one connection, until `ERR down`. Nobody fetches anything, so the cache plays no part.
+
+### Bugs
+**1. Most of the memory that `REVOKE` and `WITHDRAW` free can't be used for longer licenses until a restart.**
+- *Input.* Start with `STET_MEMORY=128M`, and fill it with 2,000-byte licenses (20,774 sales). `REVOKE` every second buyer. Then fill it with 3,000-byte licenses.
+- *Right answer.* About 7,000 new sales, since half of the data has gone. NOTES.md says that "the memory of whatever was ended or removed can be used again with no restart", and README.md says "at once".
+- *What it did.* 644 sales, and then `ERR down`. A minute later it still refused a sale of either length, and a `PUBLISH` of one file. After a restart, with nothing else removed, it took 6,649 more.
+- With 512M, it took 2,705, and 26,574 more after the restart. With 128M, 200-byte licenses and nine buyers in ten revoked, it took 152 sales of 20,000 bytes, and then 2,003 more. After a `WITHDRAW` that ended nine in ten of the 2,000-byte downloads, it took 110 sales of 20,000 bytes, and then 982 more.
+- The room did come back when the new licenses had the same length as the old, or the same mix of lengths.
+
+**2. A full server refuses `CANCEL` and `REVOKE` with no restart and no large edition.** It looks like bug 1 of the review above, so try a cure for that on this input too.
+- *Input.* Start with `STET_MEMORY=128M`. Fill it with 2,000-byte licenses, and `REVOKE` every second buyer. Fill it with 20,000-byte licenses, and `REVOKE` every second buyer of all who are left. Fill it with licenses of 1 MiB (17 sales). Within 20 seconds, `REVOKE` the earliest buyer who's left, or `CANCEL` their id.
+- *Right answer.* `OK`. A full server takes these commands, and neither of the two accepted exceptions applies.
+- *What it did.* `ERR down` twice, with the id still working, and `OK` the third time, in 27 of 28 runs. The log then said that compaction had failed, and that "the journal will keep growing". With 64M, or after a wait of 30 seconds, the first try succeeded.
+
+### For the owner to decide
+- **A full disk can end up refusing the commands that would empty it.** I gave the data folder 100 MB, by failing the server's writes as a full disk would, and filled it with sales. It took the four commands at first. After 4,824 `REVOKE`s, or one `WITHDRAW` of 30,000 downloads and 485 `REVOKE`s, it said `ERR down` to `WITHDRAW` and `PRUNE` of unused 20 MB editions, even after a restart. Downloads were still served. The ticket promised these commands when *memory* is full, but README.md and NOTES.md just say "too full for new sales".
+- **One buyer can keep the marketplace from canceling their id.** With 128M, 128 paused `GET`s of one id took every connection, and `AUTH` then got `ERR down`. So did 448 with a limit of 1,024 open files. The listener lets a local address have them all, and behind the TLS proxy that README.md suggests, every buyer may be local. Strangers with no id couldn't do it.
+- **Copying the data folder of a running server can give a bad backup.** Under heavy writes, 4 of 150 copies by `cp -r` were bad. One wouldn't start, and three started without a sale that was confirmed before the copy began, logging only that incomplete lines were removed. README.md says what a backup needs, but not to stop the server first.
+- **`unzip` lets a file named `LICENSE;1` replace the buyer's `LICENSE`,** since it drops a `;` and digits from the end of a name. `PUBLISH` accepts the pair, which doesn't clash by README.md's rule, and `unzip -o` left only the other file's text.
+- **A token with a space in it can never sign in.** The server starts with it, and `AUTH` gets `ERR bad`.
+
+### What I tried
+- Real upgrades, from the build before endings to the one before scripts to this one: 200 random histories of about 29,000 commands in all, against a separate model. Every count, pack and ended id matched, and so did the contents and modes of 2,163 copies. Also going back to each earlier build, and upgrading 12 servers that those builds had filled.
+- 900 `REVOKE`s at once, purchases with 512 and 513 downloads, and two `WITHDRAW`s racing four readers, 300 times.
+- A store file that's cut short, changed or missing, a kill partway through saving 1 MiB, and a pack that's replaced, overwritten or cut short during a `GET`. A paused reader let go of a withdrawn pack after 61 seconds.
+- That revoked details leave the data folder, after a torn write, and on a simulated clock with a large store that's restarted every hour.
+- How long others wait behind a 3.9 GB upload or download, 50,000 pipelined `CRC`s, and a `WITHDRAW` of a million downloads. A `STAT` never waited 0.1 seconds.
+- Odd ids, numbers, `TOKENS` and `--data`, and a request that's sent a byte at a time.
