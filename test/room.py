@@ -2,26 +2,10 @@
 """Checks that a full server takes the commands that free its memory, and then uses it again."""
 import itertools
 import os
-import shutil
-from contextlib import closing, contextmanager
+from contextlib import closing
 
-from support.harness import Client, Marketplace, Server
-
-numbers = itertools.count()
-license_only = {"LICENSE": ["license"]}
-
-
-@contextmanager
-def fresh_server(memory):
-    os.environ["STET_MEMORY"] = memory
-    with Server() as server:
-        yield server
-    shutil.rmtree("data")
-
-
-def ok(command):
-    with closing(Marketplace()) as shop:
-        return shop.ok(command)
+from support.filling import fresh_server, license_only, numbers, ok
+from support.harness import Client, Marketplace
 
 
 def sell_until_full(license_size, fetches=False, only_buyer=None):

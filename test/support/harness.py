@@ -28,6 +28,11 @@ class Server:
         assert self.process.stdout.readline().startswith(b"listening"), "the server didn't start"
         return self
 
+    def restart(self):
+        self.process.terminate()
+        assert self.process.wait() == 0
+        self.__enter__()
+
     def memory(self, measure="VmRSS"):
         with open(f"/proc/{self.process.pid}/status") as status:
             line = next(line for line in status if line.startswith(measure))

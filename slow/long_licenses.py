@@ -1,0 +1,15 @@
+#!/usr/bin/env python3
+"""Checks that a server that's full of 1 MiB licenses takes every REVOKE at the first try."""
+from support.filling import fill, fresh_server, license_only, publish, revoke, revoke_every_second
+
+with fresh_server("128M"):
+    publish("t", license_only)
+    for _ in range(6):
+        revoke(fill(1 << 20))
+
+with fresh_server("128M"):
+    publish("t", license_only)
+    sales = revoke_every_second(fill(2_000))
+    sales = revoke_every_second(sales + fill(20_000))
+    fill(1 << 20)
+    revoke(sales[:1])

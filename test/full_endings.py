@@ -1,0 +1,25 @@
+#!/usr/bin/env python3
+"""Checks that a full server takes each command that ends something, at the first try."""
+from support.filling import fill, fresh_server, license_only, ok, publish, revoke, theme
+
+# It has an edition of many files, and has just been restarted.
+with fresh_server("64M") as server:
+    publish("t", license_only)
+    publish("big", theme(20_000))
+    for _ in range(3):
+        publish("u", {"a": [b"1"]})
+    first, second, *_ = fill(20_000)
+    for command, reply in [
+        (f"CANCEL {first.download}", []),
+        (f"REVOKE {second.buyer} t", ["1"]),
+        ("WITHDRAW u 1", ["0"]),
+        ("PRUNE u", ["1"]),
+    ]:
+        server.restart()
+        assert ok(command) == reply
+
+# The largest details fill it, again and again.
+with fresh_server("128M"):
+    publish("t", license_only)
+    for _ in range(6):
+        revoke(fill(128 << 10, field_count=8))

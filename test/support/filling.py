@@ -1,0 +1,79 @@
+"""Fills a server with sales of the bundle `t`, for the scripts about one that's short of room."""
+import collections
+import itertools
+import os
+import shutil
+import socket
+import threading
+from contextlib import closing, contextmanager, suppress
+
+from support.harness import Marketplace, Server
+
+Sale = collections.namedtuple("Sale", "buyer download")
+
+numbers = itertools.count()
+license_only = {"LICENSE": ["license"]}
+
+
+def theme(file_count):
+    return {f"theme/assets/file-{i}.css": [b"/* ", "license", b" */"] for i in range(file_count)}
+
+
+@contextmanager
+def fresh_server(memory):
+    os.environ["STET_MEMORY"] = memory
+    with Server() as server:
+        yield server
+    shutil.rmtree("data")
+
+
+def ok(command):
+    with closing(Marketplace()) as shop:
+        return shop.ok(command)
+
+
+def publish(bundle, files):
+    with closing(Marketplace()) as shop:
+        shop.publish(bundle, files)
+
+
+def fill(size, field_count=1):
+    """Pipelines sales until ERR down, and returns them. Each field has `size` random bytes.
+
+    A full server takes 30 s to refuse a field of over 128 KB, so several fields are quicker.
+    """
+    shop, buyers, sales = Marketplace(), [], []
+    names = [b"license"] + [b"spare-%d" % i for i in range(1, field_count)]
+
+    def send():
+        with suppress(OSError):
+            while True:
+                buyers.append(f"buyer-{next(numbers)}")
+                buyer = buyers[-1].encode()
+                fields = b"".join(b"FIELD %s %d\n%s\n" % (name, size, os.urandom(size)) for name in names)
+                shop.socket.sendall(b"DETAILS %s t\n%sEND\nBEGIN %s t\n" % (buyer, fields, buyer))
+
+    sender = threading.Thread(target=send)
+    sender.start()
+    while (reply := shop.stream.readline().decode().split())[:1] == ["OK"]:
+        if len(reply) > 1:
+            sales.append(Sale(buyers[len(sales)], reply[1]))
+
+    with suppress(OSError):
+        shop.socket.shutdown(socket.SHUT_RDWR)
+    sender.join()
+    shop.close()
+    assert reply == ["ERR", "down"], reply
+    return sales
+
+
+def revoke(sales):
+    with closing(Marketplace()) as shop:
+        for sale in sales:
+            assert shop.ok(f"REVOKE {sale.buyer} t") == ["1"]
+
+
+def revoke_every_second(sales):
+    """Returns those that are left."""
+    revoke(sales[1::2])
+    return sales[::2]
