@@ -4,11 +4,11 @@
 // kind or the next start finishes the job.
 import io
 import tasks
-import server/rules
 import server/saved_state
 import ./descriptions { Descriptions }
 import ./details { Name }
 import ./packs
+import ./saving
 import ./state { database, DownloadId, State }
 
 const max_batch_size = 512
@@ -86,10 +86,10 @@ fn forget_packs(bundle: Name, names: Set<Text>) {
 fn save_batch<T: Copy + Owned>(clear: pure fn(edit State, Size) -> T) -> T {
   var limit: Size = max_batch_size
   loop {
-    return tasks.isolated(() => database.change(rules.no_caller(), (state, tx) => {
+    return saving.save((state, tx) => {
       tx.allow_when_full()
       apply(clear, edit state, limit)
-    })) catch tasks.StopReport(stop) {
+    }) catch tasks.StopReport(stop) {
       if stop.reason is not :memory or limit == 1 { fail stop }
       limit /= 8
       continue

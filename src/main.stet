@@ -16,12 +16,14 @@ import ./descriptions { Descriptions }
 import ./marketplace
 import ./packs
 import ./replies { Replies }
+import ./saving
 import ./state { database, State }
 import ./talk
 
 // Nothing is saved, and no pack is written, except by a command that has passed the token check, or
 // to finish clearing away what one has ended.
 claim never uses saved_state.Database.change except [marketplace.run, clearing.finish]
+claim never uses saved_state.Database.change except [saving.save]
 claim never uses packs.Writer.new except [marketplace.run]
 claim never uses marketplace.run except [talk.serve_requests]
 

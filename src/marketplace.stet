@@ -3,7 +3,6 @@ import codec
 import error
 import tasks
 import server/listener
-import server/rules
 import server/saved_state
 import ./clearing
 import ./copies
@@ -14,7 +13,8 @@ import ./layout { Extent }
 import ./packs
 import ./protocol { Command }
 import ./rejection { Rejection }
-import ./state { database, DownloadId, State }
+import ./saving
+import ./state { DownloadId, State }
 
 // Reads the rest of the command, carries it out, and returns the reply.
 pub fn run(edit connection: listener.Connection, command: Command, pack_folder: Path) -> Text {
@@ -92,12 +92,12 @@ pub fn run(edit connection: listener.Connection, command: Command, pack_folder: 
     }
     :set_details(buyer, bundle) => {
       details = read_details(edit connection)
-      database.change(rules.no_caller(), (state, _) => state.set_details(buyer, bundle, details))
+      saving.save((state, _) => state.set_details(buyer, bundle, details))
       "OK"
     }
     :begin(buyer, bundle) => {
       new_id = DownloadId(codec.hex(Random.bytes(16)))
-      database.change(rules.no_caller(), (state, _) => {
+      saving.save((state, _) => {
         id = state.begin(buyer, bundle, new_id)
         download = state.download(id)
         "OK {id} {download.size} {download.crc.hex(8)}"
@@ -130,18 +130,15 @@ pub fn run(edit connection: listener.Connection, command: Command, pack_folder: 
 fn save_ending<T: Copy + Owned>(end: pure fn(edit State) -> T fails Rejection) -> T {
   claim if succeeds { saved_state.Database.change returned _ }
 
-  database.change(rules.no_caller(), (state, tx) => {
+  saving.save((state, tx) => {
     tx.allow_when_full()
     end(edit state)
   })
 }
 
-// Returns the edition's number. It's isolated so that running out of memory is a failure, after
-// which the caller can still remove the pack.
+// Returns the edition's number.
 fn save_edition(bundle: Name, edition: Edition) -> Int {
-  tasks.isolated(
-    () => database.change(rules.no_caller(), (state, _) => state.publish(bundle, edition))
-  )
+  saving.save((state, _) => state.publish(bundle, edition))
 }
 
 // The shared bytes go to a new pack as they arrive, so only a block of them is ever in memory.

@@ -32,7 +32,7 @@ pub fn handle_connection(edit connection: listener.Connection, server: Server) {
       io.Error(failure) => log_as_down("can't use a pack: {failure}")
       packs.Damaged(failure) => log_as_down("can't read a pack: {failure}")
       error.Error(failure) => log_as_down("can't save a change: {failure}")
-      tasks.StopReport(stop) => log_as_down("can't save an edition: {stop}")
+      tasks.StopReport(stop) => log_as_down("can't save a change: {stop}")
     }
 
     replies.send(edit connection, "ERR {reason.name}\n")

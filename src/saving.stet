@@ -1,0 +1,26 @@
+// Saves changes to the store, even when it has too little memory for its own upkeep.
+import tasks
+import server/rules
+import server/saved_state
+import ./state { database, State }
+
+// The store rewrites its journal a little at a time, before it begins each change. A full server
+// can't read a large row for that, so the change is stopped, and the store only puts the rewrite
+// off once that has happened twice.
+const max_tries = 3
+
+// Saves one change. Running out of memory is a failure, so that the caller can still tidy up.
+pub fn save<T: Copy + Owned, E: Copy + Owned>(
+  change: pure fn(edit State, edit saved_state.Tx) -> T fails E,
+) -> T {
+  var tries = 0
+  loop {
+    tries += 1
+    return tasks.isolated(
+      () => database.change(rules.no_caller(), (state, tx) => change(edit state, edit tx))
+    ) catch tasks.StopReport(stop) {
+      if stop.reason is not :memory or stop.had_side_effect or tries == max_tries { fail stop }
+      continue
+    }
+  }
+}
