@@ -1,5 +1,6 @@
 #!/usr/bin/env python3
 """Checks that a server with 128 MB serves the downloads that began before sales filled it."""
+import random
 import zlib
 
 from support.filling import fill, fresh_server, license_only, publish
@@ -19,3 +20,30 @@ for pairs, size, crc in [(20_000, 80_114, 0x47D8F6FE), (50_000, 200_114, 0xE0B0F
 
         assert Client().ok(f"GET {download} 0 10") == ["10", "eacd4121"]
         assert zlib.crc32(Client().get(download, 0, size)) == crc
+
+# Editions are at the limit on parts, however those are divided among files, and details are at
+# theirs. The last is as costly as any to describe, since each of its long files has its own header.
+rng = random.Random(7)
+fields = {f"{i:064}": rng.randbytes(1 if i else 1_000) for i in range(255)}
+fields["license"] = rng.randbytes((1 << 20) - 1_254)
+layouts = [[100_000 // count] * count for count in [1, 2, 30, 389, 392, 20_000]]
+layouts += [[80_000] + [1] * 19_999, [256, 1] * 389]
+
+for layout in layouts:
+    with fresh_server("128M") as server:
+        files = {
+            f"{i:0255}": [rng.choice([b"x", f"{rng.randrange(255):064}"]) for _ in range(count)]
+            for i, count in enumerate(layout)
+        }
+        files[f"{0:0255}"][0] = "license"
+        publish("t", license_only)
+        publish("p", files)
+        shop = Marketplace()
+        shop.set_details("ann", "p", fields)
+        download, size, crc = shop.begin("ann", "p")
+        fill(20_000)
+
+        for _ in range(2):
+            assert zlib.crc32(Client().get(download, 0, size)) == crc, len(layout)
+            assert Client().ok(f"STAT {download}") == [str(size), f"{crc:08x}"]
+            server.restart()
