@@ -3,6 +3,7 @@
 part proofs/stretches
 
 import crc { crc32_of }
+import ./checksum
 import ./details { Details, Name }
 import ./editions { File, files_suit, Part, parts_suit }
 import ./full_copy { contents }
@@ -164,17 +165,37 @@ pub fn entry_of(file: File, values: Values) -> zip.Entry fails Rejection {
     }
   }
 
-  var whole = Layout()
-  add_contents(edit whole, file.parts, values)
-  prove every pack: [u8] {
-    if whole.suits(pack) {
-      whole.size == whole.in_full(pack).size and whole.crc == crc32_of(0, whole.in_full(pack))
+  (size, sum) = totals_of(file.parts, values)
+  zip.Entry { path: file.path, size: checked_size(size), crc: sum }
+}
+
+fn totals_of(parts: [Part], values: Values) -> (Size, u32) fails Rejection {
+  // One file may have all of an edition's parts, and a full server has no room to list their spans.
+  claim never allocates
+  claim if succeeds {
+    every pack: [u8] {
+      if parts_suit(parts, pack) {
+        bytes = contents(parts, parts.size, values.details, pack)
+        result.0 == bytes.size and result.1 == crc32_of(0, bytes)
+      }
     }
-  } by {
-    layout.totals_are_right(whole, pack)
   }
 
-  zip.Entry { path: file.path, size: checked_size(whole.size), crc: whole.crc }
+  var size: Size = 0, sum: u32 = 0
+  for index, part in parts {
+    invariant every pack: [u8] {
+      if parts_suit(parts, pack) {
+        bytes = contents(parts, index, values.details, pack)
+        size == bytes.size and sum == crc32_of(0, bytes)
+      }
+    }
+
+    span = span_of(part, values)
+    size += span.size()
+    sum = checksum.combine(sum, span.crc(), span.size())
+  }
+
+  (size, sum)
 }
 
 fn span_of(part: Part, values: Values) -> Span fails Rejection {
