@@ -1,8 +1,11 @@
 #!/usr/bin/env python3
 """Checks that buyers who hold all the connections that they can don't lock the marketplace out."""
-from contextlib import closing
+import random
+import threading
+import zlib
+from contextlib import closing, suppress
 
-from support.filling import fresh_server
+from support.filling import fill, fresh_server, license_only, publish, revoke
 from support.harness import TOKEN, Client, Marketplace
 
 SIZE = 30_000_108
@@ -36,3 +39,63 @@ for request in ["GET {} 0 30000108", "STAT {}"]:
             held.append(Client())
         held.pop().close()
         check_four_get_in(download)
+
+# Each way of holding a connection is a query, and what the buyer sends once it's been answered.
+ways = [
+    ("GET {} 0 30000108", b""),
+    ("GET {} 0 100", b""),
+    ("STAT {}", b""),
+    ("CRC {} 0 100", b"STAT "),
+    ("STAT {}", b"nonsense\n"),
+    ("STAT {}", b"x" * 2_000),
+]
+rng = random.Random(2)
+
+
+def crowd(downloads, chosen_ways, clients):
+    """Adds clients until 20 have been refused, and closes none. Returns the paused transfers."""
+    transfers, refusals = [], 0
+    while refusals < 20:
+        client, download = Client(f"127.0.0.{rng.randint(1, 200)}"), rng.choice(downloads)
+        query, rest = rng.choice(chosen_ways)
+        reply = client.ask(query.format(download))
+        if reply == ["ERR", "down"]:
+            refusals += 1
+        elif reply[1] == str(SIZE) and query.startswith("GET"):
+            transfers.append((client, download))
+            continue
+        else:
+            client.socket.sendall(rest)
+        clients.append(client)
+    return transfers
+
+
+def keep_sending(clients, is_over):
+    """A server waits longer for a client that's still sending after its error."""
+    while not is_over.wait(0.05):
+        for client in clients[:]:
+            with suppress(OSError):
+                client.socket.send(b"x")
+
+
+# However buyers hold on, four more get in, and the other transfers finish. The memory may be full
+# too, and the marketplace may have connections already.
+for chosen_ways in [[way] for way in ways] + [ways]:
+    for is_full in [False, True]:
+        with fresh_server("128M"):
+            downloads = sell_video(["ann", "bob", "cy"])
+            publish("t", license_only)
+            sales = fill(20_000) if is_full else []
+            pool = [Marketplace() for _ in range(rng.choice([0, 12]))]
+
+            clients, is_over = [], threading.Event()
+            threading.Thread(target=keep_sending, args=(clients, is_over), daemon=True).start()
+            transfers = crowd(downloads, chosen_ways, clients)
+            assert len(transfers) + len(clients) > 40
+            check_four_get_in(downloads[0])
+            revoke(sales[:10])
+            is_over.set()
+
+            for client, download in transfers[::10]:
+                if download != downloads[0]:
+                    assert zlib.crc32(client.stream.read(SIZE)) == 0x5042EC3E

@@ -53,8 +53,8 @@ class Server:
 
 
 class Client:
-    def __init__(self):
-        self.socket = socket.create_connection(("127.0.0.1", PORT), timeout=120)
+    def __init__(self, address=None):
+        self.socket = socket.create_connection(("127.0.0.1", PORT), 120, address and (address, 0))
         self.stream = self.socket.makefile("rwb")
 
     def close(self):
