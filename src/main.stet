@@ -17,6 +17,7 @@ import ./marketplace
 import ./packs
 import ./replies { Replies }
 import ./saving
+import ./seats { Seats }
 import ./state { database, State }
 import ./talk
 
@@ -63,7 +64,8 @@ fn main() {
   server = talk.Server { tokens: config.tokens_from_env("TOKENS"), pack_folder: "{data}/packs" }
   with saved_state.Store = database.open_in(data),
       Descriptions = descriptions.Cache(),
-      Replies = replies.Unfinished() {
+      Replies = replies.Unfinished(),
+      Seats = seats.Room(talk.options.effective_max_connections()) {
     io.make_folders(server.pack_folder)
     database.upkeep().run(() => {
       clearing.finish(server.pack_folder)

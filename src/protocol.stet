@@ -18,6 +18,8 @@ pub type Command =
   | withdraw(bundle: Name, number: Int)
   | prune(bundle: Name)
 
+pub fn Command.adds_data(self) -> Bool { self is :publish(_) | :set_details(_, _) | :begin(_, _) }
+
 pub data Range { offset: Size, size: Size }
 
 // What anyone who has a download's id may ask for.

@@ -9,14 +9,17 @@ import server/config
 import server/listener
 import ./downloads
 import ./marketplace
+import ./memory
 import ./packs
 import ./protocol
 import ./rejection { Rejection }
 import ./replies
+import ./seats { Ticket }
 
 pub const options: listener.Options = listener.Options {
   shutdown_timeout: 4s,
-  memory_per_connection: 512 << 10,  // A copy's outline, a window of it, and a block of the pack.
+  memory_per_connection: memory.per_connection,
+  behind_proxy: true,  // Its limit for one address would count the marketplace's connections too.
 }
 
 // What all connections have in common.
@@ -25,8 +28,10 @@ pub data Server { tokens: config.Tokens, pack_folder: Path }
 // Any error closes the connection, since what follows a rejected line may be the bytes of a file,
 // which mustn't run as commands.
 pub fn handle_connection(edit connection: listener.Connection, server: Server) {
-  serve_requests(edit connection, server) catch e {
+  ticket = Ticket(connection)
+  serve_requests(edit connection, ticket, server) catch e {
     reason = match e {
+      listener.EndReason(:too_long) => Rejection.large
       listener.EndReason(reason) => fail reason
       Rejection(reason) => reason
       io.Error(failure) => log_as_down("can't use a pack: {failure}")
@@ -37,6 +42,10 @@ pub fn handle_connection(edit connection: listener.Connection, server: Server) {
 
     replies.send(edit connection, "ERR {reason.name}\n")
     _ = replies.end(connection.socket)
+
+    // The listener would wait for the client too, but in a connection that has no seat.
+    if ticket.seat_other() { wait_for_close(connection.socket) }
+    Net.close(connection.socket)
   }
 }
 
@@ -45,8 +54,12 @@ fn log_as_down(line: LogLine) -> Rejection {
   :down
 }
 
-fn serve_requests(edit connection: listener.Connection, server: Server) {
+fn serve_requests(edit connection: listener.Connection, ticket: Ticket, server: Server) {
   claim before marketplace.run(_, _, _) { check_token returned _ }
+
+  // No query is answered in a connection that's kept for the marketplace.
+  claim before downloads.answer(_, _, _, _) { last Ticket.seat_other returned true }
+  claim before Ticket.seat_marketplace(_) { check_token returned _ }
 
   var is_marketplace = false, sent: downloads.Sent = proof_only([])
   loop {
@@ -55,14 +68,20 @@ fn serve_requests(edit connection: listener.Connection, server: Server) {
       :auth(token) => {
         check_token(connection.socket, token, server.tokens)
         is_marketplace = true
+        ticket.seat_marketplace()
         replies.send(edit connection, "OK\n")
       }
       :manage(command) => {
         if not is_marketplace { fail Rejection.denied }
+        if command.adds_data() and memory.is_crowded() { fail Rejection.down }
         reply = marketplace.run(edit connection, command, server.pack_folder)
         replies.send(edit connection, "{reply}\n")
       }
-      :query(query) => downloads.answer(edit connection, query, server.pack_folder, edit sent)
+      :query(query) => {
+        if not ticket.seat_other() { fail Rejection.down }
+        if query is not :stat(_) and memory.is_crowded() { fail Rejection.down }
+        downloads.answer(edit connection, query, server.pack_folder, edit sent)
+      }
     }
 
     _ = replies.end(connection.socket)
@@ -96,13 +115,11 @@ pub fn send_goodbye(socket: net.Conn, reason: listener.EndReason) {
       _ = Net.write(socket, "ERR down\n")
       wait_for_close(socket)
     }
-    :too_long => _ = Net.write(socket, "ERR large\n")
-    :draining | :idle | :stopped(_) | :closed | :aborted => {}
+    :too_long | :draining | :idle | :stopped(_) | :closed | :aborted => {}
   }
 }
 
-// The listener resets a stopped connection at once, so a client that's still sending would miss the
-// goodbye. This gives it as long as the listener does after any other error.
+// A client that's still sending would miss its error line, if the connection were closed at once.
 fn wait_for_close(socket: net.Conn) {
   Net.shutdown(socket)
   tasks.limit_waits(options.close_wait * 4, () => {

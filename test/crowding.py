@@ -5,7 +5,7 @@ import threading
 import zlib
 from contextlib import closing, suppress
 
-from support.filling import fill, fresh_server, license_only, publish, revoke
+from support.filling import fill, fresh_server, license_only, ok, publish, revoke
 from support.harness import TOKEN, Client, Marketplace
 
 SIZE = 30_000_108
@@ -70,6 +70,11 @@ def crowd(downloads, chosen_ways, clients):
     return transfers
 
 
+def check_finish(clients):
+    for client in clients:
+        assert zlib.crc32(client.stream.read(SIZE)) == 0x5042EC3E
+
+
 def keep_sending(clients, is_over):
     """A server waits longer for a client that's still sending after its error."""
     while not is_over.wait(0.05):
@@ -96,6 +101,14 @@ for chosen_ways in [[way] for way in ways] + [ways]:
             revoke(sales[:10])
             is_over.set()
 
-            for client, download in transfers[::10]:
-                if download != downloads[0]:
-                    assert zlib.crc32(client.stream.read(SIZE)) == 0x5042EC3E
+            check_finish([client for client, download in transfers[::10] if download != downloads[0]])
+
+# Sales fill the server around transfers that are under way.
+with fresh_server("128M"):
+    downloads = sell_video(["ann", "bob"])
+    publish("t", license_only)
+    transfers = crowd(downloads[1:], ways[:1], [])
+    sales = fill(2_000)
+    check_four_get_in(downloads[0])
+    assert ok("WITHDRAW t 1") == [str(len(sales))]
+    check_finish([client for client, _ in transfers])
