@@ -77,3 +77,13 @@ def revoke_every_second(sales):
     """Returns those that are left."""
     revoke(sales[1::2])
     return sales[::2]
+
+
+def fetch_as_new_buyers(bundle, count):
+    """Sells the bundle to that many buyers, who each fetch its first byte."""
+    with closing(Marketplace()) as shop:
+        for i in range(count):
+            buyer = f"buyer-{next(numbers)}"
+            shop.set_details(buyer, bundle, {"license": b"Licensed to %d" % i})
+            download, _, _ = shop.begin(buyer, bundle)
+            shop.get(download, 0, 1)

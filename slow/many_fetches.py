@@ -1,0 +1,9 @@
+#!/usr/bin/env python3
+"""Checks that a nearly empty server takes an edition after 2,500 buyers have fetched the last."""
+from support.filling import fetch_as_new_buyers, fresh_server, ok, publish, theme
+
+with fresh_server("64M"):
+    publish("w", theme(10_000))
+    fetch_as_new_buyers("w", 2_500)
+    publish("w", theme(10_000))
+    assert ok("WITHDRAW w 2") == ["0"]
