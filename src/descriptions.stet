@@ -43,6 +43,7 @@ pub port Descriptions {
 
   make_room(memory: Size)
   remove(id: DownloadId)
+  clear()
 }
 
 pub shared type Cache { recent: lru.Lru<DownloadId, Frozen<Description>> }
@@ -66,6 +67,8 @@ pub Cache is Descriptions {
   fn make_room(edit self, memory: Size) { @recent.shrink_before_put(memory, min_weight: 1 << 20) }
 
   fn remove(edit self, id: DownloadId) { @recent.remove(id) }
+
+  fn clear(edit self) { @recent.clear() }
 }
 
 pub fn of(id: DownloadId) -> Frozen<Description> {

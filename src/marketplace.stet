@@ -10,11 +10,15 @@ import ./descriptions { Descriptions }
 import ./details { Details, Name }
 import ./editions { Draft, Edition, files_suit, unpacks_whole }
 import ./layout { Extent }
+import ./memory
 import ./packs
 import ./protocol { Command }
 import ./rejection { Rejection }
 import ./saving
 import ./state { DownloadId, State }
+
+// About how much memory a file or a part takes, beyond its name.
+const bytes_per_part = 64
 
 // Reads the rest of the command, carries it out, and returns the reply.
 pub fn run(edit connection: listener.Connection, command: Command, pack_folder: Path) -> Text {
@@ -75,6 +79,7 @@ pub fn run(edit connection: listener.Connection, command: Command, pack_folder: 
     }
   }
 
+  memory.make_room()
   match command {
     :publish(bundle) => {
       edition = read_edition(edit connection, pack_folder)
@@ -171,12 +176,15 @@ fn read_edition(edit connection: listener.Connection, pack_folder: Path) -> Edit
       and any Draft.finish returned files { result.files.value == files }
   }
 
-  var draft = Draft(), writer = packs.Writer(pack_folder)
+  var draft = Draft(), writer = packs.Writer(pack_folder), kept: Size = 0
   loop {
     // Every part so far has the true checksums for the pack so far.
     invariant files_suit(draft.files, writer.added)
 
-    match protocol.parse_bundle_line(connection.read_line(protocol.max_line_size)) {
+    text = connection.read_line(protocol.max_line_size)
+    kept += text.size + bytes_per_part
+    memory.make_room(kept)
+    match protocol.parse_bundle_line(text) {
       :file(path) => draft.add_file(path)
       :bytes(size) => {
         spec before = writer.added
@@ -229,7 +237,9 @@ fn read_details(edit connection: listener.Connection) -> Details {
 
   var details = Details()
   loop {
-    match protocol.parse_details_line(connection.read_line(protocol.max_line_size)) {
+    text = connection.read_line(protocol.max_line_size)
+    memory.make_room()
+    match protocol.parse_details_line(text) {
       :field(name, size) => {
         details.check_room(name, size)
         details.add(name, connection.read_exact(size))

@@ -2,6 +2,8 @@
 import runtime
 import serving
 import tasks
+import ./descriptions { Descriptions }
+import ./details { max_details_size }
 
 // A copy's outline, a window of it, and a block of the pack.
 pub const per_connection = 512 << 10
@@ -9,10 +11,26 @@ pub const per_connection = 512 << 10
 // The runtime measures its memory about every 10 ms.
 const max_sample_age = 20ms
 
+// A command's data is copied as it's read, checked, saved and read back.
+const copies_per_command = 8
+
+// Call it before each step of a command, with about how many bytes of an edition have arrived. The
+// runtime refuses a command that doesn't fit, and doesn't know that the cache could give way.
+pub fn make_room(edition_size: Size = 0) {
+  if is_short_of(copies_per_command * (max_details_size + edition_size)) { Descriptions.clear() }
+}
+
+fn is_short_of(bytes: Int) -> Bool {
+  limit = runtime.read(:memory_limit) else return false
+  used = runtime.read(:memory) else return false
+  bytes > serving.Split.large.of(limit) - used
+}
+
 // Whether the requests that are under way have taken so much that, with any more, the runtime would
 // stop transfers and endings. That's never so if they hold next to nothing.
 pub fn is_crowded() -> Bool {
   if not was_crowded() { return false }
+  Descriptions.clear()
   _ = tasks.sleep(max_sample_age)
   was_crowded()
 }
