@@ -1,8 +1,14 @@
 #!/usr/bin/env python3
 """Checks that what buyers have fetched doesn't make the server refuse a command."""
-import itertools
-
-from support.filling import fetch_as_new_buyers, fill, fresh_server, license_only, publish, theme
+from support.filling import (
+    fetch_as_new_buyers,
+    fill,
+    fill_with_editions,
+    fresh_server,
+    license_only,
+    publish,
+    theme,
+)
 from support.harness import Client, Marketplace
 
 # Its descriptions are large, so a few buyers do what thousands would in slow/many_fetches.py.
@@ -13,19 +19,9 @@ with fresh_server("64M"):
     fetch_as_new_buyers("w", 150)
     publish("w", theme(10_000))
 
-
-def publish_until_full():
-    for count in itertools.count():
-        try:
-            publish("other", theme(3_000))
-        except AssertionError as error:
-            assert "down" in str(error)
-            return count
-
-
 # Whichever command fills the server after that, a restart makes room for next to no more.
 for memory, buyers in [("64M", 150), ("128M", 40), ("128M", 300)]:
-    for add in [publish_until_full, lambda: len(fill(20_000)), lambda: len(fill(128 << 10, 8))]:
+    for add in [fill_with_editions, lambda: len(fill(20_000)), lambda: len(fill(128 << 10, 8))]:
         with fresh_server(memory) as server:
             publish("t", license_only)
             publish("w", long_files)

@@ -1,17 +1,52 @@
 #!/usr/bin/env python3
 """Checks that the room that's been freed takes nine tenths as much as it would after a restart."""
-from support.filling import fill, fresh_server, license_only, publish, revoke_every_second
-
-
-def check_restart_gains_little(server, add):
-    before = add()
-    server.restart()
-    after = add()
-    print(f"{before} before the restart, and {after} after it", flush=True)
-    assert before >= 9 * after and before > 0
-
+from support.filling import (
+    check_restart_gains_little,
+    fill,
+    fill_with_editions,
+    fresh_server,
+    license_only,
+    ok,
+    publish,
+    revoke,
+    revoke_every_second,
+)
+from support.harness import Marketplace
 
 with fresh_server("128M") as server:
     publish("t", license_only)
     revoke_every_second(fill(2_000))
     check_restart_gains_little(server, lambda: len(fill(3_000)))
+
+
+def cancel_all(sales):
+    shop = Marketplace()
+    for sale in sales:
+        shop.ok(f"CANCEL {sale.download}")
+
+
+def withdraw_all(sales):
+    assert ok("WITHDRAW t 1") == [str(len(sales))]
+    publish("t", license_only)
+
+
+def shorten_details(sales):
+    # A full server refuses any DETAILS, so a few buyers go first.
+    revoke(sales[: len(sales) // 10])
+    shop = Marketplace()
+    for sale in sales[len(sales) // 10 :]:
+        shop.set_details(sale.buyer, "t", {})
+
+
+# However the room was freed, and whatever had it, anything else can use it.
+for size, free, add in [
+    (2_000, revoke_every_second, fill_with_editions),
+    (1_000, cancel_all, lambda: len(fill(8_000))),
+    (2_000, withdraw_all, lambda: len(fill(3_000))),
+    (8_000, withdraw_all, lambda: len(fill(1_000))),
+    (4_000, shorten_details, lambda: len(fill(128 << 10))),
+]:
+    with fresh_server("48M") as server:
+        publish("t", license_only)
+        free(fill(size))
+        check_restart_gains_little(server, add)

@@ -67,6 +67,16 @@ def fill(size, field_count=1):
     return sales
 
 
+def fill_with_editions():
+    """Publishes the bundle `other` until ERR down, and returns how many editions that added."""
+    for count in itertools.count():
+        try:
+            publish("other", theme(3_000))
+        except AssertionError as error:
+            assert "down" in str(error)
+            return count
+
+
 def revoke(sales):
     with closing(Marketplace()) as shop:
         for sale in sales:
@@ -87,3 +97,12 @@ def fetch_as_new_buyers(bundle, count):
             shop.set_details(buyer, bundle, {"license": b"Licensed to %d" % i})
             download, _, _ = shop.begin(buyer, bundle)
             shop.get(download, 0, 1)
+
+
+def check_restart_gains_little(server, add):
+    """`add` fills the server, and returns a count. Nine tenths have to come before a restart."""
+    before = add()
+    server.restart()
+    after = add()
+    print(f"{before} before the restart, and {after} after it", flush=True)
+    assert before >= 9 * after and before > 0
