@@ -3,12 +3,12 @@
 // changes, so they can't go stale, but only the store knows whether it has ended.
 import lru
 import server/config
-import server/saved_state
 import ./copies { Outline }
+import ./desk
 import ./editions { Edition }
 import ./full_copy
 import ./packs { Pack }
-import ./state { database, Download, DownloadId, State }
+import ./state { Download, DownloadId }
 import ./rejection { Rejection }
 
 // All that's needed to serve a copy. The last three fields say which copy, and are only for proofs.
@@ -76,13 +76,13 @@ pub fn of(id: DownloadId) -> Frozen<Description> {
 
   // What's described is the download that's saved under this id, with its own edition.
   claim before describe(described, download, edition) {
-    any saved_state.Database<State>.state returned saved {
+    any desk.saved returned saved {
       identical(saved.served(described), some(download))
         and identical(saved.editions.row(download.edition), some(edition))
     }
   }
 
-  saved = database.state()
+  saved = desk.saved()
   if not saved.has_download(id) { fail Rejection.missing }
   if Descriptions.get(id) is some(description) { return description }
   download = saved.download(id)

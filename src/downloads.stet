@@ -2,16 +2,16 @@
 import crc { crc32_of }
 import io
 import server/listener
-import server/saved_state
 import ./checksum
 import ./copies { Outline }
 import ./descriptions { Description }
+import ./desk
 import ./layout { joined, Layout, Piece, totals_are_right }
 import ./packs
 import ./protocol { Query, Range }
 import ./rejection { Rejection }
 import ./replies
-import ./state { database, DownloadId, State }
+import ./state { DownloadId, State }
 
 // A connection has this much of a range in memory at a time. It's also the most that's sent after
 // a download has ended.
@@ -36,7 +36,7 @@ pub fn answer(
 
   // An id that has ended or never existed gets the same refusal, whatever else is saved. If its
   // reply has begun, that's cut short.
-  claim every saved_state.Database<State>.state returned saved {
+  claim every desk.saved returned saved {
     if not saved.has_download(id_in(query)) {
       if sent == old sent { fails Rejection.missing } else { fails listener.EndReason.aborted }
     }
@@ -44,8 +44,8 @@ pub fn answer(
 
   // The store is asked again before each part of a reply.
   claim before send(_, _, _) {
-    send.calls.size < saved_state.Database<State>.state.calls.size
-      and last saved_state.Database<State>.state returned saved
+    send.calls.size < desk.saved.calls.size
+      and last desk.saved returned saved
       and saved.has_download(id_in(query))
   }
 
@@ -53,7 +53,7 @@ pub fn answer(
   claim before send(_, _, _) { State.download returned _ or descriptions.of returned _ }
 
   claim if succeeds and query is :stat(id) {
-    any saved_state.Database<State>.state returned saved {
+    any desk.saved returned saved {
       saved.served(id) is some(download) and sent == old sent + header(download.size, download.crc)
     }
   }
@@ -85,7 +85,7 @@ pub fn answer(
 
   match query {
     :stat(id) => {
-      download = database.state().download(id)
+      download = desk.saved().download(id)
       send(edit connection, header(download.size, download.crc), edit sent)
     }
     :get(id, range) => {
@@ -209,7 +209,7 @@ fn send_range(
 ) fails listener.EndReason {
   require range.offset + range.size <= outline.size
 
-  claim every saved_state.Database<State>.state returned saved {
+  claim every desk.saved returned saved {
     saved.has_download(id) or fails listener.EndReason.aborted
   }
 
@@ -248,7 +248,7 @@ fn send_bytes(
 ) fails listener.EndReason {
   require range.offset + range.size <= layout.size
   claim reader.file.name == old reader.file.name
-  claim every saved_state.Database<State>.state returned saved {
+  claim every desk.saved returned saved {
     saved.has_download(id) or fails listener.EndReason.aborted
   }
 
@@ -277,8 +277,8 @@ fn send_bytes(
       }
     }
 
-    // Only sending waits, so that's the only time that the download can have ended.
-    if not database.state().has_download(id) { fail listener.EndReason.aborted }
+    // The download may have ended while the last window was being sent.
+    if not desk.saved().has_download(id) { fail listener.EndReason.aborted }
 
     to = min(from + window_size, end)
     fill(edit window, layout.pieces(from, to), edit reader) catch e {

@@ -4,7 +4,6 @@
 // variable TOKENS holds the marketplace's tokens, as comma-separated `name:token` pairs.
 
 import cli
-import io
 import net
 import system
 import tasks
@@ -13,32 +12,35 @@ import server/listener
 import server/saved_state
 import ./clearing
 import ./descriptions { Descriptions }
+import ./desk { Desk }
+import ./keeper
 import ./marketplace
+import ./orders
 import ./packs
 import ./replies { Replies }
 import ./saving
 import ./seats { Seats }
-import ./state { database, State }
 import ./talk
 
 // Nothing is saved, and no pack is written, except by a command that has passed the token check, or
 // to finish clearing away what one has ended.
-claim never uses saved_state.Database.change except [marketplace.run, clearing.finish]
+claim never uses saved_state.Database.change except [orders.carry_out, clearing.finish]
 claim never uses saved_state.Database.change except [saving.save]
+claim never uses orders.carry_out except [keeper.work]
+claim never uses Desk.add except [marketplace.run]
 claim never uses packs.Writer.new except [marketplace.run]
 claim never uses marketplace.run except [talk.serve_requests]
 
 // A finished pack is only ever removed when its own edition couldn't be saved, or has been removed.
-claim never uses packs.Pack.discard except [marketplace.run]
+claim never uses packs.Pack.discard except [orders.carry_out]
 claim never uses packs.delete except [clearing.clear_removed]
 
 // No reply begins without a record of it.
 claim never uses listener.Connection.send except [replies.send]
 
-// The sweep runs only before any upload can begin, and is given the packs that are in use.
-claim before packs.sweep(_, used) {
-  run_listener never called and any State.pack_names returned names { identical(names, used) }
-}
+// No client is served until the keeper has swept away unfinished uploads.
+claim never uses packs.sweep except [keeper.run]
+claim before run_listener(_, _) { desk.saved returned _ }
 
 data Options is cli.Cli {
   listen: net.Address,  // where clients connect
@@ -62,15 +64,17 @@ fn main() {
   options = cli.read<Options>("copies")
   data: Path = options.data?.path() else "data"
   server = talk.Server { tokens: config.tokens_from_env("TOKENS"), pack_folder: "{data}/packs" }
-  with saved_state.Store = database.open_in(data),
+  with Desk = desk.Counter(),
       Descriptions = descriptions.Cache(),
       Replies = replies.Unfinished(),
       Seats = seats.Room(talk.options.effective_max_connections()) {
-    io.make_folders(server.pack_folder)
-    database.upkeep().run(() => {
-      clearing.finish(server.pack_folder)
-      packs.sweep(server.pack_folder, database.state().pack_names())
-      run_listener(options.listen, server)
-    })
+    _ = tasks.all(
+      () => keeper.run(data, server.pack_folder),
+      () => {
+        _ = desk.saved() catch _ { return }
+        run_listener(options.listen, server)
+        Desk.close()
+      },
+    )
   }
 }

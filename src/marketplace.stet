@@ -1,149 +1,57 @@
-// The marketplace's commands. Each gets its reply only once its change is safely on disk.
-import codec
-import error
-import tasks
+// Reads the marketplace's commands, and hands them in to be carried out.
 import server/listener
-import server/saved_state
-import ./clearing
 import ./copies
-import ./descriptions { Descriptions }
-import ./details { Details, Name }
+import ./desk
+import ./details { Details }
 import ./editions { Draft, Edition, files_suit, unpacks_whole }
 import ./layout { Extent }
 import ./memory
+import ./orders { Order }
 import ./packs
 import ./protocol { Command }
 import ./rejection { Rejection }
-import ./saving
-import ./state { DownloadId, State }
 
 // About how much memory a file or a part takes, beyond its name.
 const bytes_per_part = 64
 
-// Reads the rest of the command, carries it out, and returns the reply.
+// Reads the rest of the command, has it carried out, and returns the reply.
 pub fn run(edit connection: listener.Connection, command: Command, pack_folder: Path) -> Text {
-  // Each change is for the names in the command, and saves what was read.
-  claim before State.publish(_, bundle, edition) {
-    command == :publish(bundle) and any read_edition returned received { received == edition }
-  }
-
-  claim before State.set_details(_, buyer, bundle, details) {
-    command == :set_details(buyer, bundle)
-      and any read_details returned received { identical(received, details) }
-  }
-
-  claim before State.cancel(_, id) { command == :cancel(id) }
-  claim before State.revoke(_, buyer, bundle) { command == :revoke(buyer, bundle) }
-  claim before State.withdraw(_, key) { command == :withdraw(key.0, key.1) }
-  claim before State.prune(_, bundle) { command == :prune(bundle) }
-
-  // The marketplace is told that something has ended only once that's saved.
-  claim if succeeds {
-    match command {
-      :cancel(_) => save_ending returned _ and State.cancel returned _
-      :revoke(_, _) => save_ending returned _ and State.revoke returned _
-      :withdraw(_, _) => save_ending returned _ and State.withdraw returned _
-      :prune(_) => save_ending returned _ and State.prune returned _
-      :publish(_) | :set_details(_, _) | :begin(_, _) => true
+  // The order is for the names in the command, and has what was read.
+  claim before desk.submit(order) {
+    match order {
+      :publish(bundle, edition) => command == :publish(bundle)
+        and any read_edition returned received { received == edition }
+      :set_details(buyer, bundle, details) => command == :set_details(buyer, bundle)
+        and any read_details returned received { identical(received, details) }
+      :begin(buyer, bundle) => command == :begin(buyer, bundle)
+      :cancel(id) => command == :cancel(id)
+      :revoke(buyer, bundle) => command == :revoke(buyer, bundle)
+      :withdraw(bundle, number) => command == :withdraw(bundle, number)
+      :prune(bundle) => command == :prune(bundle)
     }
   }
+
+  claim if succeeds { desk.submit returned result }
 
   // No buyer loses a file by unpacking a newly published edition.
-  claim before State.publish(_, _, edition) {
-    any read_edition returned received { received == edition and unpacks_whole(received.files) }
-  }
-
-  // An edition that may have been saved keeps its pack.
-  claim before packs.Pack.discard(pack, _) {
-    any save_edition(_, edition) failed e {
-      pack == edition.pack.value and match e {
-        error.Error(failure) => failure.had_no_effect()
-        tasks.StopReport(stop) => not stop.had_side_effect
-      }
-    }
-  }
-
-  // Nobody can guess an id, since all of it is random.
-  claim before State.begin(_, buyer, bundle, new_id) {
-    command == :begin(buyer, bundle)
-      and any Random.bytes(count) returned random {
-        count >= 16 and Text(new_id) == codec.hex(random)
-      }
-  }
-
-  claim if succeeds and command is :begin(_, _) {
-    any State.begin returned id {
-      any State.download(_, asked) returned download {
-        asked == id and result == "OK {id} {download.size} {download.crc.hex(8)}"
-      }
+  claim before desk.submit(order) {
+    if order is :publish(_, edition) {
+      any read_edition returned received { received == edition and unpacks_whole(received.files) }
     }
   }
 
   memory.make_room()
-  match command {
-    :publish(bundle) => {
-      edition = read_edition(edit connection, pack_folder)
-      number = save_edition(bundle, edition) catch e {
-        saved_nothing = match e {
-          error.Error(failure) => failure.had_no_effect()
-          tasks.StopReport(stop) => not stop.had_side_effect
-        }
-
-        if saved_nothing { edition.pack.discard(pack_folder) }
-        fail e
-      }
-
-      "OK {number}"
-    }
-    :set_details(buyer, bundle) => {
-      details = read_details(edit connection)
-      saving.save((state, _) => state.set_details(buyer, bundle, details))
-      "OK"
-    }
-    :begin(buyer, bundle) => {
-      new_id = DownloadId(codec.hex(Random.bytes(16)))
-      saving.save((state, _) => {
-        id = state.begin(buyer, bundle, new_id)
-        download = state.download(id)
-        "OK {id} {download.size} {download.crc.hex(8)}"
-      })
-    }
-    :cancel(id) => {
-      save_ending(state => state.cancel(id))
-      Descriptions.remove(id)
-      "OK"
-    }
-    :revoke(buyer, bundle) => {
-      count = save_ending(state => state.revoke(buyer, bundle))
-      clearing.clear_revoked()
-      "OK {count}"
-    }
-    :withdraw(bundle, number) => {
-      count = save_ending(state => state.withdraw((bundle, number)))
-      clearing.clear_removed(bundle, pack_folder)
-      "OK {count}"
-    }
-    :prune(bundle) => {
-      count = save_ending(state => state.prune(bundle))
-      clearing.clear_removed(bundle, pack_folder)
-      "OK {count}"
-    }
+  order: Order = match command {
+    :publish(bundle) => :publish(bundle, read_edition(edit connection, pack_folder))
+    :set_details(buyer, bundle) => :set_details(buyer, bundle, read_details(edit connection))
+    :begin(buyer, bundle) => :begin(buyer, bundle)
+    :cancel(id) => :cancel(id)
+    :revoke(buyer, bundle) => :revoke(buyer, bundle)
+    :withdraw(bundle, number) => :withdraw(bundle, number)
+    :prune(bundle) => :prune(bundle)
   }
-}
 
-// Saves a change that's allowed even when the server is too full for new sales.
-fn save_ending<T: Copy + Owned>(end: pure fn(edit State) -> T fails Rejection) -> T {
-  claim if succeeds { saved_state.Database.change returned _ }
-
-  saving.save((state, tx) => {
-    tx.allow_when_full()
-    end(edit state)
-  })
-}
-
-// Returns the edition's number.
-fn save_edition(bundle: Name, edition: Edition) -> Int {
-  saving.save((state, _) => state.publish(bundle, edition))
+  desk.submit(order)
 }
 
 // The shared bytes go to a new pack as they arrive, so only a block of them is ever in memory.

@@ -8,3 +8,8 @@ pub type Rejection =
   | range      // The range goes past the end of the copy.
   | large      // The request is over one of the server's limits.
   | down       // The server can't do it now. A write may or may not have been saved.
+
+pub fn log_as_down(line: LogLine) -> Rejection {
+  Log.line(line)
+  :down
+}

@@ -2,6 +2,7 @@
 import tasks
 import server/rules
 import server/saved_state
+import ./desk { Desk }
 import ./state { database, State }
 
 // The store rewrites its journal a little at a time, before it begins each change. A full server
@@ -16,11 +17,14 @@ pub fn save<T: Copy + Owned, E: Copy + Owned>(
   var tries = 0
   loop {
     tries += 1
-    return tasks.isolated(
+    value = tasks.isolated(
       () => database.change(rules.no_caller(), (state, tx) => change(edit state, edit tx))
     ) catch tasks.StopReport(stop) {
       if stop.reason is not :memory or stop.had_side_effect or tries == max_tries { fail stop }
       continue
     }
+
+    Desk.show(database.state())  // The last state that it showed would keep removed rows in memory.
+    return value
   }
 }

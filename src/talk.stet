@@ -1,6 +1,5 @@
 // Handles one connection: it reads each request, decides whether the client may make it, and
 // passes it on.
-import error
 import io
 import net
 import tasks
@@ -12,7 +11,7 @@ import ./marketplace
 import ./memory
 import ./packs
 import ./protocol
-import ./rejection { Rejection }
+import ./rejection { log_as_down, Rejection }
 import ./replies
 import ./seats { Ticket }
 
@@ -36,8 +35,6 @@ pub fn handle_connection(edit connection: listener.Connection, server: Server) {
       Rejection(reason) => reason
       io.Error(failure) => log_as_down("can't use a pack: {failure}")
       packs.Damaged(failure) => log_as_down("can't read a pack: {failure}")
-      error.Error(failure) => log_as_down("can't save a change: {failure}")
-      tasks.StopReport(stop) => log_as_down("can't save a change: {stop}")
     }
 
     replies.send(edit connection, "ERR {reason.name}\n")
@@ -47,11 +44,6 @@ pub fn handle_connection(edit connection: listener.Connection, server: Server) {
     if ticket.seat_other() { wait_for_close(connection.socket) }
     Net.close(connection.socket)
   }
-}
-
-fn log_as_down(line: LogLine) -> Rejection {
-  Log.line(line)
-  :down
 }
 
 fn serve_requests(edit connection: listener.Connection, ticket: Ticket, server: Server) {

@@ -1,0 +1,127 @@
+// Where connections meet the store, which belongs to the keeper's task. They read the state that it
+// last showed, and hand it their orders.
+import tasks
+import server/listener
+import ./orders { Order }
+import ./rejection { Rejection }
+import ./state { State }
+
+pub shared port Desk = Counter {
+  changes,
+  open,
+  show,
+  shown,
+  close,
+  is_closed,
+  add,
+  take_job,
+  finish,
+  abandon,
+  outcome,
+  forget,
+}
+
+pub type Outcome = reply(Text) | refusal(Rejection)
+
+// A connection that's waiting for the outcome of its order.
+type Caller { answered: tasks.Notify, outcome: Outcome? = none }
+
+pub type Counter {
+  changes: tasks.Notify,
+  saved: Frozen<State>? = none,  // It's none until the store is open.
+  is_closed: Bool = false,
+  last_number: Int = 0,
+  orders: Deque<(Int, Order)> = Deque(),
+  callers: Map<Int, Caller> = Map(),
+}
+
+pub fn Counter.new() -> Counter { Counter { changes: tasks.Notify.new() } }
+
+// It's woken when the desk opens or closes, and by each new order.
+pub fn Counter.changes(self) -> tasks.Notify { @changes }
+
+// ## For connections
+
+// Returns the state that's saved, once the store is open. Don't hold it across a wait.
+pub fn saved() -> Frozen<State> fails listener.EndReason {
+  _ = Desk.changes().wait_until(() => Desk.shown() is not none)
+  Desk.shown() else fail listener.EndReason.aborted
+}
+
+fn Counter.shown(self) -> Frozen<State>? { @saved }
+
+unique type Receipt { number: Int } cleanup Desk.forget(number)
+
+// Has the keeper carry out the order, and returns the reply.
+pub fn submit(order: Order) -> Text {
+  claim before Desk.add(added, _) { identical(added, order) }
+  claim if succeeds {
+    any Desk.add returned number { Desk.outcome(number) returned some(:reply(result)) }
+  }
+
+  answered = tasks.Notify.new()
+  receipt = Receipt { number: Desk.add(order, answered) }
+  _ = answered.wait_until(() => Desk.outcome(receipt.number) is not none)
+  match Desk.outcome(receipt.number) {
+    some(:reply(reply)) => reply
+    some(:refusal(reason)) => fail reason
+    none => fail Rejection.down
+  }
+}
+
+fn Counter.add(edit self, take order: Order, answered: tasks.Notify) -> Int {
+  @last_number += 1
+  @orders.push_back((@last_number, order))
+  @callers[@last_number] = Caller { answered }
+  @changes.wake_all()
+  @last_number
+}
+
+fn Counter.outcome(self, number: Int) -> Outcome? { @callers.get(number)?.outcome }
+
+fn Counter.forget(edit self, number: Int) { _ = @callers.swap_remove(number) }
+
+// ## For the keeper
+
+pub fn Counter.open(edit self, saved: Frozen<State>) {
+  @saved = saved
+  @changes.wake_all()
+}
+
+pub fn Counter.show(edit self, saved: Frozen<State>) {
+  if @saved is not none { @saved = saved }
+}
+
+// Call it once there are no connections left.
+pub fn Counter.close(edit self) {
+  @is_closed = true
+  @changes.wake_all()
+}
+
+pub fn Counter.is_closed(self) -> Bool { @is_closed }
+
+// If it's dropped before it's finished, its caller is told that the server is down.
+pub unique type Job { pub readonly number: Int, pub readonly order: Order }
+  cleanup Desk.abandon(number)
+
+// Waits for the next order.
+pub fn next_job() -> tasks.Next<Job> {
+  :ok((number, order)) = Desk.changes().wait_for_item(() => Desk.take_job()) else return :done
+  :ok(Job { number, order })
+}
+
+fn Counter.take_job(edit self) -> (Int, Order)? { @orders.pop_front() }
+
+// Nobody hears of a change until buyers see it too, so this takes the state that followed it.
+pub fn Counter.finish(edit self, number: Int, take outcome: Outcome, saved: Frozen<State>) {
+  @show(saved)
+  @answer(number, outcome)
+}
+
+fn Counter.abandon(edit self, number: Int) { @answer(number, :refusal(:down)) }
+
+fn Counter.answer(edit self, number: Int, take outcome: Outcome) {
+  edit caller = @callers.get(number) else return
+  if caller.outcome is none { caller.outcome = outcome }
+  caller.answered.wake_all()
+}

@@ -1,0 +1,54 @@
+// Keeps the store open, and carries out the orders that connections leave at the desk.
+import error
+import io
+import tasks
+import server/saved_state
+import ./clearing
+import ./desk { Desk, Job, Outcome }
+import ./orders
+import ./packs
+import ./rejection { Rejection }
+import ./state { database, State }
+
+// Returns once the desk has closed.
+pub fn run(data: Path, pack_folder: Path) {
+  // The sweep runs only before any upload can begin, and is given the packs that are in use.
+  claim before packs.sweep(_, used) {
+    Desk.open never called and any State.pack_names returned names { identical(names, used) }
+  }
+
+  with saved_state.Store = database.open_in(data) {
+    io.make_folders(pack_folder)
+    database.upkeep().run(() => {
+      clearing.finish(pack_folder)
+      packs.sweep(pack_folder, database.state().pack_names())
+      Desk.open(database.state())
+      serve_jobs(pack_folder)
+    })
+  }
+}
+
+fn serve_jobs(pack_folder: Path) {
+  tasks.cancel_when(
+    () => tasks.workers(limits: tasks.request_limits, desk.next_job, job => work(job, pack_folder)),
+    () => { _ = Desk.changes().wait_until(() => Desk.is_closed()) },
+  )
+}
+
+fn work(take job: Job, pack_folder: Path) {
+  // A caller only gets the reply to its own order.
+  claim before orders.carry_out(order, _) { identical(order, (old job).order) }
+  claim before Desk.finish(number, outcome, _) {
+    number == (old job).number and if outcome is :reply(reply) { orders.carry_out returned reply }
+  }
+
+  outcome = Outcome.reply(orders.carry_out(job.order, pack_folder)) catch e {
+    :refusal(match e {
+      Rejection(reason) => reason
+      error.Error(failure) => rejection.log_as_down("can't save a change: {failure}")
+      tasks.StopReport(stop) => rejection.log_as_down("can't save a change: {stop}")
+    })
+  }
+
+  Desk.finish(job.number, outcome, database.state())
+}
