@@ -4,6 +4,7 @@ import serving
 import tasks
 import ./descriptions { Descriptions }
 import ./details { max_details_size }
+import ./replies { Replies }
 
 // A copy's outline, a window of it, and a block of the pack.
 pub const per_connection = 512 << 10
@@ -26,8 +27,7 @@ fn is_short_of(bytes: Int) -> Bool {
   bytes > serving.Split.large.of(limit) - used
 }
 
-// Whether the requests that are under way have taken so much that, with any more, the runtime would
-// stop transfers and endings. That's never so if they hold next to nothing.
+// Whether so little is left that the runtime would soon stop transfers and endings.
 pub fn is_crowded() -> Bool {
   if not was_crowded() { return false }
   Descriptions.clear()
@@ -38,6 +38,11 @@ pub fn is_crowded() -> Bool {
 fn was_crowded() -> Bool {
   limit = runtime.read(:memory_limit) else return false
   used = runtime.read(:memory) else return false
-  lasting = runtime.read(:memory_long_lived) else return false
-  serving.may_hold(used, limit) < per_connection and used - lasting > limit / 32
+  serving.may_hold(used, limit) < per_connection
+}
+
+// However much is saved, a few transfers may always try.
+pub fn has_room_for_transfer() -> Bool {
+  limit = runtime.read(:memory_limit) else return true
+  Replies.count() * per_connection <= limit / 32 or not is_crowded()
 }

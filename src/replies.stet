@@ -3,7 +3,7 @@
 import net
 import server/listener
 
-pub shared port Replies = Unfinished { begin, end }
+pub shared port Replies = Unfinished { begin, end, count }
 
 pub type Unfinished { sockets: Set<net.ConnKey> = Set() }
 
@@ -13,6 +13,8 @@ pub fn Unfinished.begin(edit self, socket: net.ConnKey) { _ = @sockets.add(socke
 
 // Returns whether a reply had begun.
 pub fn Unfinished.end(edit self, socket: net.ConnKey) -> Bool { @sockets.swap_remove(socket) }
+
+pub fn Unfinished.count(self) -> Size { @sockets.size }
 
 // Sends a reply, or the next part of one. Nothing is held back, since a stop would lose it, and the
 // goodbye would then take its place.

@@ -47,3 +47,13 @@ for layout in layouts:
             assert zlib.crc32(Client().get(download, 0, size)) == crc, len(layout)
             assert Client().ok(f"STAT {download}") == [str(size), f"{crc:08x}"]
             server.restart()
+
+# Sales leave a smaller server room for a transfer too.
+with fresh_server("32M"):
+    publish("t", license_only)
+    publish("v", {"video": [bytes(1_000_000)]})
+    shop = Marketplace()
+    shop.set_details("ann", "v", {})
+    download, size, crc = shop.begin("ann", "v")
+    fill(20_000)
+    assert zlib.crc32(Client().get(download, 0, size)) == crc
