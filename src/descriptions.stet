@@ -15,6 +15,9 @@ import ./rejection { Rejection }
 pub type Description {
   pub readonly outline: Outline,
   pub readonly pack: Frozen<Pack>,
+  // About how much memory it shares with the store.
+  pub readonly edition_memory: Size,
+  pub readonly details_memory: Size,
   pub readonly id: ProofOnly<DownloadId>,
   pub readonly download: ProofOnly<Download>,
   pub readonly edition: ProofOnly<Edition>,
@@ -43,10 +46,13 @@ pub port Descriptions {
 
   make_room(memory: Size)
   remove(id: DownloadId)
+  weight() -> Size
   clear()
+  peak() -> Size
+  forget_peak()
 }
 
-pub shared type Cache { recent: lru.Lru<DownloadId, Frozen<Description>> }
+pub shared type Cache { recent: lru.Lru<DownloadId, Frozen<Description>>, peak: Size = 0 }
   // A description is only ever kept under its own download's id.
   claim every entry in @recent.entries { entry.value.id == entry.key }
   claim lru.is_well_formed(@recent)
@@ -62,13 +68,20 @@ pub Cache is Descriptions {
 
   fn put(edit self, id: DownloadId, take description: Frozen<Description>, memory: Size) {
     _ = @recent.put(id, description, weight: memory)
+    @peak = max(@peak, @weight())
   }
 
   fn make_room(edit self, memory: Size) { @recent.shrink_before_put(memory, min_weight: 1 << 20) }
 
   fn remove(edit self, id: DownloadId) { @recent.remove(id) }
 
+  fn weight(self) -> Size { @recent.max_weight - @recent.free_weight }
+
   fn clear(edit self) { @recent.clear() }
+
+  fn peak(self) -> Size { @peak }
+
+  fn forget_peak(edit self) { @peak = 0 }
 }
 
 pub fn of(id: DownloadId) -> Frozen<Description> {
@@ -112,6 +125,8 @@ fn describe(id: DownloadId, download: Download, edition: Edition) -> Description
   Description {
     outline,
     pack: edition.pack,
+    edition_memory: edition.estimated_memory(),
+    details_memory: download.details.estimated_memory(),
     id: proof_only(id),
     download: proof_only(download),
     edition: proof_only(edition),

@@ -8,6 +8,8 @@ import ./state { State }
 
 pub shared port Desk = Counter {
   changes,
+  reopen,
+  freed,
   open,
   show,
   shown,
@@ -28,7 +30,8 @@ type Caller { answered: tasks.Notify, outcome: Outcome? = none }
 
 pub type Counter {
   changes: tasks.Notify,
-  saved: Frozen<State>? = none,  // It's none until the store is open.
+  saved: Frozen<State>? = none,  // It's none while the store is being opened.
+  freed: Size = 0,               // About how much memory the changes since then have freed.
   is_closed: Bool = false,
   last_number: Int = 0,
   orders: Deque<(Int, Order)> = Deque(),
@@ -81,6 +84,16 @@ fn Counter.outcome(self, number: Int) -> Outcome? { @callers.get(number)?.outcom
 
 fn Counter.forget(edit self, number: Int) { _ = @callers.swap_remove(number) }
 
+pub fn Counter.freed(self) -> Size { @freed }
+
+// Has the keeper finish the jobs that it has begun, drop the store and read it again. Everyone else
+// waits until it has.
+pub fn Counter.reopen(edit self) {
+  @saved = none
+  @freed = 0
+  @changes.wake_all()
+}
+
 // ## For the keeper
 
 pub fn Counter.open(edit self, saved: Frozen<State>) {
@@ -88,8 +101,10 @@ pub fn Counter.open(edit self, saved: Frozen<State>) {
   @changes.wake_all()
 }
 
-pub fn Counter.show(edit self, saved: Frozen<State>) {
-  if @saved is not none { @saved = saved }
+pub fn Counter.show(edit self, saved: Frozen<State>, freed: Size) {
+  if @saved is none { return }
+  @saved = saved
+  @freed += freed
 }
 
 // Call it once there are no connections left.
@@ -104,17 +119,20 @@ pub fn Counter.is_closed(self) -> Bool { @is_closed }
 pub unique type Job { pub readonly number: Int, pub readonly order: Order }
   cleanup Desk.abandon(number)
 
-// Waits for the next order.
+// Waits for the next order, unless the store is to be opened again.
 pub fn next_job() -> tasks.Next<Job> {
-  :ok((number, order)) = Desk.changes().wait_for_item(() => Desk.take_job()) else return :done
+  :ok(:ok((number, order))) = Desk.changes().wait_for_item(() => Desk.take_job()) else return :done
   :ok(Job { number, order })
 }
 
-fn Counter.take_job(edit self) -> (Int, Order)? { @orders.pop_front() }
+fn Counter.take_job(edit self) -> tasks.Next<(Int, Order)>? {
+  if @saved is none { return :done }
+  :ok(try @orders.pop_front())
+}
 
 // Nobody hears of a change until buyers see it too, so this takes the state that followed it.
 pub fn Counter.finish(edit self, number: Int, take outcome: Outcome, saved: Frozen<State>) {
-  @show(saved)
+  @show(saved, freed: 0)
   @answer(number, outcome)
 }
 

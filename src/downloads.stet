@@ -8,6 +8,7 @@ import ./descriptions { Description }
 import ./desk
 import ./layout { joined, Layout, Piece, totals_are_right }
 import ./packs
+import ./pins
 import ./protocol { Query, Range }
 import ./rejection { Rejection }
 import ./replies
@@ -90,12 +91,14 @@ pub fn answer(
     }
     :get(id, range) => {
       description = descriptions.of(id)
+      _pin = pins.Pin(description)
       var reader = packs.Reader(pack_folder, description.pack)
       send(edit connection, range_header(description.outline, range, edit reader), edit sent)
       send_range(edit connection, id, description.outline, range, edit reader, edit sent)
     }
     :crc(id, range) => {
       description = descriptions.of(id)
+      _pin = pins.Pin(description)
       var reader = packs.Reader(pack_folder, description.pack)
       send(edit connection, range_header(description.outline, range, edit reader), edit sent)
     }

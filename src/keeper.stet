@@ -5,26 +5,36 @@ import tasks
 import server/saved_state
 import ./clearing
 import ./desk { Desk, Job, Outcome }
+import ./memory
 import ./orders
 import ./packs
 import ./rejection { Rejection }
 import ./state { database, State }
 
-// Returns once the desk has closed.
+// Opens the store again whenever the desk asks, and returns once the desk has closed.
 pub fn run(data: Path, pack_folder: Path) {
   // The sweep runs only before any upload can begin, and is given the packs that are in use.
   claim before packs.sweep(_, used) {
     Desk.open never called and any State.pack_names returned names { identical(names, used) }
   }
 
-  with saved_state.Store = database.open_in(data) {
-    io.make_folders(pack_folder)
-    database.upkeep().run(() => {
-      clearing.finish(pack_folder)
-      packs.sweep(pack_folder, database.state().pack_names())
-      Desk.open(database.state())
-      serve_jobs(pack_folder)
-    })
+  var is_start = true
+  while not Desk.is_closed() and not tasks.is_canceled() {
+    if not is_start { memory.wait_for_old_rows() }
+    with saved_state.Store = database.open_in(data) {
+      io.make_folders(pack_folder)
+      database.upkeep().run(() => {
+        if is_start {
+          clearing.finish(pack_folder)
+          packs.sweep(pack_folder, database.state().pack_names())
+        }
+
+        Desk.open(database.state())
+        serve_jobs(pack_folder)
+      })
+    }
+
+    is_start = false
   }
 }
 

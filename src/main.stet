@@ -17,6 +17,7 @@ import ./keeper
 import ./marketplace
 import ./orders
 import ./packs
+import ./pins { Pins }
 import ./replies { Replies }
 import ./saving
 import ./seats { Seats }
@@ -66,6 +67,7 @@ fn main() {
   server = talk.Server { tokens: config.tokens_from_env("TOKENS"), pack_folder: "{data}/packs" }
   with Desk = desk.Counter(),
       Descriptions = descriptions.Cache(),
+      Pins = pins.Held(),
       Replies = replies.Unfinished(),
       Seats = seats.Room(talk.options.effective_max_connections()) {
     _ = tasks.all(

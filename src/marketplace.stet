@@ -40,7 +40,10 @@ pub fn run(edit connection: listener.Connection, command: Command, pack_folder: 
     }
   }
 
-  memory.make_room()
+  // The other endings need next to no memory, so they don't wait for any.
+  if command.adds_data() or command is :prune(_) { memory.make_room() }
+  if command.adds_data() and memory.is_crowded() { fail Rejection.down }
+
   order: Order = match command {
     :publish(bundle) => :publish(bundle, read_edition(edit connection, pack_folder))
     :set_details(buyer, bundle) => :set_details(buyer, bundle, read_details(edit connection))

@@ -17,14 +17,16 @@ pub fn save<T: Copy + Owned, E: Copy + Owned>(
   var tries = 0
   loop {
     tries += 1
-    value = tasks.isolated(
-      () => database.change(rules.no_caller(), (state, tx) => change(edit state, edit tx))
-    ) catch tasks.StopReport(stop) {
+    (value, freed) = tasks.isolated(() => database.change(rules.no_caller(), (state, tx) => {
+      before = copy state
+      (change(edit state, edit tx), state.freed_since(before))
+    })) catch tasks.StopReport(stop) {
       if stop.reason is not :memory or stop.had_side_effect or tries == max_tries { fail stop }
       continue
     }
 
-    Desk.show(database.state())  // The last state that it showed would keep removed rows in memory.
+    // The last state that it showed would keep removed rows in memory.
+    Desk.show(database.state(), freed)
     return value
   }
 }

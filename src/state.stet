@@ -319,3 +319,30 @@ pub fn State.download(self, id: DownloadId) -> Download {
   if not @has_download(id) { fail Rejection.missing }
   @downloads.get(id) else fail Rejection.missing
 }
+
+// About how much memory a purchase or a download takes, beyond its details.
+const memory_per_row = 300
+
+// About how much memory this change has freed so far. `before` is the state that it began with.
+pub fn State.freed_since(self, before: State) -> Size {
+  var freed: Size = 0
+  _ = @editions.all_old_rows(before.editions, edition => {
+    freed += edition.estimated_memory()
+    true
+  })
+
+  _ = @downloads.all_old_rows(before.downloads, download => {
+    freed += memory_per_row + download.details.estimated_memory()
+    true
+  })
+
+  _ = @purchases.all_changes(before.purchases, (_, old_row, new_row) => {
+    if old_row is some(purchase) and new_row?.details != purchase.details {
+      freed += memory_per_row + purchase.details.estimated_memory()
+    }
+
+    true
+  })
+
+  freed
+}

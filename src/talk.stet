@@ -65,7 +65,6 @@ fn serve_requests(edit connection: listener.Connection, ticket: Ticket, server: 
       }
       :manage(command) => {
         if not is_marketplace { fail Rejection.denied }
-        if command.adds_data() and memory.is_crowded() { fail Rejection.down }
         reply = marketplace.run(edit connection, command, server.pack_folder)
         replies.send(edit connection, "{reply}\n")
       }

@@ -6,7 +6,7 @@ import zlib
 from contextlib import closing, suppress
 
 from support.filling import fill, fresh_server, license_only, ok, publish, revoke
-from support.harness import TOKEN, Client, Marketplace
+from support.harness import TOKEN, Client, Marketplace, in_parallel
 
 SIZE = 30_000_108
 
@@ -71,8 +71,8 @@ def crowd(downloads, chosen_ways, clients):
 
 
 def check_finish(clients):
-    for client in clients:
-        assert zlib.crc32(client.stream.read(SIZE)) == 0x5042EC3E
+    crcs = in_parallel(lambda client: zlib.crc32(client.stream.read(SIZE)), clients, threads=4)
+    assert set(crcs) <= {0x5042EC3E}
 
 
 def keep_sending(clients, is_over):
@@ -108,7 +108,7 @@ with fresh_server("128M"):
     downloads = sell_video(["ann", "bob"])
     publish("t", license_only)
     transfers = crowd(downloads[1:], ways[:1], [])
-    sales = fill(2_000)
+    sales = fill(20_000)
     check_four_get_in(downloads[0])
     assert ok("WITHDRAW t 1") == [str(len(sales))]
     check_finish([client for client, _ in transfers])

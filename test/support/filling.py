@@ -13,6 +13,7 @@ Sale = collections.namedtuple("Sale", "buyer download")
 
 numbers = itertools.count()
 license_only = {"LICENSE": ["license"]}
+long_files = {f"{i:0255}": [b""] * 256 for i in range(390)}  # Its descriptions are the largest.
 
 
 def theme(file_count):

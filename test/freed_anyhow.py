@@ -1,0 +1,47 @@
+#!/usr/bin/env python3
+"""Checks that room that's freed in any way takes nine tenths of what it would after a restart."""
+from support.filling import (
+    check_restart_gains_little,
+    fill,
+    fill_with_editions,
+    fresh_server,
+    license_only,
+    ok,
+    publish,
+    revoke,
+    revoke_every_second,
+)
+from support.harness import Marketplace
+
+
+def cancel_all(sales):
+    shop = Marketplace()
+    for sale in sales:
+        shop.ok(f"CANCEL {sale.download}")
+
+
+def withdraw_all(sales):
+    assert ok("WITHDRAW t 1") == [str(len(sales))]
+    publish("t", license_only)
+
+
+def shorten_details(sales):
+    # A full server refuses any DETAILS, so a few buyers go first.
+    revoke(sales[: len(sales) // 10])
+    shop = Marketplace()
+    for sale in sales[len(sales) // 10 :]:
+        shop.set_details(sale.buyer, "t", {})
+
+
+# However the room was freed, and whatever had it, anything else can use it.
+for free, add in [
+    (revoke_every_second, fill_with_editions),
+    (cancel_all, lambda: len(fill(40_000))),
+    (withdraw_all, lambda: len(fill(12_000))),
+    (withdraw_all, lambda: len(fill(4_000))),
+    (shorten_details, lambda: len(fill(128 << 10))),
+]:
+    with fresh_server("96M") as server:
+        publish("t", license_only)
+        free(fill(8_000))
+        check_restart_gains_little(server, add)
