@@ -16,6 +16,12 @@ pub spec fn Extent.suits(self, pack: [u8]) -> Bool {
     and @crc_after == crc32_of(0, pack[..@at + @size])
 }
 
+pub fn Extent.crc(self) -> u32 {
+  claim result == carried(@crc_before, @size) ^ @crc_after
+
+  checksum.of_suffix(@crc_before, @crc_after, @size)
+}
+
 // Bytes that are made for one copy. A value that's inserted in many places is held only once.
 pub type Generated { pub readonly bytes: Frozen<List<u8>>, pub readonly crc: u32 }
   claim @crc == crc32_of(0, @bytes.value)
@@ -63,7 +69,7 @@ pub fn Span.crc(self) -> u32 {
   claim result == crc_of_span(self)
 
   match self {
-    :shared(extent) => checksum.of_suffix(extent.crc_before, extent.crc_after, extent.size)
+    :shared(extent) => extent.crc()
     :generated(generated) => generated.crc
   }
 }

@@ -190,12 +190,43 @@ fn totals_of(parts: [Part], values: Values) -> (Size, u32) fails Rejection {
       }
     }
 
-    span = span_of(part, values)
-    size += span.size()
-    sum = checksum.combine(sum, span.crc(), span.size())
+    (part_size, part_crc) = totals_of_part(part, values)
+    size += part_size
+    sum = checksum.combine(sum, part_crc, part_size)
+    prove every pack: [u8] {
+      if parts_suit(parts, pack) {
+        sum == crc32_of(0, contents(parts, index + 1, values.details, pack))
+      }
+    } by {
+      checksum.checksum_of_join(
+        contents(parts, index, values.details, pack),
+        full_copy.part_bytes(part, values.details, pack),
+      )
+    }
   }
 
   (size, sum)
+}
+
+fn totals_of_part(part: Part, values: Values) -> (Size, u32) fails Rejection {
+  claim if succeeds {
+    every pack: [u8] {
+      if parts_suit([part], pack) {
+        bytes = full_copy.part_bytes(part, values.details, pack)
+        result.0 == bytes.size and result.1 == crc32_of(0, bytes)
+      }
+    }
+  } by {
+    if part is :shared(extent) { layout.checksum_of_run(pack, extent.at, extent.size) }
+  }
+
+  match part {
+    :shared(extent) => (extent.size, extent.crc())
+    :insert(name) => {
+      value = values.fields.get(name) else fail Rejection.unfilled
+      (value.bytes.size, value.crc)
+    }
+  }
 }
 
 fn span_of(part: Part, values: Values) -> Span fails Rejection {
