@@ -48,7 +48,7 @@ pub port Descriptions {
   remove(id: DownloadId)
   weight() -> Size
   clear()
-  peak() -> Size
+  peak() -> Size  // The most that it has weighed since `forget_peak`.
   forget_peak()
 }
 

@@ -8,19 +8,19 @@ import ./state { State }
 
 pub shared port Desk = Counter {
   changes,
-  reopen,
+  shown,
+  add,
+  outcome,
+  forget,
   freed,
+  reopen,
   open,
   show,
-  shown,
   close,
   is_closed,
-  add,
   take_job,
   finish,
   abandon,
-  outcome,
-  forget,
 }
 
 pub type Outcome = reply(Text) | refusal(Rejection)
@@ -40,7 +40,7 @@ pub type Counter {
 
 pub fn Counter.new() -> Counter { Counter { changes: tasks.Notify.new() } }
 
-// It's woken when the desk opens or closes, and by each new order.
+// It's woken whenever the store is to open or has opened, by each new order, and at closing.
 pub fn Counter.changes(self) -> tasks.Notify { @changes }
 
 // ## For connections
@@ -132,6 +132,11 @@ fn Counter.take_job(edit self) -> tasks.Next<(Int, Order)>? {
 
 // Nobody hears of a change until buyers see it too, so this takes the state that followed it.
 pub fn Counter.finish(edit self, number: Int, take outcome: Outcome, saved: Frozen<State>) {
+  claim @saved is none or identical(@saved, some(saved))
+  claim every other: Int {
+    other == number or @outcome(other) == (old self).outcome(other)
+  }
+
   @show(saved, freed: 0)
   @answer(number, outcome)
 }

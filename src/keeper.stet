@@ -52,6 +52,13 @@ fn work(take job: Job, pack_folder: Path) {
     number == (old job).number and if outcome is :reply(reply) { orders.carry_out returned reply }
   }
 
+  // By then, buyers see the state that followed it.
+  claim before Desk.finish(_, _, saved) {
+    last saved_state.Database<State>.state returned latest
+      and identical(latest, saved)
+      and after orders.carry_out returned _ { saved_state.Database<State>.state returned _ }
+  }
+
   outcome = Outcome.reply(orders.carry_out(job.order, pack_folder)) catch e {
     :refusal(match e {
       Rejection(reason) => reason

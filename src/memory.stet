@@ -35,6 +35,7 @@ fn empty_cache(is_enough: fn() -> Bool) {
   if was_large { wait_for_freeing(is_enough) }
 }
 
+// Less than this is too little to wait for.
 fn is_worth_having(bytes: Int) -> Bool {
   runtime.read(:memory_limit) is some(limit) and bytes > limit / 64
 }
@@ -82,7 +83,8 @@ fn is_short_of(bytes: Int) -> Bool {
   bytes > serving.Split.large.of(limit) - used
 }
 
-// Whether so little is left that the runtime would soon stop transfers and endings.
+// Whether so little is left, even without the cache, that the runtime would soon stop transfers and
+// endings.
 pub fn is_crowded() -> Bool {
   if not was_crowded() { return false }
   empty_cache(() => not was_crowded())
