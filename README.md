@@ -73,7 +73,14 @@ An error is `ERR word`, and **closes the connection**:
 
 A request that's dropped for lack of memory before its reply has begun gets `ERR down`, and so does a client that finds no free connection. A large `FIELD` may first wait up to a minute for memory. A reply that has begun is only ever cut short, with no error line after it: if the disk fails, memory runs out or the download is ended after `GET` has said `OK`, the connection is reset.
 
-**A client can miss an error line** if it goes on sending without reading. The server resets the connection 8 seconds after the error, or once the client has been silent for 2. That's cut to half a second if there was no free connection, or if the request had been waiting for memory. And if very many clients find no free connection at once, some are reset with no line. So read while you send a long upload.
+**A client can miss an error line** if it goes on sending without reading. The server resets the connection 8 seconds after the error, or once the client has been silent for 2. That's cut to half a second if there was no free connection, or if the request had been waiting for memory, and to nothing if the connection is one that's kept for the marketplace. And if very many clients find no free connection at once, some are reset with no line. So read while you send a long upload.
+
+## Connections
+The server allows one connection for each MB of its memory (`STET_MEMORY`), or a little under half of its limit on open files if that's less. **Buyers get all but eight of those that the marketplace isn't using,** which is 120 with 128 MB. A buyer's connection counts from its first query until it closes, and a query that would take one of the eight gets `ERR down`. So at least four new connections of the marketplace's can sign in, however many ids and addresses buyers use, and no transfer is cut short to make room. A client that has sent nothing yet may be dropped for a newcomer, so send `AUTH` at once.
+
+Once three quarters of the connections are taken, buyers at one Internet address get no more if they have half. That doesn't apply to this machine or a private network, where the address may be a proxy's.
+
+Transfers need memory too. If they've taken what's left, a further `GET` or `CRC` gets `ERR down`, and so do `PUBLISH`, `DETAILS` and `BEGIN`. A full server with 128 MB has room for about 50 at once, and serves any download that has begun, up to the limits on files and parts.
 
 ## Scripts
 A script has the mode rwxr-xr-x in a buyer's copy, and every other file has rw-r--r--. A file is a script if either of these is true:
@@ -87,9 +94,17 @@ Only the path decides, and case matters. So `RUN.SH`, `bin/lib/x` and a file tha
 ## Ending downloads, and getting their room back
 An ended download's id gets `ERR missing`, like one that never existed. A `GET` that's under way sends at most 128 KB more, and is then reset. If a buyer's last download has ended, `BEGIN` gives a new id. The latest edition is the highest-numbered one that's left, so withdrawing it rolls the bundle back, and its number is never given again.
 
-**Room.** A removed edition's pack leaves `packs/` before the reply. If a crash or a failing disk prevents that, the next start deletes it. A paused reader keeps the deleted file open, so the disk gets its space back once they read on or time out, which takes a minute. Memory can be used again at once, and a server that's too full for new sales still takes these commands, with two exceptions:
+**Room.** A removed edition's pack leaves `packs/` before the reply. If a crash or a failing disk prevents that, the next start deletes it. A paused reader keeps the deleted file open, so the disk gets its space back once they read on or time out, which takes a minute. A server whose memory is too full for new sales still takes these commands at the first try, with two exceptions:
 - `PRUNE` needs memory for each edition that it removes. A full server with 128 MB can prune 5,000 at once, but says `ERR down` to 10,000 and removes none. Withdraw some first.
 - With under 32 MB, small sales can fill the server so far that it refuses every request until it's restarted.
+
+**A full disk may come to refuse these commands** until it's given more space, since each has to be saved before it frees anything.
+
+**Freed memory needs no restart.** When a command is short of memory, the server empties its cache of what buyers have fetched. Rows that were removed leave gaps that only suit rows of the same size, so if it's still short, and over a 64th of its memory has been freed or cached, it reads its store again.
+- Connections stay open meanwhile, but every client waits for up to two seconds, plus the time that a start takes. `CANCEL`, `REVOKE` and `WITHDRAW` never set that off.
+- It's put off while what's under way holds over a sixth of the memory, counting the editions and details that transfers are using. A command may get `ERR down` until they finish.
+- If the store can't be read, the server exits, as it would at a start.
+- A restart can still gain about 3% of the memory or 3 MB, which the runtime keeps for itself.
 
 `WITHDRAW` and `PRUNE` read every download, and other requests wait for about a second for each million. `CANCEL` and `REVOKE` read only their own.
 
@@ -97,7 +112,7 @@ An ended download's id gets `ERR missing`, like one that never existed. A `GET` 
 
 **Restoring an earlier backup** undoes all that came after it. Ended downloads work again, and revoked purchases and removed editions come back, so give those commands again before you let buyers in. An edition that was published after the backup is forgotten, and its number will be given again. If you restore the store without its `packs/`, a removed edition comes back without its bytes, and its downloads get `ERR down`.
 
-**Removed details can stay in the data folder for a day,** until the store rewrites its files. That takes longer if the server isn't running, or has too little memory or disk space to rewrite them. It doesn't wipe backups or the disk's free blocks. `CANCEL` and `WITHDRAW` leave the purchase's present details, and a download that hasn't ended keeps its own.
+**Removed details can stay in the data folder for a day,** until the store rewrites its files. That takes longer if the server isn't running, or has too little memory or disk space to rewrite them, and the files grow meanwhile. It doesn't wipe backups or the disk's free blocks. `CANCEL` and `WITHDRAW` leave the purchase's present details, and a download that hasn't ended keeps its own.
 
 ## What's proved
 "The copy" here is the ZIP file built in full, which src/full_copy.stet defines. A *pack* is the file in `packs/` that holds an edition's shared bytes.
@@ -112,12 +127,14 @@ An ended download's id gets `ERR missing`, like one that never existed. A `GET` 
 - **Cutting short.** Before each part of a reply, the server checks that the download hasn't ended, and if it has, it sends no more of it. That a part is at most 128 KB is only tested.
 - **Editions.** No command changes what was saved for a download or an edition, and no edition is saved under a number that its bundle has had before.
 - **Packs.** `WITHDRAW` and `PRUNE` mark for deletion the packs of just the editions that they remove, and delete only marked packs. It's only tested that each marked pack does get deleted, even after a crash or a failing disk. Startup's removal of unfinished uploads takes no finished pack, even one that this store doesn't use. A `PUBLISH` whose save fails gives up its pack only if the edition is known not to have been saved.
-- **Storage.** A buyer's query writes no file. The cache holds at most 128 MiB, by its own estimate. The memory that a transfer holds is only tested, and so is that the cache shrinks when memory is short.
+- **Storage.** A buyer's query writes no file. The cache holds at most 128 MiB, by its own estimate. Working out a file's size and CRC takes no memory, however many parts it has. The memory that a transfer holds is only tested, and so is that the cache gives way when memory is short.
 - **A full server.** A client that's dropped for lack of memory or of a free connection is sent `ERR down`, unless the server has noted that its reply has begun, when it's sent nothing more. Each reply is noted before any of it is sent. It's only tested that the note is still right when the client is dropped, and that the line arrives.
+- **Connections.** No query is answered on a connection that hasn't been counted, and counting a buyer's never leaves fewer than four free. It's only tested that the count matches the connections that are open, and so that the marketplace gets in.
 - **Access.** Only the marketplace's commands change the store or start a pack, and a connection runs them only after its token has been accepted. The one exception is that startup finishes clearing away what has ended, which changes no edition or purchase. A query sends nothing until its id has been found, and an id that has ended or never existed is refused as `missing`.
 
 **Where the proofs stop.**
 - It's only tested that `PUBLISH`, `DETAILS` and `BEGIN` have saved their change when they say `OK`, and that the edition numbers and the counts in replies are right.
+- Connections reach the store through a *desk*. It's proved that each command is handed in as it was read, and that its reply is handed back with the state that followed it. It's only tested that the desk passes each command on once and unchanged, and shows buyers the latest state.
 - They suppose that the store gives back what was last saved, which restoring a backup breaks, and that a pack still holds what was written to it. What an earlier build saved is taken to be right too.
 - They suppose that random ids and packs' random names never repeat. That's what keeps ended ids from coming back, and keeps purchases and packs apart.
 - They begin with a request that has been parsed, and end where bytes are handed to the connection or the file. The spelling of an `OK` or `ERR` line is only tested, and so is that a pack is read from the path that it was written to.
@@ -131,7 +148,7 @@ An ended download's id gets `ERR missing`, like one that never existed. A `GET` 
 - A download's row is cleared away only if it has ended. It's proved that no clearing skips this check.
 
 ## What's only tested
-The tests in src/ cover parsing, the limits, that valid requests are accepted, requests that overlap, that removed details are erased, and recovery from crashes, power failures and restored backups. They compare the server with a model that stores every copy in full, and check that one buyer's replies don't show that another has a download. The scripts in test/ run the built server:
+The tests in src/ cover parsing, the limits, that valid requests are accepted, requests that overlap with each other or with the store being read again, that removed details are erased, and recovery from crashes, power failures and restored backups. They compare the server with a model that stores every copy in full, and check that one buyer's replies don't show that another has a download. The scripts in test/ run the built server:
 
 | Script | What it checks |
 |-|-|
@@ -147,10 +164,19 @@ The tests in src/ cover parsing, the limits, that valid requests are accepted, r
 | short_of_memory.py | That drawn requests from several clients at once each get their reply, `ERR down` or a reply that's cut short, wherever memory runs out, and that no pack is left without its edition. slow/large_fields.sh, which the gate doesn't run, repeats it with fields of 1 MiB |
 | cut_short.py | That each command cuts short a paused transfer of 200 MB without waiting for it, and spares another buyer's |
 | room.py | That a full server takes each command and then uses the memory again, and that `CANCEL` and `REVOKE` stay quick beside 10,000 other downloads |
+| full_endings.py, full_histories.py | That a full server takes each ending at the first try, after restarts and however it was filled |
+| full_serving.py | That a full server serves editions of every shape, at the limits on files and parts |
+| crowding.py | That four of the marketplace's connections get in and end a download, however buyers hold theirs, and that the transfers finish |
+| after_fetches.py, fetches_and_restart.py | That earlier fetches keep out no edition, sale or transfer |
+| freed_room.py, freed_anyhow.py | That freed memory takes nine tenths of what it would after a restart, and that other clients carry on while the store is read again |
 | largest.py | A copy that's at every limit, and the memory that serving it takes |
+
+The Python scripts in slow/ are larger cases of these, which the gate doesn't run. Run them with `stet build && slow/run.sh`.
 
 ## The code
 - **checksum.stet** joins and splits CRCs, and **layout.stet** finds a range's pieces and checksum.
 - **copies.stet** outlines a copy of an edition (**editions.stet**) with a buyer's details (**details.stet**). An outline divides it into stretches of a few hundred spans, and **stretches.stet** lays one out when a range needs it, with the records in **zip.stet**. **modes.stet** says which files are executable.
 - **packs.stet** keeps the shared bytes in files, and **state.stet** has everything else that's saved. Its part **endings.stet** ends downloads and removes editions, and **clearing.stet** then frees their room.
-- **talk.stet** handles a connection. It parses with **protocol.stet**, and passes requests to **marketplace.stet** or **downloads.stet**, which gets outlines from **descriptions.stet**. Replies go out through **replies.stet**.
+- **talk.stet** handles a connection. It parses with **protocol.stet**, and passes requests to **marketplace.stet** or **downloads.stet**, which gets outlines from **descriptions.stet**. Replies go out through **replies.stet**, and **seats.stet** keeps connections for the marketplace.
+- **keeper.stet** has the store open, in a task of its own. Connections read its state and hand in commands at **desk.stet**. **orders.stet** carries those out, and **saving.stet** makes each change.
+- **memory.stet** decides when to empty the cache, read the store again or refuse more work, and **pins.stet** tells it what transfers hold.
