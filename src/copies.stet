@@ -22,8 +22,8 @@ pub data Mark { offset: Size, crc: u32 }
 
 pub type Outline {
   files: Frozen<List<File>>,
-  values: Values,
-  stretches: List<Stretch> = [],
+  pub readonly values: Values,
+  pub readonly stretches: List<Stretch> = [],
   starts: List<Mark> = [],  // One for each stretch.
   pub readonly size: Size = 0,
   pub readonly crc: u32 = 0,
@@ -285,11 +285,4 @@ pub fn Outline.stretch_at(self, offset: Size) -> (Mark, Layout) {
   }
 
   (@starts[index], spans)
-}
-
-// Roughly how many bytes of memory this has to itself. The files and the values are the store's.
-pub fn Outline.estimated_memory(self) -> Size {
-  generated =
-    @stretches.sum(stretch => if stretch is :generated(it) { 100 + 2 * it.bytes.size } else { 0 })
-  1_000 + 100 * @stretches.size + generated + 200 * @values.size()
 }

@@ -6,6 +6,7 @@ import server/config
 import ./copies { Outline }
 import ./desk
 import ./editions { Edition }
+import ./estimates
 import ./full_copy
 import ./packs { Pack }
 import ./state { Download, DownloadId }
@@ -101,7 +102,7 @@ pub fn of(id: DownloadId) -> Frozen<Description> {
   download = saved.download(id)
   edition = saved.editions.get(download.edition) else panic("a download ends with its edition")
   description = Frozen.of(describe(id, download, edition))
-  memory = description.outline.estimated_memory()
+  memory = estimates.of_outline(description.outline)
 
   // Otherwise the cache would take the memory that a full server needs for removals.
   if not config.has_memory_for_growth() { Descriptions.make_room(memory) }
@@ -125,8 +126,8 @@ fn describe(id: DownloadId, download: Download, edition: Edition) -> Description
   Description {
     outline,
     pack: edition.pack,
-    edition_memory: edition.estimated_memory(),
-    details_memory: download.details.estimated_memory(),
+    edition_memory: estimates.of_edition(edition),
+    details_memory: estimates.of_details(download.details),
     id: proof_only(id),
     download: proof_only(download),
     edition: proof_only(edition),

@@ -27,8 +27,6 @@ pub fn Details.size(self) -> Size {
   total
 }
 
-pub fn Details.estimated_memory(self) -> Size { 200 * @fields.size + @size() }
-
 // Fails unless a field with this name and size can be added. Ask before reading its value.
 pub fn Details.check_room(self, name: Name, size: Int) {
   if @fields.has(name) { fail Rejection.duplicate }

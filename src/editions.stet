@@ -25,14 +25,6 @@ pub data File { path: FilePath, parts: List<Part> }
 // Every description of a copy shares these with the store.
 pub data Edition { pack: Frozen<Pack>, files: Frozen<List<File>> }
 
-pub fn Edition.estimated_memory(self) -> Size {
-  500 + 4 * @pack.running_crcs.size + @files.sum(file => {
-    100
-      + file.path.size
-      + file.parts.sum(part => if part is :insert(name) { 80 + name.size } else { 50 })
-  })
-}
-
 // Whether all of the edition's checksums are the true ones for a pack of these bytes.
 pub spec fn Edition.suits(self, pack: [u8]) -> Bool {
   @pack.suits(pack) and files_suit(@files, pack)

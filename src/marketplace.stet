@@ -4,15 +4,13 @@ import ./copies
 import ./desk
 import ./details { Details }
 import ./editions { Draft, Edition, files_suit, unpacks_whole }
+import ./estimates
 import ./layout { Extent }
 import ./memory
 import ./orders { Order }
 import ./packs
 import ./protocol { Command }
 import ./rejection { Rejection }
-
-// About how much memory a file or a part takes, beyond its name.
-const bytes_per_part = 64
 
 // Reads the rest of the command, has it carried out, and returns the reply.
 pub fn run(edit connection: listener.Connection, command: Command, pack_folder: Path) -> Text {
@@ -87,14 +85,14 @@ fn read_edition(edit connection: listener.Connection, pack_folder: Path) -> Edit
       and any Draft.finish returned files { result.files.value == files }
   }
 
-  var draft = Draft(), writer = packs.Writer(pack_folder), kept: Size = 0
+  var draft = Draft(), writer = packs.Writer(pack_folder), draft_size: Size = 0
   loop {
     // Every part so far has the true checksums for the pack so far.
     invariant files_suit(draft.files, writer.added)
 
     text = connection.read_line(protocol.max_line_size)
-    kept += text.size + bytes_per_part
-    memory.make_room(kept)
+    draft_size += estimates.of_upload_line(text)
+    memory.make_room(draft_size)
     match protocol.parse_bundle_line(text) {
       :file(path) => draft.add_file(path)
       :bytes(size) => {

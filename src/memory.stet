@@ -4,25 +4,19 @@ import serving
 import tasks
 import ./descriptions { Descriptions }
 import ./desk { Desk }
-import ./details { max_details_size }
+import ./estimates
 import ./pins { Pins }
 import ./replies { Replies }
-
-// A copy's outline, a window of it, and a block of the pack.
-pub const per_connection = 512 << 10
 
 // The runtime measures its memory about every 10 ms, and takes back what's freed once a second.
 const max_sample_age = 20ms
 const max_freeing_delay = 1.5s
 
-// A command's data is copied as it's read, checked, saved and read back.
-const copies_per_command = 8
-
 // Call it before each step of a command, with about how many bytes of an edition have arrived. The
 // runtime refuses a command that doesn't fit, and doesn't know that the cache could give way.
-pub fn make_room(edition_size: Size = 0) {
+pub fn make_room(draft_size: Size = 0) {
   _ = desk.saved()  // If the store is being read again, that needs the memory first.
-  needed = copies_per_command * (max_details_size + edition_size)
+  needed = estimates.of_command(draft_size)
   if not is_short_of(needed) { return }
   empty_cache(() => not is_short_of(needed))
   if is_short_of(needed) and should_close_gaps() { close_gaps() }
@@ -94,11 +88,11 @@ pub fn is_crowded() -> Bool {
 fn was_crowded() -> Bool {
   limit = runtime.read(:memory_limit) else return false
   used = runtime.read(:memory) else return false
-  serving.may_hold(used, limit) < per_connection
+  serving.may_hold(used, limit) < estimates.per_transfer
 }
 
 // However much is saved, a few transfers may always try.
 pub fn has_room_for_transfer() -> Bool {
   limit = runtime.read(:memory_limit) else return true
-  Replies.count() * per_connection <= limit / 32 or not is_crowded()
+  Replies.count() * estimates.per_transfer <= limit / 32 or not is_crowded()
 }

@@ -7,6 +7,7 @@ import server/store
 import ./copies
 import ./details { Details, Name }
 import ./editions { Edition, files_suit }
+import ./estimates
 import ./full_copy
 import ./modes { Modes }
 import ./rejection { Rejection }
@@ -320,25 +321,22 @@ pub fn State.download(self, id: DownloadId) -> Download {
   @downloads.get(id) else fail Rejection.missing
 }
 
-// About how much memory a purchase or a download takes, beyond its details.
-const memory_per_row = 300
-
 // About how much memory this change has freed so far. `before` is the state that it began with.
 pub fn State.freed_since(self, before: State) -> Size {
   var freed: Size = 0
   _ = @editions.all_old_rows(before.editions, edition => {
-    freed += edition.estimated_memory()
+    freed += estimates.of_edition(edition)
     true
   })
 
   _ = @downloads.all_old_rows(before.downloads, download => {
-    freed += memory_per_row + download.details.estimated_memory()
+    freed += estimates.of_row(download.details)
     true
   })
 
   _ = @purchases.all_changes(before.purchases, (_, old_row, new_row) => {
     if old_row is some(purchase) and new_row?.details != purchase.details {
-      freed += memory_per_row + purchase.details.estimated_memory()
+      freed += estimates.of_row(purchase.details)
     }
 
     true

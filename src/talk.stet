@@ -7,6 +7,7 @@ import server/auth_throttle
 import server/config
 import server/listener
 import ./downloads
+import ./estimates
 import ./marketplace
 import ./memory
 import ./packs
@@ -17,7 +18,7 @@ import ./seats { Ticket }
 
 pub const options: listener.Options = listener.Options {
   shutdown_timeout: 4s,
-  memory_per_connection: memory.per_connection,
+  memory_per_connection: estimates.per_transfer,
   behind_proxy: true,  // Its limit for one address would count the marketplace's connections too.
 }
 

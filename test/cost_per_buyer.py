@@ -5,7 +5,7 @@ import shutil
 from support.harness import Client, Marketplace, Server
 
 BUYERS, RANGES, RANGE_SIZE = 50, 20, 4_096
-MEMORY_PER_CONNECTION = 512 << 10  # what src/memory.stet allows
+MEMORY_PER_CONNECTION = 512 << 10  # what src/estimates.stet allows
 
 # Each copy is too large for a socket's buffers, so the server has to wait partway through it.
 photo = {"photo": [bytes(20_000_000)]}
