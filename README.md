@@ -179,4 +179,4 @@ The Python scripts in slow/ are larger cases of these, which the gate doesn't ru
 - **packs.stet** keeps the shared bytes in files, and **state.stet** has everything else that's saved. Its part **endings.stet** ends downloads and removes editions, and **clearing.stet** then frees their room.
 - **talk.stet** handles a connection. It parses with **protocol.stet**, and passes requests to **marketplace.stet** or **downloads.stet**, which gets outlines from **descriptions.stet**. Replies go out through **replies.stet**, and **seats.stet** keeps connections for the marketplace.
 - **keeper.stet** has the store open, in a task of its own. Connections read its state and hand in commands at **desk.stet**. **orders.stet** carries those out, and **saving.stet** makes each change.
-- **memory.stet** decides when to empty the cache, read the store again or refuse more work, and **pins.stet** tells it what transfers hold.
+- **shortage.stet** says when memory counts as short, from the guesses in **estimates.stet** and what **pins.stet** says that transfers hold. **memory.stet** then empties the cache, reads the store again or refuses more work.

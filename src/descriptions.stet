@@ -2,7 +2,6 @@
 // file, so the latest results are kept, and a buyer's connections all share one. A download never
 // changes, so they can't go stale, but only the store knows whether it has ended.
 import lru
-import server/config
 import ./copies { Outline }
 import ./desk
 import ./editions { Edition }
@@ -11,6 +10,7 @@ import ./full_copy
 import ./packs { Pack }
 import ./state { Download, DownloadId }
 import ./rejection { Rejection }
+import ./shortage
 
 // All that's needed to serve a copy. The last three fields say which copy, and are only for proofs.
 pub type Description {
@@ -45,7 +45,7 @@ pub port Descriptions {
   put(id: DownloadId, take description: Frozen<Description>, memory: Size)
     proved require description.id == id
 
-  make_room(memory: Size)
+  evict_for(memory: Size)  // Drops some of the oldest, to make way for one of this size.
   remove(id: DownloadId)
   weight() -> Size
   clear()
@@ -72,7 +72,7 @@ pub Cache is Descriptions {
     @peak = max(@peak, @weight())
   }
 
-  fn make_room(edit self, memory: Size) { @recent.shrink_before_put(memory, min_weight: 1 << 20) }
+  fn evict_for(edit self, memory: Size) { @recent.shrink_before_put(memory, min_weight: 1 << 20) }
 
   fn remove(edit self, id: DownloadId) { @recent.remove(id) }
 
@@ -103,9 +103,7 @@ pub fn of(id: DownloadId) -> Frozen<Description> {
   edition = saved.editions.get(download.edition) else panic("a download ends with its edition")
   description = Frozen.of(describe(id, download, edition))
   memory = estimates.of_outline(description.outline)
-
-  // Otherwise the cache would take the memory that a full server needs for removals.
-  if not config.has_memory_for_growth() { Descriptions.make_room(memory) }
+  if shortage.is_short_for_cache() { Descriptions.evict_for(memory) }
   Descriptions.put(id, description, memory)
   description
 }

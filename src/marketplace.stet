@@ -39,8 +39,8 @@ pub fn run(edit connection: listener.Connection, command: Command, pack_folder: 
   }
 
   // The other endings need next to no memory, so they don't wait for any.
-  if command.adds_data() or command is :prune(_) { memory.make_room() }
-  if command.adds_data() and memory.is_crowded() { fail Rejection.down }
+  if command.adds_data() or command is :prune(_) { memory.free_for_command() }
+  if command.adds_data() { memory.admit_new_data() }
 
   order: Order = match command {
     :publish(bundle) => :publish(bundle, read_edition(edit connection, pack_folder))
@@ -92,7 +92,7 @@ fn read_edition(edit connection: listener.Connection, pack_folder: Path) -> Edit
 
     text = connection.read_line(protocol.max_line_size)
     draft_size += estimates.of_upload_line(text)
-    memory.make_room(draft_size)
+    memory.free_for_command(draft_size)
     match protocol.parse_bundle_line(text) {
       :file(path) => draft.add_file(path)
       :bytes(size) => {
@@ -147,7 +147,7 @@ fn read_details(edit connection: listener.Connection) -> Details {
   var details = Details()
   loop {
     text = connection.read_line(protocol.max_line_size)
-    memory.make_room()
+    memory.free_for_command()
     match protocol.parse_details_line(text) {
       :field(name, size) => {
         details.check_room(name, size)

@@ -1,49 +1,45 @@
-// Keeps the memory that isn't saved data from getting in the way of a request.
+// Frees memory or refuses work when memory is short, which shortage.stet defines. Each function
+// here may wait.
 import runtime
-import serving
 import tasks
 import ./descriptions { Descriptions }
 import ./desk { Desk }
-import ./estimates
 import ./pins { Pins }
-import ./replies { Replies }
+import ./rejection { Rejection }
+import ./shortage
 
 // The runtime measures its memory about every 10 ms, and takes back what's freed once a second.
 const max_sample_age = 20ms
 const max_freeing_delay = 1.5s
 
-// Call it before each step of a command, with about how many bytes of an edition have arrived. The
-// runtime refuses a command that doesn't fit, and doesn't know that the cache could give way.
-pub fn make_room(draft_size: Size = 0) {
+// Call it before each step of a command, with the size of any edition's draft so far. The runtime
+// refuses a command that doesn't fit, and doesn't know that the cache or the gaps could give way.
+pub fn free_for_command(draft_size: Size = 0) {
   _ = desk.saved()  // If the store is being read again, that needs the memory first.
-  needed = estimates.of_command(draft_size)
-  if not is_short_of(needed) { return }
-  empty_cache(() => not is_short_of(needed))
-  if is_short_of(needed) and should_close_gaps() { close_gaps() }
+  if not shortage.is_short_for_command(draft_size) { return }
+  empty_cache(() => not shortage.is_short_for_command(draft_size))
+  if shortage.is_short_for_command(draft_size) and shortage.should_close_gaps() { close_gaps() }
+}
+
+// Call it before a command that adds data, which mustn't crowd out transfers and endings.
+pub fn admit_new_data() fails Rejection { free_for_transfer_or_refuse() }
+
+// Call it before a GET or a CRC.
+pub fn admit_transfer() fails Rejection {
+  if not shortage.has_few_transfers() { free_for_transfer_or_refuse() }
+}
+
+fn free_for_transfer_or_refuse() fails Rejection {
+  if not shortage.is_short_for_transfer() { return }
+  empty_cache(() => not shortage.is_short_for_transfer())
+  if shortage.is_short_for_transfer() { fail Rejection.down }
 }
 
 // If there was much in it, this waits until that has made enough room.
 fn empty_cache(is_enough: fn() -> Bool) {
-  was_large = is_worth_having(Descriptions.weight())
+  was_large = shortage.is_worth_waiting_for(Descriptions.weight())
   Descriptions.clear()
   if was_large { wait_for_freeing(is_enough) }
-}
-
-// Less than this is too little to wait for.
-fn is_worth_having(bytes: Int) -> Bool {
-  runtime.read(:memory_limit) is some(limit) and bytes > limit / 64
-}
-
-// The runtime keeps values of one size together, so the gap that one leaves is no use to any other
-// size. It counts those gaps as in use, once they come to a 32nd of the limit.
-fn should_close_gaps() -> Bool {
-  limit = runtime.read(:memory_limit) else return false
-  used = runtime.read(:memory) else return false
-  lasting = runtime.read(:memory_long_lived) else return false
-
-  // Reading the store takes as much as at startup, and what's under way has to fit beside that.
-  is_worth_having(Desk.freed() + Descriptions.peak())
-    and used - lasting + Pins.memory() <= limit / 6
 }
 
 // Nothing moves a value, but the store has no gaps when it has just been read.
@@ -59,40 +55,11 @@ fn close_gaps() {
 // Call it once the store has been dropped, or its new rows would go in the gaps between the old.
 pub fn wait_for_old_rows() {
   limit = runtime.read(:memory_limit) else return
-  wait_for_freeing(
-    () => runtime.read(:memory_long_lived) is some(lasting)
-      and lasting <= Pins.memory() + limit / 32
-  )
+  wait_for_freeing(() => shortage.old_rows_are_freed(limit))
 }
 
 fn wait_for_freeing(is_enough: fn() -> Bool) {
   _ = tasks.within(max_freeing_delay, () => {
     while tasks.sleep(max_sample_age) is :woke and not is_enough() {}
   })
-}
-
-fn is_short_of(bytes: Int) -> Bool {
-  limit = runtime.read(:memory_limit) else return false
-  used = runtime.read(:memory) else return false
-  bytes > serving.Split.large.of(limit) - used
-}
-
-// Whether so little is left, even without the cache, that the runtime would soon stop transfers and
-// endings.
-pub fn is_crowded() -> Bool {
-  if not was_crowded() { return false }
-  empty_cache(() => not was_crowded())
-  was_crowded()
-}
-
-fn was_crowded() -> Bool {
-  limit = runtime.read(:memory_limit) else return false
-  used = runtime.read(:memory) else return false
-  serving.may_hold(used, limit) < estimates.per_transfer
-}
-
-// However much is saved, a few transfers may always try.
-pub fn has_room_for_transfer() -> Bool {
-  limit = runtime.read(:memory_limit) else return true
-  Replies.count() * estimates.per_transfer <= limit / 32 or not is_crowded()
 }

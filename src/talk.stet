@@ -71,7 +71,7 @@ fn serve_requests(edit connection: listener.Connection, ticket: Ticket, server: 
       }
       :query(query) => {
         if not ticket.seat_other() { fail Rejection.down }
-        if query is not :stat(_) and not memory.has_room_for_transfer() { fail Rejection.down }
+        if query is not :stat(_) { memory.admit_transfer() }
         downloads.answer(edit connection, query, server.pack_folder, edit sent)
       }
     }
