@@ -2,7 +2,7 @@
 // last showed, and hand it their orders.
 import tasks
 import server/listener
-import ./orders { Order }
+import ./protocol { Order }
 import ./rejection { Rejection }
 import ./state { State }
 

@@ -7,25 +7,20 @@ import ./editions { Draft, Edition, files_suit, unpacks_whole }
 import ./estimates
 import ./layout { Extent }
 import ./memory
-import ./orders { Order }
 import ./packs
-import ./protocol { Command }
+import ./protocol { FirstLine, Order }
 import ./rejection { Rejection }
 
 // Reads the rest of the command, has it carried out, and returns the reply.
-pub fn run(edit connection: listener.Connection, command: Command, pack_folder: Path) -> Text {
+pub fn run(edit connection: listener.Connection, first: FirstLine, pack_folder: Path) -> Text {
   // The order is for the names in the command, and has what was read.
   claim before desk.submit(order) {
     match order {
-      :publish(bundle, edition) => command == :publish(bundle)
+      :publish(bundle, edition) => first == :publish(bundle)
         and any read_edition returned received { received == edition }
-      :set_details(buyer, bundle, details) => command == :set_details(buyer, bundle)
+      :set_details(buyer, bundle, details) => first == :set_details(buyer, bundle)
         and any read_details returned received { identical(received, details) }
-      :begin(buyer, bundle) => command == :begin(buyer, bundle)
-      :cancel(id) => command == :cancel(id)
-      :revoke(buyer, bundle) => command == :revoke(buyer, bundle)
-      :withdraw(bundle, number) => command == :withdraw(bundle, number)
-      :prune(bundle) => command == :prune(bundle)
+      else => first is :whole(given) and identical(given, order)
     }
   }
 
@@ -39,17 +34,13 @@ pub fn run(edit connection: listener.Connection, command: Command, pack_folder: 
   }
 
   // The other endings need next to no memory, so they don't wait for any.
-  if command.adds_data() or command is :prune(_) { memory.free_for_command() }
-  if command.adds_data() { memory.admit_new_data() }
+  if first.adds_data() or first is :whole(:prune(_)) { memory.free_for_command() }
+  if first.adds_data() { memory.admit_new_data() }
 
-  order: Order = match command {
+  order: Order = match first {
     :publish(bundle) => :publish(bundle, read_edition(edit connection, pack_folder))
     :set_details(buyer, bundle) => :set_details(buyer, bundle, read_details(edit connection))
-    :begin(buyer, bundle) => :begin(buyer, bundle)
-    :cancel(id) => :cancel(id)
-    :revoke(buyer, bundle) => :revoke(buyer, bundle)
-    :withdraw(bundle, number) => :withdraw(bundle, number)
-    :prune(bundle) => :prune(bundle)
+    :whole(whole) => whole
   }
 
   desk.submit(order)

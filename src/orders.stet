@@ -5,22 +5,13 @@ import tasks
 import server/saved_state
 import ./clearing
 import ./descriptions { Descriptions }
-import ./details { Details, Name }
+import ./details { Name }
 import ./editions { Edition }
 import ./packs
+import ./protocol { Order }
 import ./rejection { Rejection }
 import ./saving
 import ./state { DownloadId, State }
-
-// A command, with all that was sent for it.
-pub type Order =
-  | publish(bundle: Name, edition: Edition)
-  | set_details(buyer: Name, bundle: Name, details: Details)
-  | begin(buyer: Name, bundle: Name)
-  | cancel(DownloadId)
-  | revoke(buyer: Name, bundle: Name)
-  | withdraw(bundle: Name, number: Int)
-  | prune(bundle: Name)
 
 // Returns the reply.
 pub fn carry_out(order: Order, pack_folder: Path) -> Text {

@@ -1,24 +1,34 @@
 // Parses the lines that a client sends. README.md has the protocol.
-import ./details { Name }
-import ./editions { FilePath }
+import ./details { Details, Name }
+import ./editions { Edition, FilePath }
 import ./rejection { Rejection }
 import ./state { DownloadId }
 
 pub const max_line_size = 1_024
 
-pub type Request = auth(token: Text) | manage(Command) | query(Query)
+pub type Request = auth(token: Text) | manage(FirstLine) | query(Query)
 
-// What only the marketplace may ask for.
-pub type Command =
-  | publish(bundle: Name)
-  | set_details(buyer: Name, bundle: Name)
+// A command, with all that was sent for it. Only the marketplace may give one.
+pub type Order =
+  | publish(bundle: Name, edition: Edition)
+  | set_details(buyer: Name, bundle: Name, details: Details)
   | begin(buyer: Name, bundle: Name)
   | cancel(DownloadId)
   | revoke(buyer: Name, bundle: Name)
   | withdraw(bundle: Name, number: Int)
   | prune(bundle: Name)
 
-pub fn Command.adds_data(self) -> Bool { self is :publish(_) | :set_details(_, _) | :begin(_, _) }
+// How a command begins. PUBLISH and DETAILS have more lines, and any other is whole already.
+pub type FirstLine =
+  | publish(bundle: Name)
+  | set_details(buyer: Name, bundle: Name)
+  | whole(OneLineOrder)
+
+type OneLineOrder = Order where it is not :publish(_, _) | :set_details(_, _, _)
+
+pub fn FirstLine.adds_data(self) -> Bool {
+  self is :publish(_) | :set_details(_, _) | :whole(:begin(_, _))
+}
 
 pub data Range { offset: Size, size: Size }
 
@@ -36,17 +46,19 @@ pub fn parse_request(line: [u8]) -> Request {
     ["AUTH", token] => :auth(token)
     ["PUBLISH", bundle] => :manage(:publish(parse_name(bundle)))
     ["DETAILS", buyer, bundle] => :manage(:set_details(parse_name(buyer), parse_name(bundle)))
-    ["BEGIN", buyer, bundle] => :manage(:begin(parse_name(buyer), parse_name(bundle)))
-    ["CANCEL", id] => :manage(:cancel(DownloadId(id)))
-    ["REVOKE", buyer, bundle] => :manage(:revoke(parse_name(buyer), parse_name(bundle)))
-    ["WITHDRAW", bundle, number] => :manage(:withdraw(parse_name(bundle), parse_size(number)))
-    ["PRUNE", bundle] => :manage(:prune(parse_name(bundle)))
+    ["BEGIN", buyer, bundle] => whole(:begin(parse_name(buyer), parse_name(bundle)))
+    ["CANCEL", id] => whole(:cancel(DownloadId(id)))
+    ["REVOKE", buyer, bundle] => whole(:revoke(parse_name(buyer), parse_name(bundle)))
+    ["WITHDRAW", bundle, number] => whole(:withdraw(parse_name(bundle), parse_size(number)))
+    ["PRUNE", bundle] => whole(:prune(parse_name(bundle)))
     ["STAT", id] => :query(:stat(DownloadId(id)))
     ["GET", id, offset, size] => :query(:get(DownloadId(id), parse_range(offset, size)))
     ["CRC", id, offset, size] => :query(:crc(DownloadId(id), parse_range(offset, size)))
     else => fail Rejection.bad
   }
 }
+
+fn whole(take order: OneLineOrder) -> Request { :manage(:whole(order)) }
 
 pub fn parse_bundle_line(line: [u8]) -> BundleLine {
   words = words_of(line)

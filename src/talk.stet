@@ -64,9 +64,9 @@ fn serve_requests(edit connection: listener.Connection, ticket: Ticket, server: 
         ticket.seat_marketplace()
         replies.send(edit connection, "OK\n")
       }
-      :manage(command) => {
+      :manage(first_line) => {
         if not is_marketplace { fail Rejection.denied }
-        reply = marketplace.run(edit connection, command, server.pack_folder)
+        reply = marketplace.run(edit connection, first_line, server.pack_folder)
         replies.send(edit connection, "{reply}\n")
       }
       :query(query) => {
