@@ -33,7 +33,7 @@ claim never uses packs.Writer.new except [marketplace.run]
 claim never uses marketplace.run except [talk.serve_requests]
 
 // A finished pack is only ever removed when its own edition couldn't be saved, or has been removed.
-claim never uses packs.Pack.discard except [orders.carry_out]
+claim never uses packs.Pack.discard except [orders.publish]
 claim never uses packs.delete except [clearing.clear_removed]
 
 // No reply begins without a record of it.
