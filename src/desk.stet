@@ -1,12 +1,18 @@
 // Where connections meet the store, which belongs to the keeper's task. They read the state that it
 // last showed, and hand it their orders.
+//
+// The keeper shows the state at two points, and neither covers the other:
+// - `show`, after each change that's saved. One order may save many changes as it clears rows away,
+//   and the desk's older state would keep those rows in memory until the order was done.
+// - `finish`, with each order's outcome, even if it saved nothing. Its refusal may rest on another
+//   order's change that hasn't been shown yet, as when two CANCELs of one id overlap.
 import tasks
 import server/listener
 import ./protocol { Order }
 import ./rejection { Rejection }
 import ./state { State }
 
-pub shared port Desk = Counter {
+pub shared port Desk = Contents {
   changes,
   shown,
   add,
@@ -16,6 +22,7 @@ pub shared port Desk = Counter {
   reopen,
   open,
   show,
+  add_freed,
   close,
   is_closed,
   take_job,
@@ -28,7 +35,7 @@ pub type Outcome = reply(Text) | refusal(Rejection)
 // A connection that's waiting for the outcome of its order.
 type Caller { answered: tasks.Notify, outcome: Outcome? = none }
 
-pub type Counter {
+pub type Contents {
   changes: tasks.Notify,
   saved: Frozen<State>? = none,  // It's none while the store is being opened.
   freed: Size = 0,               // About how much memory the changes since then have freed.
@@ -38,10 +45,10 @@ pub type Counter {
   callers: Map<Int, Caller> = Map(),
 }
 
-pub fn Counter.new() -> Counter { Counter { changes: tasks.Notify.new() } }
+pub fn Contents.new() -> Contents { Contents { changes: tasks.Notify.new() } }
 
 // It's woken whenever the store is to open or has opened, by each new order, and at closing.
-pub fn Counter.changes(self) -> tasks.Notify { @changes }
+pub fn Contents.changes(self) -> tasks.Notify { @changes }
 
 // ## For connections
 
@@ -51,7 +58,7 @@ pub fn saved() -> Frozen<State> fails listener.EndReason {
   Desk.shown() else fail listener.EndReason.aborted
 }
 
-fn Counter.shown(self) -> Frozen<State>? { @saved }
+fn Contents.shown(self) -> Frozen<State>? { @saved }
 
 unique type Receipt { number: Int } cleanup Desk.forget(number)
 
@@ -72,7 +79,7 @@ pub fn submit(order: Order) -> Text {
   }
 }
 
-fn Counter.add(edit self, take order: Order, answered: tasks.Notify) -> Int {
+fn Contents.add(edit self, take order: Order, answered: tasks.Notify) -> Int {
   @last_number += 1
   @orders.push_back((@last_number, order))
   @callers[@last_number] = Caller { answered }
@@ -80,15 +87,15 @@ fn Counter.add(edit self, take order: Order, answered: tasks.Notify) -> Int {
   @last_number
 }
 
-fn Counter.outcome(self, number: Int) -> Outcome? { @callers.get(number)?.outcome }
+fn Contents.outcome(self, number: Int) -> Outcome? { @callers.get(number)?.outcome }
 
-fn Counter.forget(edit self, number: Int) { _ = @callers.swap_remove(number) }
+fn Contents.forget(edit self, number: Int) { _ = @callers.swap_remove(number) }
 
-pub fn Counter.freed(self) -> Size { @freed }
+pub fn Contents.freed(self) -> Size { @freed }
 
 // Has the keeper finish the jobs that it has begun, drop the store and read it again. Everyone else
 // waits until it has.
-pub fn Counter.reopen(edit self) {
+pub fn Contents.reopen(edit self) {
   @saved = none
   @freed = 0
   @changes.wake_all()
@@ -96,24 +103,27 @@ pub fn Counter.reopen(edit self) {
 
 // ## For the keeper
 
-pub fn Counter.open(edit self, saved: Frozen<State>) {
+pub fn Contents.open(edit self, saved: Frozen<State>) {
   @saved = saved
   @changes.wake_all()
 }
 
-pub fn Counter.show(edit self, saved: Frozen<State>, freed: Size) {
-  if @saved is none { return }
-  @saved = saved
-  @freed += freed
+// Once the store is to be read again, its old state has to stay off the desk so that it's freed.
+pub fn Contents.show(edit self, saved: Frozen<State>) {
+  if @saved is not none { @saved = saved }
+}
+
+pub fn Contents.add_freed(edit self, bytes: Size) {
+  if @saved is not none { @freed += bytes }
 }
 
 // Call it once there are no connections left.
-pub fn Counter.close(edit self) {
+pub fn Contents.close(edit self) {
   @is_closed = true
   @changes.wake_all()
 }
 
-pub fn Counter.is_closed(self) -> Bool { @is_closed }
+pub fn Contents.is_closed(self) -> Bool { @is_closed }
 
 // If it's dropped before it's finished, its caller is told that the server is down.
 pub unique type Job { pub readonly number: Int, pub readonly order: Order }
@@ -125,25 +135,25 @@ pub fn next_job() -> tasks.Next<Job> {
   :ok(Job { number, order })
 }
 
-fn Counter.take_job(edit self) -> tasks.Next<(Int, Order)>? {
+fn Contents.take_job(edit self) -> tasks.Next<(Int, Order)>? {
   if @saved is none { return :done }
   :ok(try @orders.pop_front())
 }
 
 // Nobody hears of a change until buyers see it too, so this takes the state that followed it.
-pub fn Counter.finish(edit self, number: Int, take outcome: Outcome, saved: Frozen<State>) {
+pub fn Contents.finish(edit self, number: Int, take outcome: Outcome, saved: Frozen<State>) {
   claim @saved is none or identical(@saved, some(saved))
   claim every other: Int {
     other == number or @outcome(other) == (old self).outcome(other)
   }
 
-  @show(saved, freed: 0)
+  @show(saved)
   @answer(number, outcome)
 }
 
-fn Counter.abandon(edit self, number: Int) { @answer(number, :refusal(:down)) }
+fn Contents.abandon(edit self, number: Int) { @answer(number, :refusal(:down)) }
 
-fn Counter.answer(edit self, number: Int, take outcome: Outcome) {
+fn Contents.answer(edit self, number: Int, take outcome: Outcome) {
   edit caller = @callers.get(number) else return
   if caller.outcome is none { caller.outcome = outcome }
   caller.answered.wake_all()

@@ -9,7 +9,7 @@ import ./state { DownloadId }
 
 with Fs, Disk, FileInfo, FileControl = FakeDisk.new()
 
-with Desk = desk.Counter(), Descriptions = descriptions.Cache(), Pins = pins.Held()
+with Desk = desk.Contents(), Descriptions = descriptions.Cache(), Pins = pins.Held()
 
 fn with_keeper(clients: concurrent fn()) {
   _ = tasks.all(

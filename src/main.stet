@@ -65,7 +65,7 @@ fn main() {
   options = cli.read<Options>("copies")
   data: Path = options.data?.path() else "data"
   server = talk.Server { tokens: config.tokens_from_env("TOKENS"), pack_folder: "{data}/packs" }
-  with Desk = desk.Counter(),
+  with Desk = desk.Contents(),
       Descriptions = descriptions.Cache(),
       Pins = pins.Held(),
       Replies = replies.Unfinished(),

@@ -25,8 +25,9 @@ pub fn save<T: Copy + Owned, E: Copy + Owned>(
       continue
     }
 
-    // The last state that it showed would keep removed rows in memory.
-    Desk.show(database.state(), freed)
+    // This frees any rows that were removed. desk.stet says why `Desk.finish` isn't enough.
+    Desk.show(database.state())
+    Desk.add_freed(freed)
     return value
   }
 }
