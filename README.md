@@ -134,7 +134,7 @@ An ended download's id gets `ERR missing`, like one that never existed. A `GET` 
 
 **Where the proofs stop.**
 - It's only tested that `PUBLISH`, `DETAILS` and `BEGIN` have saved their change when they say `OK`, and that the edition numbers and the counts in replies are right.
-- Connections reach the store through a *desk*. It's proved that each command is handed in as it was read, and that its reply is handed back with the state that followed it. It's only tested that the desk passes each command on once and unchanged, and shows buyers the latest state.
+- Connections reach the store through a *desk*. It's proved that the desk hands on each command once and unchanged, and gives out the state that it was last shown. It's only tested that a waiting command does get its turn.
 - They suppose that the store gives back what was last saved, which restoring a backup breaks, and that a pack still holds what was written to it. What an earlier build saved is taken to be right too.
 - They suppose that random ids and packs' random names never repeat. That's what keeps ended ids from coming back, and keeps purchases and packs apart.
 - They begin with a request that has been parsed, and end where bytes are handed to the connection or the file. The spelling of an `OK` or `ERR` line is only tested, and so is that a pack is read from the path that it was written to.

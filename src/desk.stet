@@ -41,9 +41,26 @@ pub type Contents {
   freed: Size = 0,               // About how much memory the changes since then have freed.
   is_closed: Bool = false,
   last_number: Int = 0,
-  orders: Deque<(Int, Order)> = Deque(),
+  orders: Deque<(Int, Order)> = Deque(),  // Those that are waiting, each with its number.
   callers: Map<Int, Caller> = Map(),
+
+  // For proofs, every order that has been added, and every one that has been handed on.
+  added: ProofOnly<List<(Int, Order)>> = proof_only([]),
+  handed_on: ProofOnly<List<(Int, Order)>> = proof_only([]),
+  last_shown: ProofOnly<Frozen<State>?> = proof_only(none),
 }
+  // Each order has been handed on once or is still waiting, unchanged and in its turn.
+  claim identical(@handed_on + @orders.items(), @added)
+  claim every method except [add] { identical(@added, old @added) }
+  claim every method except [take_job] { identical(@handed_on, old @handed_on) }
+
+  // No two orders have the same number.
+  claim @last_number == @added.size and every i, numbered in @added { numbered.0 == i + 1 }
+
+  // Any state that's on the desk is the one that it was last shown.
+  claim @saved is none or identical(@saved, @last_shown)
+  claim every method except [open, show, finish] { identical(@last_shown, old @last_shown) }
+  claim every method except [open, reopen] { (@saved is none) == (old @saved is none) }
 
 pub fn Contents.new() -> Contents { Contents { changes: tasks.Notify.new() } }
 
@@ -54,16 +71,25 @@ pub fn Contents.changes(self) -> tasks.Notify { @changes }
 
 // Returns the state that's saved, once the store is open. Don't hold it across a wait.
 pub fn saved() -> Frozen<State> fails listener.EndReason {
+  claim if succeeds {
+    last Desk.shown returned shown and identical(shown, some(result))
+  }
+
   _ = Desk.changes().wait_until(() => Desk.shown() is not none)
   Desk.shown() else fail listener.EndReason.aborted
 }
 
-fn Contents.shown(self) -> Frozen<State>? { @saved }
+fn Contents.shown(self) -> Frozen<State>? {
+  claim if @saved is none { result is none } else { identical(result, @last_shown) }
+
+  @saved
+}
 
 unique type Receipt { number: Int } cleanup Desk.forget(number)
 
 // Has the keeper carry out the order, and returns the reply.
 pub fn submit(order: Order) -> Text {
+  claim Desk.add.calls.size == 1
   claim before Desk.add(added, _) { identical(added, order) }
   claim if succeeds {
     any Desk.add returned number { Desk.outcome(number) returned some(:reply(result)) }
@@ -80,7 +106,10 @@ pub fn submit(order: Order) -> Text {
 }
 
 fn Contents.add(edit self, take order: Order, answered: tasks.Notify) -> Int {
+  claim identical(@added, old @added + [(result, old order)])
+
   @last_number += 1
+  @added = proof_only(@added + [(@last_number, order)])
   @orders.push_back((@last_number, order))
   @callers[@last_number] = Caller { answered }
   @changes.wake_all()
@@ -104,12 +133,18 @@ pub fn Contents.reopen(edit self) {
 // ## For the keeper
 
 pub fn Contents.open(edit self, saved: Frozen<State>) {
+  claim identical(@last_shown, some(saved)) and @saved is not none
+
+  @last_shown = proof_only(some(saved))
   @saved = saved
   @changes.wake_all()
 }
 
 // Once the store is to be read again, its old state has to stay off the desk so that it's freed.
 pub fn Contents.show(edit self, saved: Frozen<State>) {
+  claim identical(@last_shown, some(saved))
+
+  @last_shown = proof_only(some(saved))
   if @saved is not none { @saved = saved }
 }
 
@@ -131,18 +166,43 @@ pub unique type Job { pub readonly number: Int, pub readonly order: Order }
 
 // Waits for the next order, unless the store is to be opened again.
 pub fn next_job() -> tasks.Next<Job> {
+  // It takes one order from the desk at most, and the job is just that order.
+  claim if result is :ok(job) {
+    last Desk.take_job returned taken
+      and taken is some(:ok((number, order)))
+      and number == job.number
+      and identical(order, job.order)
+  }
+
+  claim if last Desk.take_job returned some(:ok(_)) { result is :ok(_) }
+  claim before Desk.take_job() { not Desk.take_job returned some(:ok(_)) }
+
   :ok(:ok((number, order))) = Desk.changes().wait_for_item(() => Desk.take_job()) else return :done
   :ok(Job { number, order })
 }
 
 fn Contents.take_job(edit self) -> tasks.Next<(Int, Order)>? {
+  claim (result is some(:ok(_))) == (@saved is not none and old @orders.size > 0)
+  claim if result is some(:ok(numbered)) {
+    identical(@handed_on, old @handed_on + [numbered])
+  } else {
+    identical(@handed_on, old @handed_on)
+  }
+
   if @saved is none { return :done }
-  :ok(try @orders.pop_front())
+  numbered = try @orders.pop_front()
+  @handed_on = proof_only(@handed_on + [numbered])
+  :ok(numbered)
 }
 
 // Nobody hears of a change until buyers see it too, so this takes the state that followed it.
 pub fn Contents.finish(edit self, number: Int, take outcome: Outcome, saved: Frozen<State>) {
+  claim identical(@last_shown, some(saved))
   claim @saved is none or identical(@saved, some(saved))
+  claim if (old @callers).get(number) is some(caller) and caller.outcome is none {
+    @outcome(number) == old outcome
+  }
+
   claim every other: Int {
     other == number or @outcome(other) == (old self).outcome(other)
   }

@@ -29,7 +29,7 @@ pub fn run(data: Path, pack_folder: Path) {
           packs.sweep(pack_folder, database.state().pack_names())
         }
 
-        Desk.open(database.state())
+        open_desk()
         serve_jobs(pack_folder)
       })
     }
@@ -38,7 +38,22 @@ pub fn run(data: Path, pack_folder: Path) {
   }
 }
 
+fn open_desk() {
+  claim before Desk.open(saved) {
+    last saved_state.Database<State>.state returned latest and identical(latest, saved)
+  }
+
+  Desk.open(database.state())
+}
+
 fn serve_jobs(pack_folder: Path) {
+  // Each job comes from the desk. It can't be copied, so it's worked on only once.
+  claim before work(job, _) {
+    any desk.next_job returned next {
+      next is :ok(given) and given.number == job.number and identical(given.order, job.order)
+    }
+  }
+
   tasks.cancel_when(
     () => tasks.workers(limits: tasks.request_limits, desk.next_job, job => work(job, pack_folder)),
     () => { _ = Desk.changes().wait_until(() => Desk.is_closed()) },
@@ -46,6 +61,8 @@ fn serve_jobs(pack_folder: Path) {
 }
 
 fn work(take job: Job, pack_folder: Path) {
+  claim orders.carry_out.calls.size == 1
+
   // A caller only gets the reply to its own order.
   claim before orders.carry_out(order, _) { identical(order, (old job).order) }
   claim before Desk.finish(number, outcome, _) {

@@ -32,6 +32,14 @@ claim never uses Desk.add except [marketplace.run]
 claim never uses packs.Writer.new except [marketplace.run]
 claim never uses marketplace.run except [talk.serve_requests]
 
+// An order leaves the desk only as a job, and only the store's own state is shown there.
+claim never uses Desk.take_job except [desk.next_job]
+claim never uses desk.next_job except [keeper.serve_jobs]
+claim never uses keeper.work except [keeper.serve_jobs]
+claim never uses Desk.open except [keeper.open_desk]
+claim never uses Desk.show except [saving.save, Desk.finish]
+claim never uses Desk.finish except [keeper.work]
+
 // A finished pack is only ever removed when its own edition couldn't be saved, or has been removed.
 claim never uses packs.Pack.discard except [orders.publish]
 claim never uses packs.delete except [clearing.clear_removed]

@@ -24,6 +24,7 @@ pub fn run(edit connection: listener.Connection, first: FirstLine, pack_folder: 
     }
   }
 
+  claim desk.submit.calls.size <= 1
   claim if succeeds { desk.submit returned result }
 
   // No buyer loses a file by unpacking a newly published edition.

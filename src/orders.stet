@@ -89,6 +89,8 @@ fn set_details(buyer: Name, bundle: Name, details: Details) -> Text {
 }
 
 fn begin(buyer: Name, bundle: Name) -> Text {
+  claim before State.begin(_, whose, which, _) { whose == buyer and which == bundle }
+
   // Nobody can guess an id, since all of it is random.
   claim before State.begin(_, _, _, new_id) {
     any Random.bytes(count) returned random { count >= 16 and Text(new_id) == codec.hex(random) }

@@ -14,6 +14,11 @@ const max_tries = 3
 pub fn save<T: Copy + Owned, E: Copy + Owned>(
   change: pure fn(edit State, edit saved_state.Tx) -> T fails E,
 ) -> T {
+  claim if succeeds { Desk.show called }
+  claim before Desk.show(saved) {
+    last saved_state.Database<State>.state returned latest and identical(latest, saved)
+  }
+
   var tries = 0
   loop {
     tries += 1
