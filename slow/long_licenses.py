@@ -1,6 +1,8 @@
 #!/usr/bin/env python3
 """Checks that a server that's full of 1 MiB licenses takes every REVOKE at the first try."""
-from support.filling import fill, fresh_server, license_only, publish, revoke, revoke_every_second
+from support.bundles import license_only
+from support.filling import fill, publish, revoke, revoke_every_second
+from support.harness import fresh_server
 
 with fresh_server("128M"):
     publish("t", license_only)

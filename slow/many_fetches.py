@@ -1,6 +1,8 @@
 #!/usr/bin/env python3
 """Checks that a nearly empty server takes an edition after 2,500 buyers have fetched the last."""
-from support.filling import fetch_as_new_buyers, fresh_server, ok, publish, theme
+from support.bundles import theme
+from support.filling import fetch_as_new_buyers, ok, publish
+from support.harness import fresh_server
 
 with fresh_server("64M"):
     publish("w", theme(10_000))

@@ -1,13 +1,8 @@
 #!/usr/bin/env python3
 """Does as test/freed_room.py does, with a larger server and with far more sales."""
-from support.filling import (
-    check_restart_gains_little,
-    fill,
-    fresh_server,
-    license_only,
-    publish,
-    revoke,
-)
+from support.bundles import license_only
+from support.filling import check_restart_gains_little, fill, publish, revoke
+from support.harness import fresh_server
 
 for memory, size, keep_one_in, new_size in [("512M", 2_000, 2, 3_000), ("128M", 200, 10, 20_000)]:
     with fresh_server(memory) as server:

@@ -1,7 +1,8 @@
 #!/usr/bin/env python3
 """Checks that what buyers have fetched doesn't make the server refuse a command."""
-from support.filling import fetch_as_new_buyers, fresh_server, long_files, publish, theme
-from support.harness import Client, Marketplace
+from support.bundles import long_files, theme, video
+from support.filling import fetch_as_new_buyers, publish
+from support.harness import Marketplace, fresh_server, pause_transfer
 
 # A few buyers do here what thousands do in slow/many_fetches.py.
 with fresh_server("64M"):
@@ -23,11 +24,8 @@ with fresh_server("64M"):
 # Nor do they keep later buyers from their transfers.
 with fresh_server("128M"):
     publish("w", long_files)
-    publish("t", {"video": [bytes(30_000_000)]})
+    publish("t", video(30_000_000))
     shop = Marketplace()
-    shop.set_details("ann", "t", {})
-    download, size, _ = shop.begin("ann", "t")
+    download = shop.sell("ann", "t", {})
     fetch_as_new_buyers("w", 300)
-    clients = [Client() for _ in range(100)]
-    for client in clients:
-        client.ok(f"GET {download} 0 {size}")
+    transfers = [pause_transfer(download) for _ in range(100)]

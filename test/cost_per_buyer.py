@@ -1,8 +1,6 @@
 #!/usr/bin/env python3
 """Checks that each further buyer costs little memory and time, whatever makes a copy large."""
-import shutil
-
-from support.harness import Client, Marketplace, Server
+from support.harness import Client, Marketplace, fresh_server, pause_transfer
 
 BUYERS, RANGES, RANGE_SIZE = 50, 20, 4_096
 MEMORY_PER_CONNECTION = 512 << 10  # what src/estimates.stet allows
@@ -19,25 +17,22 @@ bundles = {
 
 too_costly = []
 for name, (files, license) in bundles.items():
-    with Server():
+    with fresh_server() as server:
         shop = Marketplace()
         shop.publish(name, {**files, **photo})
-        downloads = []
-        for i in range(BUYERS):
-            shop.set_details(f"buyer-{i}", name, {"license": license + b"%d" % i})
-            downloads.append(shop.begin(f"buyer-{i}", name))
+        downloads = [
+            shop.sell(f"buyer-{i}", name, {"license": license + b"%d" % i}) for i in range(BUYERS)
+        ]
 
-    with Server() as server:
         # What it takes to make a description is freed again, so the first isn't counted.
-        Client().get(downloads[0][0], 0, 1)
+        server.crash_and_restart()
+        Client().get(downloads[0].id, 0, 1)
         memory_before, time_before = server.memory(), server.processor_time()
-        clients = [Client() for _ in downloads]
-        for client, (download, size, _) in zip(clients, downloads):
-            client.ok(f"GET {download} 0 {size}")
+        transfers = [pause_transfer(download) for download in downloads]
         memory = (server.memory() - memory_before) // BUYERS
         first = server.processor_time() - time_before
-        for client in clients:
-            client.close()
+        for transfer in transfers:
+            transfer.client.close()
 
         # The buyers take turns, and their later ranges should each be far cheaper than their first.
         client, time_before = Client(), server.processor_time()
@@ -49,6 +44,5 @@ for name, (files, license) in bundles.items():
     print(f"{name}: {memory >> 10} KB each, {first:.2f} s at first, {later:.2f} s later", flush=True)
     if memory > MEMORY_PER_CONNECTION or later > 4 * first + 0.5:
         too_costly.append(name)
-    shutil.rmtree("data")
 
 assert not too_costly, too_costly

@@ -2,11 +2,11 @@
 """Checks that buyers who hold all the connections that they can don't lock the marketplace out."""
 import random
 import threading
-import zlib
 from contextlib import closing, suppress
 
-from support.filling import fill, fresh_server, license_only, ok, publish, revoke
-from support.harness import TOKEN, Client, Marketplace, in_parallel
+from support.bundles import license_only, video
+from support.filling import fill, ok, publish, revoke
+from support.harness import TOKEN, Client, Marketplace, Transfer, fresh_server, in_parallel
 
 SIZE = 30_000_108
 
@@ -14,27 +14,25 @@ SIZE = 30_000_108
 def sell_video(buyers):
     """Returns their downloads."""
     with closing(Marketplace()) as shop:
-        shop.publish("v", {"video": [bytes(30_000_000)]})
-        for buyer in buyers:
-            shop.set_details(buyer, "v", {})
-        begun = [shop.begin(buyer, "v") for buyer in buyers]
-    assert all(totals == [SIZE, 0x5042EC3E] for _, *totals in begun)
-    return [download for download, _, _ in begun]
+        shop.publish("v", video(30_000_000))
+        downloads = [shop.sell(buyer, "v", {}) for buyer in buyers]
+    assert all(totals == [SIZE, 0x5042EC3E] for _, *totals in downloads)
+    return downloads
 
 
 def check_four_get_in(download):
     shops = [Client() for _ in range(4)]
     for shop in shops:
         assert shop.ask(f"AUTH {TOKEN}") == ["OK"]
-    assert shops[0].ask(f"CANCEL {download}") == ["OK"]
-    assert shops[1].ask(f"STAT {download}") == ["ERR", "missing"]
+    assert shops[0].ask(f"CANCEL {download.id}") == ["OK"]
+    assert shops[1].ask(f"STAT {download.id}") == ["ERR", "missing"]
 
 
 for request in ["GET {} 0 30000108", "STAT {}"]:
     with fresh_server("128M"):
         [download] = sell_video(["ann"])
         held = [Client()]
-        while (reply := held[-1].ask(request.format(download))) != ["ERR", "down"]:
+        while (reply := held[-1].ask(request.format(download.id))) != ["ERR", "down"]:
             assert reply == ["OK", str(SIZE), "5042ec3e"]
             held.append(Client())
         held.pop().close()
@@ -58,11 +56,11 @@ def crowd(downloads, chosen_ways, clients):
     while refusals < 20:
         client, download = Client(f"127.0.0.{rng.randint(1, 200)}"), rng.choice(downloads)
         query, rest = rng.choice(chosen_ways)
-        reply = client.ask(query.format(download))
+        reply = client.ask(query.format(download.id))
         if reply == ["ERR", "down"]:
             refusals += 1
         elif reply[1] == str(SIZE) and query.startswith("GET"):
-            transfers.append((client, download))
+            transfers.append(Transfer(client, download))
             continue
         else:
             client.socket.sendall(rest)
@@ -70,9 +68,8 @@ def crowd(downloads, chosen_ways, clients):
     return transfers
 
 
-def check_finish(clients):
-    crcs = in_parallel(lambda client: zlib.crc32(client.stream.read(SIZE)), clients, threads=4)
-    assert set(crcs) <= {0x5042EC3E}
+def check_finish(transfers):
+    in_parallel(Transfer.check_finishes, transfers, threads=4)
 
 
 def keep_sending(clients, is_over):
@@ -101,7 +98,7 @@ for chosen_ways in [[way] for way in ways] + [ways]:
             revoke(sales[:10])
             is_over.set()
 
-            check_finish([client for client, download in transfers[::10] if download != downloads[0]])
+            check_finish([each for each in transfers[::10] if each.download != downloads[0]])
 
 # Sales fill the server around transfers that are under way.
 with fresh_server("128M"):
@@ -111,4 +108,4 @@ with fresh_server("128M"):
     sales = fill(20_000)
     check_four_get_in(downloads[0])
     assert ok("WITHDRAW t 1") == [str(len(sales))]
-    check_finish([client for client, _ in transfers])
+    check_finish(transfers)

@@ -6,7 +6,15 @@ import random
 import zipfile
 import zlib
 
-from support.harness import Client, Marketplace, Server, in_parallel, size_on_disk
+from support.harness import (
+    Client,
+    Download,
+    Marketplace,
+    Server,
+    in_parallel,
+    pause_transfer,
+    size_on_disk,
+)
 
 rng = random.Random(1)
 files = {
@@ -41,15 +49,13 @@ with Server():
     shop = Marketplace()
     shop.publish("aurora", files)
     [pack] = os.listdir("data/packs")
-    shop.set_details("zoe", "aurora", fields)
-    download, size, crc = shop.begin("zoe", "aurora")
+    download, size, crc = shop.sell("zoe", "aurora", fields)
     first_half = fetch(download, 0, size // 2)
 
     # A hundred more copies, of 20 MB each, take less than 1 MB of the disk in all.
     before = size_on_disk("data")
     for i in range(100):
-        shop.set_details(f"buyer-{i}", "aurora", {**fields, "color": b"#%d" % i})
-        Client().get(shop.begin(f"buyer-{i}", "aurora")[0], 0, 1_000)
+        Client().get(shop.sell(f"buyer-{i}", "aurora", {**fields, "color": b"#%d" % i}).id, 0, 1_000)
     assert size_on_disk("data") - before < 1_000_000
 
     shop.set_details("zoe", "aurora", {"license": b"Someone else", "color": b"red"})
@@ -74,13 +80,7 @@ with Server():
     with open(f"data/packs/{pack}", "r+b") as file:
         file.seek(10_000_000)
         file.write(b"rot")
-    client.ok(f"GET {download} 0 {size}")
-    received = b""
-    try:
-        while chunk := client.stream.read1(1 << 20):
-            received += chunk
-    except ConnectionResetError:
-        pass
+    received = pause_transfer(Download(download, size, crc)).read_on()
     assert len(received) < size and copy.startswith(received)
     assert Client().ask(f"GET {download} 10000000 10") == ["ERR", "down"]
     assert Client().get(download, 0, 1_000) == copy[:1_000]

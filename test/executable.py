@@ -12,8 +12,7 @@ from support.harness import Client, Marketplace, Server, modes_in
 def copy_of(bundle, files):
     shop = Marketplace()
     shop.publish(bundle, files)
-    shop.set_details("ann", bundle, {"license": b"Pro"})
-    download, size, crc = shop.begin("ann", bundle)
+    download, size, crc = shop.sell("ann", bundle, {"license": b"Pro"})
     copy = Client().get(download, 0, size)
     assert zlib.crc32(copy) == crc
     return copy

@@ -1,14 +1,8 @@
 #!/usr/bin/env python3
 """Compares a server that buyers have fetched from with the same one after a restart."""
-from support.filling import (
-    fetch_as_new_buyers,
-    fill,
-    fill_with_editions,
-    fresh_server,
-    license_only,
-    long_files,
-    publish,
-)
+from support.bundles import license_only, long_files
+from support.filling import fetch_as_new_buyers, fill, fill_with_editions, publish
+from support.harness import fresh_server
 
 # Whichever command fills the server after the fetches, a restart makes room for little more. With or
 # without them, it frees a few megabytes that the runtime has kept for itself.

@@ -1,17 +1,16 @@
 #!/usr/bin/env python3
 """Checks that room that's freed in any way takes nine tenths of what it would after a restart."""
+from support.bundles import license_only
 from support.filling import (
     check_restart_gains_little,
     fill,
     fill_with_editions,
-    fresh_server,
-    license_only,
     ok,
     publish,
     revoke,
     revoke_every_second,
 )
-from support.harness import Marketplace
+from support.harness import Marketplace, fresh_server
 
 
 def cancel_all(sales):

@@ -1,6 +1,8 @@
 #!/usr/bin/env python3
 """Checks that a full server takes each command that ends something, at the first try."""
-from support.filling import fill, fresh_server, license_only, ok, publish, revoke, theme
+from support.bundles import license_only, theme
+from support.filling import fill, ok, publish, revoke
+from support.harness import fresh_server
 
 # It has an edition of many files, and has just been restarted.
 with fresh_server("64M") as server:

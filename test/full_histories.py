@@ -5,8 +5,9 @@ Whatever is saved, and however it got there, each ending has to get its reply at
 """
 import random
 
-from support.filling import fill, fresh_server, license_only, ok, publish, revoke, theme
-from support.harness import Client
+from support.bundles import license_only, theme
+from support.filling import fill, ok, publish, revoke
+from support.harness import Client, fresh_server
 
 rng = random.Random(26)
 bundles = [

@@ -1,13 +1,10 @@
 #!/usr/bin/env python3
 """Fills a server that has 128 MB, and expects it to say so, and to go on serving downloads."""
 import os
-import shutil
 import time
-import zlib
 
-from support.harness import Client, Marketplace, Server
+from support.harness import Client, Marketplace, check_whole, fresh_server, totals_of
 
-os.environ["STET_MEMORY"] = "128M"
 OK, DOWN = ["OK"], ["ERR", "down"]
 icons = [(f"theme/assets/icon-{i}.svg", b"x") for i in range(20_000)]
 
@@ -15,8 +12,7 @@ icons = [(f"theme/assets/icon-{i}.svg", b"x") for i in range(20_000)]
 def begin_download():
     shop = Marketplace()
     shop.publish("aurora", {"LICENSE": ["license"], "photo": [bytes(1_000_000)]})
-    shop.set_details("ann", "aurora", {"license": b"Ann"})
-    begun = shop.begin("ann", "aurora")
+    begun = shop.sell("ann", "aurora", {"license": b"Ann"})
     shop.close()
     return begun
 
@@ -45,8 +41,8 @@ def publish_icons(pauses=0):
     return reply
 
 
-with Server():
-    download, size, crc = begin_download()
+with fresh_server("128M"):
+    download = begin_download()
     packs = os.listdir("data/packs")
 
     replies = [set_largest_details(f"buyer-{i}") for i in range(150)]
@@ -54,21 +50,17 @@ with Server():
     assert publish_icons() == DOWN
     assert publish_icons(pauses=10) == DOWN
     assert os.listdir("data/packs") == packs
-    assert zlib.crc32(Client().get(download, 0, size)) == crc
-
-shutil.rmtree("data")
+    check_whole(download)
 
 # Buyers stay connected until there's no connection left.
-with Server():
-    download, size, crc = begin_download()
-    clients, stat = [], ["OK", str(size), f"{crc:08x}"]
+with fresh_server("128M"):
+    download = begin_download()
+    clients, stat = [], OK + totals_of(download)
     while len(clients) < 500:
         clients.append(Client())
-        reply = clients[-1].ask(f"STAT {download}")
+        reply = clients[-1].ask(f"STAT {download.id}")
         if reply != stat:
             break
 
     assert reply == DOWN, (len(clients), reply)
-    assert clients[0].ask(f"STAT {download}") == stat
-
-shutil.rmtree("data")
+    assert clients[0].ask(f"STAT {download.id}") == stat

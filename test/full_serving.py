@@ -1,10 +1,10 @@
 #!/usr/bin/env python3
 """Checks that a server with 128 MB serves the downloads that began before sales filled it."""
 import random
-import zlib
 
-from support.filling import fill, fresh_server, license_only, publish
-from support.harness import Client, Marketplace
+from support.bundles import license_only, video
+from support.filling import fill, publish
+from support.harness import Client, Marketplace, check_whole, fresh_server, totals_of
 
 # One file has very many parts.
 for pairs, size, crc in [(20_000, 80_114, 0x47D8F6FE), (50_000, 200_114, 0xE0B0FEF1)]:
@@ -12,14 +12,13 @@ for pairs, size, crc in [(20_000, 80_114, 0x47D8F6FE), (50_000, 200_114, 0xE0B0F
         publish("t", license_only)
         publish("p", {"data.sql": [b"x", "license"] * pairs})
         shop = Marketplace()
-        shop.set_details("ann", "p", {"license": b"Pro"})
-        download, *totals = shop.begin("ann", "p")
-        assert totals == [size, crc]
+        download = shop.sell("ann", "p", {"license": b"Pro"})
+        assert (download.size, download.crc) == (size, crc)
         fill(20_000)
         server.restart()
 
-        assert Client().ok(f"GET {download} 0 10") == ["10", "eacd4121"]
-        assert zlib.crc32(Client().get(download, 0, size)) == crc
+        assert Client().ok(f"GET {download.id} 0 10") == ["10", "eacd4121"]
+        check_whole(download)
 
 # Editions are at the limit on parts, however those are divided among files, and details are at
 # theirs. The last is as costly as any to describe, since each of its long files has its own header.
@@ -39,21 +38,19 @@ for layout in layouts:
         publish("t", license_only)
         publish("p", files)
         shop = Marketplace()
-        shop.set_details("ann", "p", fields)
-        download, size, crc = shop.begin("ann", "p")
+        download = shop.sell("ann", "p", fields)
         fill(20_000)
 
         for _ in range(2):
-            assert zlib.crc32(Client().get(download, 0, size)) == crc, len(layout)
-            assert Client().ok(f"STAT {download}") == [str(size), f"{crc:08x}"]
+            check_whole(download)
+            assert Client().ok(f"STAT {download.id}") == totals_of(download)
             server.restart()
 
 # Sales leave a smaller server room for a transfer too.
 with fresh_server("32M"):
     publish("t", license_only)
-    publish("v", {"video": [bytes(1_000_000)]})
+    publish("v", video(1_000_000))
     shop = Marketplace()
-    shop.set_details("ann", "v", {})
-    download, size, crc = shop.begin("ann", "v")
+    download = shop.sell("ann", "v", {})
     fill(20_000)
-    assert zlib.crc32(Client().get(download, 0, size)) == crc
+    check_whole(download)

@@ -5,9 +5,8 @@ import random
 import shutil
 import sys
 import time
-import zlib
 
-from support.harness import Client, Marketplace, Server, in_parallel
+from support.harness import Client, Marketplace, check_whole, fresh_server, in_parallel
 
 MAX_COPY, FILES, FIELDS = 4_000_000_000, 20_000, 256
 
@@ -34,32 +33,21 @@ def timed(name, work):
     return result
 
 
-def stream_whole():
-    client, total = Client(), 0
-    assert client.ok(f"GET {download} 0 {size}") == [str(size), f"{crc:08x}"]
-    for at in range(0, size, 1 << 20):
-        total = zlib.crc32(client.stream.read(min(1 << 20, size - at)), total)
-    assert total == crc
-
-
 def fetch_small_range(_):
-    Client().get(download, rng.randrange(size - 100_000), 100_000)
+    Client().get(download.id, rng.randrange(download.size - 100_000), 100_000)
 
 
-try:
-    with Server():
-        shop = Marketplace()
-        timed("PUBLISH", lambda: shop.publish("huge", files))
-        shop.set_details("ann", "huge", fields)
-        download, size, crc = timed("BEGIN", lambda: shop.begin("ann", "huge"))
-        assert size == MAX_COPY
+with fresh_server() as server:
+    shop = Marketplace()
+    timed("PUBLISH", lambda: shop.publish("huge", files))
+    shop.set_details("ann", "huge", fields)
+    download = timed("BEGIN", lambda: shop.begin("ann", "huge"))
+    assert download.size == MAX_COPY
 
-    with Server() as server:
-        timed("GET of it all", stream_whole)
-        timed("500 connections", lambda: in_parallel(fetch_small_range, range(500), threads=100))
-        assert server.peak_memory() < 250_000_000
+    server.crash_and_restart()
+    timed("GET of it all", lambda: check_whole(download))
+    timed("500 connections", lambda: in_parallel(fetch_small_range, range(500), threads=100))
+    assert server.peak_memory() < 250_000_000
 
-        assert timed("WITHDRAW", lambda: Marketplace().ok("WITHDRAW huge 1")) == ["1"]
-        assert os.listdir("data/packs") == []
-finally:
-    shutil.rmtree("data", ignore_errors=True)
+    assert timed("WITHDRAW", lambda: Marketplace().ok("WITHDRAW huge 1")) == ["1"]
+    assert os.listdir("data/packs") == []

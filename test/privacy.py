@@ -1,24 +1,28 @@
 #!/usr/bin/env python3
 """Checks that a stranger can't guess a download's id, or find a copy in the files or log (rule 6)."""
 import os
-import shutil
 import stat
 
-from support.harness import TOKEN, Client, Marketplace, Server
+from support.harness import TOKEN, Client, Marketplace, fresh_server
 
 LICENSE = b"Licensed to Ann of 12 Elm Street"
 
 
+def check_data_is_private():
+    for folder, _, names in os.walk("data"):
+        assert names
+        for path in [folder] + [os.path.join(folder, name) for name in names]:
+            assert stat.S_IMODE(os.stat(path).st_mode) & 0o077 == 0, f"others can use {path}"
+
+
 def begin_downloads(log):
     """Sends the same requests to a new server each time, and returns the ids that it gives."""
-    shutil.rmtree("data", ignore_errors=True)
-    with Server(log):
+    with fresh_server(log=log) as server:
         shop = Marketplace()
         shop.publish("aurora", {"LICENSE": [b"Theme: ", "license"]})
         downloads = []
         for i in range(64):
-            shop.set_details(f"buyer-{i}", "aurora", {"license": LICENSE})
-            download, size, _ = shop.begin(f"buyer-{i}", "aurora")
+            download, size, _ = shop.sell(f"buyer-{i}", "aurora", {"license": LICENSE})
             assert LICENSE in Client().get(download, 0, size)
             assert Client().ask(f"GET {download} 1 {size}") == ["ERR", "range"]
             downloads.append(download)
@@ -27,6 +31,9 @@ def begin_downloads(log):
         [pack] = os.listdir("data/packs")
         os.truncate(f"data/packs/{pack}", 1)
         assert Client().ask(f"GET {download} 40 1") == ["ERR", "down"]
+
+        server.kill()
+        check_data_is_private()
     return downloads
 
 
@@ -38,11 +45,6 @@ with open("log", "wb") as log:
 assert len(set(downloads)) == 128 and all(len(download) == 32 for download in downloads)
 for bit in range(128):
     assert {int(download, 16) >> bit & 1 for download in downloads} == {0, 1}, bit
-
-for folder, _, names in os.walk("data"):
-    assert names
-    for path in [folder] + [os.path.join(folder, name) for name in names]:
-        assert stat.S_IMODE(os.stat(path).st_mode) & 0o077 == 0, f"others can use {path}"
 
 with open("log") as log:
     logged = log.read()

@@ -4,8 +4,9 @@ import itertools
 import os
 from contextlib import closing
 
-from support.filling import fresh_server, license_only, numbers, ok
-from support.harness import Client, Marketplace
+from support.bundles import license_only, long_files
+from support.filling import numbers, ok
+from support.harness import Client, Marketplace, fresh_server
 
 
 def sell_until_full(license_size, fetches=False, only_buyer=None):
@@ -90,7 +91,7 @@ with fresh_server("48M"):
 
 # The cached descriptions of a full server's downloads don't take what memory is left.
 with fresh_server("48M"):
-    Marketplace().publish("t", {f"{i:0255}": [b""] * 256 for i in range(390)})
+    Marketplace().publish("t", long_files)
     sales, client = sell_until_full(200_000), Client()
     for _, download in sales:
         client.get(download, 0, 1)
@@ -101,8 +102,7 @@ def sell(count):
     shop, sales = Marketplace(), []
     for _ in range(count):
         buyer = f"buyer-{next(numbers)}"
-        shop.set_details(buyer, "t", {"license": b"Pro"})
-        download, _, _ = shop.begin(buyer, "t")
+        download = shop.sell(buyer, "t", {"license": b"Pro"}).id
         shop.get(download, 0, 1)
         sales.append((buyer, download))
     return sales

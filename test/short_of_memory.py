@@ -8,11 +8,10 @@ import collections
 import os
 import random
 import re
-import shutil
 import threading
 import zlib
 
-from support.harness import TOKEN, Client, Marketplace, Server, in_parallel
+from support.harness import TOKEN, Client, Marketplace, fresh_server, in_parallel
 
 # A larger field may wait 30 s for memory, so slow/large_fields.sh tries those.
 MAX_FIELD = int(os.environ.get("MAX_FIELD", 128 << 10))
@@ -43,16 +42,6 @@ def draw_request(name):
     ])()
 
 
-def read_up_to(client, count):
-    received = bytearray()
-    try:
-        while len(received) < count and (more := client.stream.read1(count - len(received))):
-            received += more
-    except ConnectionResetError:
-        pass
-    return received
-
-
 def send_all(client, requests):
     try:
         client.socket.sendall(b"".join(request for request, _, _ in requests))
@@ -68,10 +57,10 @@ def pipeline(requests):
         for request, pattern, body in requests:
             line = client.stream.readline().decode()
             if line == "ERR down\n":
-                assert read_up_to(client, 1) == b""
+                assert client.read_up_to(1) == b""
                 return "down"
             assert re.fullmatch(pattern + "\n", line), (request[:40], line)
-            received = read_up_to(client, len(body))
+            received = client.read_up_to(len(body))
             assert received == body[: len(received)]
             if len(received) < len(body):
                 return "cut short"
@@ -92,8 +81,7 @@ def is_published(bundle):
 
 
 for memory in ["24M", "48M"]:
-    os.environ["STET_MEMORY"] = memory
-    with Server():
+    with fresh_server(memory) as server:
         shop = Marketplace()
         shop.publish("aurora", {f"{i}": [rng.randbytes(500), "license"] for i in range(2_000)})
         for i in range(50):
@@ -108,11 +96,9 @@ for memory in ["24M", "48M"]:
         assert Client().get(download, 0, size) == copy
         packs = os.listdir("data/packs")
 
-    del os.environ["STET_MEMORY"]
-    with Server():
+        server.memory_limit = None
+        server.crash_and_restart()
         sent = [request for requests in pipelines for request, _, _ in requests]
         bundles = [each.split(None, 2)[1].decode() for each in sent if each.startswith(b"PUBLISH")]
         editions = 1 + sum(map(is_published, bundles))
         assert len(packs) == editions, f"{len(packs)} packs for {editions} editions"
-
-    shutil.rmtree("data")

@@ -2,30 +2,16 @@
 import collections
 import itertools
 import os
-import shutil
 import socket
 import threading
-from contextlib import closing, contextmanager, suppress
+from contextlib import closing, suppress
 
-from support.harness import Marketplace, Server
+from support.bundles import theme
+from support.harness import Marketplace
 
 Sale = collections.namedtuple("Sale", "buyer download")
 
 numbers = itertools.count()
-license_only = {"LICENSE": ["license"]}
-long_files = {f"{i:0255}": [b""] * 256 for i in range(390)}  # Its descriptions are the largest.
-
-
-def theme(file_count):
-    return {f"theme/assets/file-{i}.css": [b"/* ", "license", b" */"] for i in range(file_count)}
-
-
-@contextmanager
-def fresh_server(memory):
-    os.environ["STET_MEMORY"] = memory
-    with Server() as server:
-        yield server
-    shutil.rmtree("data")
 
 
 def ok(command):
@@ -94,10 +80,8 @@ def fetch_as_new_buyers(bundle, count):
     """Sells the bundle to that many buyers, who each fetch its first byte."""
     with closing(Marketplace()) as shop:
         for i in range(count):
-            buyer = f"buyer-{next(numbers)}"
-            shop.set_details(buyer, bundle, {"license": b"Licensed to %d" % i})
-            download, _, _ = shop.begin(buyer, bundle)
-            shop.get(download, 0, 1)
+            download = shop.sell(f"buyer-{next(numbers)}", bundle, {"license": b"Licensed to %d" % i})
+            shop.get(download.id, 0, 1)
 
 
 def check_restart_gains_little(server, add):

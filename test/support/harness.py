@@ -1,37 +1,59 @@
 """Starts the built server, and speaks its protocol over real sockets."""
+import collections
 import io
 import os
+import shutil
 import socket
 import stat
 import subprocess
 import zipfile
 import zlib
 from concurrent.futures import ThreadPoolExecutor
+from contextlib import contextmanager, suppress
 
 PORT = int(os.environ["PORT"])
 TOKEN = "a-token-for-the-scripts"
+CHUNK_SIZE = 1 << 20
+
+Download = collections.namedtuple("Download", "id size crc")
 
 
 class Server:
     """Runs the server for the length of a `with` block, and then kills it."""
 
-    def __init__(self, log=None):
-        self.log = log
+    def __init__(self, memory_limit=None, log=None):
+        self.memory_limit, self.log = memory_limit, log
 
     def __enter__(self):
+        self.start()
+        return self
+
+    def __exit__(self, *_):
+        self.kill()
+
+    def start(self):
+        limit = {"STET_MEMORY": self.memory_limit} if self.memory_limit else {}
         self.process = subprocess.Popen(
             [os.environ["PROGRAM"], "--listen", f"127.0.0.1:{PORT}"],
-            env={**os.environ, "TOKENS": f"shop:{TOKEN}"},
+            env={**os.environ, "TOKENS": f"shop:{TOKEN}", **limit},
             stdout=subprocess.PIPE,
             stderr=self.log,
         )
         assert self.process.stdout.readline().startswith(b"listening"), "the server didn't start"
-        return self
+
+    def kill(self):
+        self.process.kill()
+        self.process.wait()
 
     def restart(self):
+        """Stops it with SIGTERM, which has to end it cleanly."""
         self.process.terminate()
         assert self.process.wait() == 0
-        self.__enter__()
+        self.start()
+
+    def crash_and_restart(self):
+        self.kill()
+        self.start()
 
     def memory(self, measure="VmRSS"):
         with open(f"/proc/{self.process.pid}/status") as status:
@@ -47,9 +69,15 @@ class Server:
             user, system = file.read().rpartition(")")[2].split()[11:13]
         return (int(user) + int(system)) / os.sysconf("SC_CLK_TCK")
 
-    def __exit__(self, *_):
-        self.process.kill()
-        self.process.wait()
+
+@contextmanager
+def fresh_server(memory_limit=None, log=None):
+    """Runs a server that has no data yet, and deletes its data afterward."""
+    try:
+        with Server(memory_limit, log) as server:
+            yield server
+    finally:
+        shutil.rmtree("data", ignore_errors=True)
 
 
 class Client:
@@ -85,6 +113,14 @@ class Client:
         assert (int(told_size), len(data), int(crc, 16)) == (size, size, zlib.crc32(data))
         return data
 
+    def read_up_to(self, count):
+        """Returns fewer bytes if the connection is closed or reset first."""
+        received = bytearray()
+        with suppress(ConnectionResetError):
+            while more := self.stream.read1(min(CHUNK_SIZE, count - len(received))):
+                received += more
+        return received
+
 
 class Marketplace(Client):
     def __init__(self):
@@ -111,7 +147,42 @@ class Marketplace(Client):
 
     def begin(self, buyer, bundle):
         download, size, crc = self.ok(f"BEGIN {buyer} {bundle}")
-        return download, int(size), int(crc, 16)
+        return Download(download, int(size), int(crc, 16))
+
+    def sell(self, buyer, bundle, fields):
+        self.set_details(buyer, bundle, fields)
+        return self.begin(buyer, bundle)
+
+
+class Transfer(collections.namedtuple("Transfer", "client download received", defaults=[b""])):
+    """A GET of a whole copy, whose reader has paused."""
+
+    def read_on(self):
+        """Returns all that has arrived by the time that it finishes or is cut short."""
+        return self.received + self.client.read_up_to(self.download.size - len(self.received))
+
+    def check_finishes(self):
+        """Keeps none of the copy, which may have gigabytes."""
+        count, crc = len(self.received), zlib.crc32(self.received)
+        while more := self.client.read_up_to(min(CHUNK_SIZE, self.download.size - count)):
+            count, crc = count + len(more), zlib.crc32(more, crc)
+        assert (count, crc) == (self.download.size, self.download.crc)
+
+
+def pause_transfer(download, after=0):
+    """Asks for the whole copy on a new connection, and reads only `after` of its bytes."""
+    client = Client()
+    assert client.ok(f"GET {download.id} 0 {download.size}") == totals_of(download)
+    return Transfer(client, download, client.stream.read(after))
+
+
+def check_whole(download):
+    pause_transfer(download).check_finishes()
+
+
+def totals_of(download):
+    """Returns the words that follow OK in the reply to STAT."""
+    return [str(download.size), f"{download.crc:08x}"]
 
 
 def in_parallel(work, items, threads=16):
