@@ -161,7 +161,7 @@ The tests in src/ cover parsing, the limits, that valid requests are accepted, r
 | cost_per_buyer.py | That a transfer takes under 512 KB, and that ranges stay cheap while 50 buyers take turns |
 | many_buyers.py | That 150 buyers can download a bundle of 20,000 files at once from a server with 512 MB |
 | full_server.py | That a server with no memory or no free connection says `ERR down`, even to a client that's still sending, and goes on serving downloads |
-| short_of_memory.py | That drawn requests from several clients at once each get their reply, `ERR down` or a reply that's cut short, wherever memory runs out, and that no pack is left without its edition. slow/large_fields.sh, which the gate doesn't run, repeats it with fields of 1 MiB |
+| short_of_memory.py | That drawn requests from several clients at once each get their reply, `ERR down` or a reply that's cut short, wherever memory runs out, and that no pack is left without its edition. slow/large_fields.py, which the gate doesn't run, repeats it with fields of 1 MiB |
 | cut_short.py | That each command cuts short a paused transfer of 200 MB without waiting for it, and spares another buyer's |
 | room.py | That a full server takes each command and then uses the memory again, and that `CANCEL` and `REVOKE` stay quick beside 10,000 other downloads |
 | full_endings.py, full_histories.py | That a full server takes each ending at the first try, after restarts and however it was filled |

@@ -2,6 +2,7 @@
 """Checks that room that's freed in any way takes nine tenths of what it would after a restart."""
 from support.bundles import license_only
 from support.filling import (
+    cancel,
     check_restart_gains_little,
     fill,
     fill_with_editions,
@@ -11,12 +12,6 @@ from support.filling import (
     revoke_every_second,
 )
 from support.harness import Marketplace, fresh_server
-
-
-def cancel_all(sales):
-    shop = Marketplace()
-    for sale in sales:
-        shop.ok(f"CANCEL {sale.download}")
 
 
 def withdraw_all(sales):
@@ -35,7 +30,7 @@ def shorten_details(sales):
 # However the room was freed, and whatever had it, anything else can use it.
 for free, add in [
     (revoke_every_second, fill_with_editions),
-    (cancel_all, lambda: len(fill(40_000))),
+    (cancel, lambda: len(fill(40_000))),
     (withdraw_all, lambda: len(fill(12_000))),
     (withdraw_all, lambda: len(fill(4_000))),
     (shorten_details, lambda: len(fill(128 << 10))),

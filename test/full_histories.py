@@ -20,7 +20,7 @@ bundles = [
 details = [(8_000, 1), (20_000, 1), (4_000, 256), (128 << 10, 8)]
 
 
-def cancel(sales, number):
+def cancel_one(sales, number):
     sale = sales.pop(rng.randrange(len(sales)))
     assert ok(f"CANCEL {sale.download}") == []
     assert Client().ask(f"STAT {sale.download}") == ["ERR", "missing"]
@@ -46,7 +46,7 @@ for files in bundles:
             publish(f"spare-{number}", {"a": [b"1"]})
 
         sales = []
-        for number, end in enumerate(rng.sample([cancel, revoke_one, withdraw, prune], 4)):
+        for number, end in enumerate(rng.sample([cancel_one, revoke_one, withdraw, prune], 4)):
             sales += fill(*rng.choice(details))
             if rng.random() < 0.5:
                 server.restart()

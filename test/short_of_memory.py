@@ -13,7 +13,7 @@ import zlib
 
 from support.harness import TOKEN, Client, Marketplace, fresh_server, in_parallel
 
-# A larger field may wait 30 s for memory, so slow/large_fields.sh tries those.
+# A larger field may wait 30 s for memory, so slow/large_fields.py tries those.
 MAX_FIELD = int(os.environ.get("MAX_FIELD", 128 << 10))
 rng = random.Random(4)
 

@@ -14,6 +14,10 @@ Sale = collections.namedtuple("Sale", "buyer download")
 numbers = itertools.count()
 
 
+def new_buyer():
+    return f"buyer-{next(numbers)}"
+
+
 def ok(command):
     with closing(Marketplace()) as shop:
         return shop.ok(command)
@@ -24,44 +28,59 @@ def publish(bundle, files):
         shop.publish(bundle, files)
 
 
-def fill(size, field_count=1):
+def fill(size, field_count=1, only_buyer=None, fetches=False):
     """Pipelines sales until ERR down, and returns them. Each field has `size` random bytes.
 
-    A full server takes 30 s to refuse a field of over 128 KB, so several fields are quicker.
+    With `fetches`, each sale waits until the last one's first byte has been fetched. A full server
+    takes 30 s to refuse a field of over 128 KB, so several fields are quicker.
     """
     shop, buyers, sales = Marketplace(), [], []
     names = [b"license"] + [b"spare-%d" % i for i in range(1, field_count)]
+    has_fetched = threading.Semaphore(0)
 
     def send():
         with suppress(OSError):
             while True:
-                buyers.append(f"buyer-{next(numbers)}")
+                buyers.append(only_buyer or new_buyer())
                 buyer = buyers[-1].encode()
                 fields = b"".join(b"FIELD %s %d\n%s\n" % (name, size, os.urandom(size)) for name in names)
                 shop.socket.sendall(b"DETAILS %s t\n%sEND\nBEGIN %s t\n" % (buyer, fields, buyer))
+                if fetches:
+                    has_fetched.acquire()
 
-    sender = threading.Thread(target=send)
+    sender = threading.Thread(target=send, daemon=True)
     sender.start()
     while (reply := shop.stream.readline().decode().split())[:1] == ["OK"]:
         if len(reply) > 1:
             sales.append(Sale(buyers[len(sales)], reply[1]))
+            if fetches:
+                shop.get(reply[1], 0, 1)
+                has_fetched.release()
 
     with suppress(OSError):
         shop.socket.shutdown(socket.SHUT_RDWR)
+    has_fetched.release()
     sender.join()
     shop.close()
     assert reply == ["ERR", "down"], reply
     return sales
 
 
-def fill_with_editions():
-    """Publishes the bundle `other` until ERR down, and returns how many editions that added."""
-    for count in itertools.count():
-        try:
-            publish("other", theme(3_000))
-        except AssertionError as error:
-            assert "down" in str(error)
-            return count
+def fill_with_editions(bundle="other", files=theme(3_000)):
+    """Publishes the bundle until ERR down, and returns how many editions that added."""
+    with closing(Marketplace()) as shop:
+        for count in itertools.count():
+            shop.send_files(bundle, files)
+            reply = shop.ask("END")
+            if reply == ["ERR", "down"]:
+                return count
+            assert reply[:1] == ["OK"], reply
+
+
+def cancel(sales):
+    with closing(Marketplace()) as shop:
+        for sale in sales:
+            assert shop.ok(f"CANCEL {sale.download}") == []
 
 
 def revoke(sales):
@@ -77,11 +96,15 @@ def revoke_every_second(sales):
 
 
 def fetch_as_new_buyers(bundle, count):
-    """Sells the bundle to that many buyers, who each fetch its first byte."""
+    """Sells the bundle to that many buyers, who each fetch its first byte. Returns the sales."""
+    sales = []
     with closing(Marketplace()) as shop:
         for i in range(count):
-            download = shop.sell(f"buyer-{next(numbers)}", bundle, {"license": b"Licensed to %d" % i})
+            buyer = new_buyer()
+            download = shop.sell(buyer, bundle, {"license": b"Licensed to %d" % i})
             shop.get(download.id, 0, 1)
+            sales.append(Sale(buyer, download.id))
+    return sales
 
 
 def check_restart_gains_little(server, add):

@@ -128,7 +128,11 @@ class Marketplace(Client):
         self.ok(f"AUTH {TOKEN}")
 
     def publish(self, bundle, files):
-        """`files` maps each path to its parts, which are bytes or the names of fields."""
+        self.send_files(bundle, files)
+        self.ok("END")
+
+    def send_files(self, bundle, files):
+        """Sends a PUBLISH up to its END. A file's parts are bytes or the names of fields."""
         self.write(f"PUBLISH {bundle}")
         for path, parts in files.items():
             self.write(f"FILE {path}")
@@ -137,7 +141,6 @@ class Marketplace(Client):
                     self.write(f"INSERT {part}")
                 else:
                     self.write(f"DATA {len(part)}", part)
-        self.ok("END")
 
     def set_details(self, buyer, bundle, fields):
         self.write(f"DETAILS {buyer} {bundle}")
