@@ -160,15 +160,16 @@ The tests in src/ cover parsing, the limits, that valid requests are accepted, r
 | cache_memory.py | That the cache's real memory isn't much more than its estimate |
 | cost_per_buyer.py | That a transfer takes under 512 KB, and that ranges stay cheap while 50 buyers take turns |
 | many_buyers.py | That 150 buyers can download a bundle of 20,000 files at once from a server with 512 MB |
-| full_server.py | That a server with no memory or no free connection says `ERR down`, even to a client that's still sending, and goes on serving downloads |
+| full_server_says_down.py | That a server with no memory or no free connection says `ERR down`, even to a client that's still sending, and goes on serving downloads |
 | short_of_memory.py | That drawn requests from several clients at once each get their reply, `ERR down` or a reply that's cut short, wherever memory runs out, and that no pack is left without its edition. slow/large_fields.py, which the gate doesn't run, repeats it with fields of 1 MiB |
 | cut_short.py | That each command cuts short a paused transfer of 200 MB without waiting for it, and spares another buyer's |
-| room.py | That a full server takes each command and then uses the memory again, and that `CANCEL` and `REVOKE` stay quick beside 10,000 other downloads |
-| full_endings.py, full_histories.py | That a full server takes each ending at the first try, after restarts and however it was filled |
-| full_serving.py | That a full server serves editions of every shape, at the limits on files and parts |
+| freed_memory_same_size.py | That a full server takes each command and then uses the memory again |
+| endings_stay_quick.py | That `CANCEL` and `REVOKE` stay quick beside 10,000 other downloads |
+| full_server_takes_endings.py, full_server_takes_endings_drawn.py | That a full server takes each ending at the first try, after restarts and however it was filled |
+| full_server_serves_downloads.py | That a full server serves editions of every shape, at the limits on files and parts |
 | crowding.py | That four of the marketplace's connections get in and end a download, however buyers hold theirs, and that the transfers finish |
 | after_fetches.py, fetches_and_restart.py | That earlier fetches keep out no edition, sale or transfer |
-| freed_room.py, freed_anyhow.py | That freed memory takes nine tenths of what it would after a restart, and that other clients carry on while the store is read again |
+| freed_memory_any_size.py, reading_store_again.py | That freed memory takes nine tenths of what it would after a restart, and that other clients carry on while the store is read again |
 | largest.py | A copy that's at every limit, and the memory that serving it takes |
 
 The Python scripts in slow/ are larger cases of these, which the gate doesn't run. Run them with `stet build && slow/run.sh`.

@@ -1,13 +1,8 @@
 #!/usr/bin/env python3
-"""Checks that freed room takes longer licenses with no restart, and that nobody suffers for it."""
+"""Checks that no client suffers when the server reads its store again to use freed memory."""
 from support.bundles import license_only, theme, video
-from support.filling import check_restart_gains_little, fill, ok, publish, revoke_every_second
+from support.filling import fill, ok, publish, revoke_every_second
 from support.harness import Client, Marketplace, fresh_server, in_parallel, pause_transfer
-
-with fresh_server("128M") as server:
-    publish("t", license_only)
-    revoke_every_second(fill(2_000))
-    check_restart_gains_little(server, lambda: len(fill(3_000)))
 
 
 def pause_anns_transfer():

@@ -1,5 +1,5 @@
 #!/usr/bin/env python3
-"""Does as test/freed_room.py does, with a larger server and with far more sales."""
+"""Does as test/freed_memory_any_size.py does, with a larger server and with far more sales."""
 from support.bundles import license_only
 from support.filling import check_restart_gains_little, fill, publish, revoke
 from support.harness import fresh_server

@@ -39,3 +39,9 @@ for free, add in [
         publish("t", license_only)
         free(fill(8_000))
         check_restart_gains_little(server, add)
+
+# Half of a larger server is freed, and takes licenses that are only a little longer.
+with fresh_server("128M") as server:
+    publish("t", license_only)
+    revoke_every_second(fill(2_000))
+    check_restart_gains_little(server, lambda: len(fill(3_000)))

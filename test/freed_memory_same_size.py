@@ -1,18 +1,10 @@
 #!/usr/bin/env python3
-"""Checks that a full server takes the commands that free its memory, and then uses it again."""
+"""Checks that each way of ending things gives a full server room for as much of the same again."""
 import os
 
-from support.bundles import license_only, long_files
-from support.filling import (
-    cancel,
-    fetch_as_new_buyers,
-    fill,
-    fill_with_editions,
-    ok,
-    publish,
-    revoke,
-)
-from support.harness import Client, Marketplace, fresh_server
+from support.bundles import license_only
+from support.filling import cancel, fill, fill_with_editions, ok, publish, revoke
+from support.harness import Client, fresh_server
 
 # Revoking every sale makes room for new ones.
 with fresh_server("128M"):
@@ -58,30 +50,3 @@ with fresh_server("48M"):
     count = fill_with_editions("t", icons)
     assert ok("PRUNE t") == [str(count - 1)] and len(os.listdir("data/packs")) == 1
     assert fill_with_editions("t", icons) > 0.9 * count > 100
-
-# The cached descriptions of a full server's downloads don't take what memory is left.
-with fresh_server("48M"):
-    publish("t", long_files)
-    sales, client = fill(200_000), Client()
-    for _, download in sales:
-        client.get(download, 0, 1)
-    assert ok("WITHDRAW t 1") == [str(len(sales))]
-
-
-def time_endings(server):
-    sales, shop = fetch_as_new_buyers("t", 500), Marketplace()
-    before = server.processor_time()
-    for buyer, download in sales:
-        shop.ok(f"CANCEL {download}")
-        shop.ok(f"REVOKE {buyer} t")
-    return server.processor_time() - before
-
-
-# CANCEL and REVOKE are about as quick beside many other buyers' downloads.
-with fresh_server("512M") as server:
-    publish("t", license_only)
-    alone = time_endings(server)
-    fetch_as_new_buyers("t", 10_000)
-    beside_others = time_endings(server)
-    print(f"{alone:.2f} s alone, {beside_others:.2f} s beside others")
-    assert beside_others < 3 * alone + 0.3
