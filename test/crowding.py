@@ -2,6 +2,7 @@
 """Checks that buyers who hold all the connections that they can don't lock the marketplace out."""
 import random
 import threading
+import time
 from contextlib import closing, suppress
 
 from support.bundles import license_only, video
@@ -37,6 +38,24 @@ for request in ["GET {} 0 30000108", "STAT {}"]:
             held.append(Client())
         held.pop().close()
         check_four_get_in(download)
+
+# Buyers get exactly 120 connections, and silent clients don't take the rest.
+with fresh_server("128M"):
+    publish("t", license_only)
+    with closing(Marketplace()) as shop:
+        download = shop.sell("ann", "t", {"license": b"Pro"})
+    buyers = []
+    for _ in range(120):
+        buyers.append(Client())
+        assert buyers[-1].ask(f"STAT {download.id}") == ["OK", "115", "35693cfe"]
+    with closing(Client()) as refused:
+        assert refused.ask(f"STAT {download.id}") == ["ERR", "down"]
+        assert refused.read_up_to(1) == b""
+
+    silent = [Client() for _ in range(50)]
+    time.sleep(1)
+    shops = [Marketplace() for _ in range(4)]
+    assert shops[0].ok(f"CANCEL {download.id}") == []
 
 # Each way of holding a connection is a query, and what the buyer sends once it's been answered.
 ways = [

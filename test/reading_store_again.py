@@ -1,12 +1,25 @@
 #!/usr/bin/env python3
 """Checks that no client suffers when the server reads its store again to use freed memory."""
+import subprocess
+from concurrent.futures import ThreadPoolExecutor
+
 from support.bundles import license_only, theme, video
-from support.filling import fill, ok, publish, revoke_every_second
+from support.filling import fill, ok, publish, revoke_every_second, sell_until_stopped
 from support.harness import Client, Marketplace, fresh_server, in_parallel, pause_transfer
+
+large_theme = {**theme(10_000), **video(20_000_000)}
 
 
 def pause_anns_transfer():
     return pause_transfer(Marketplace().sell("ann", "w", {"license": b"Pro"}))
+
+
+def pause_transfers_of_new_editions(count):
+    transfers = []
+    for _ in range(count):
+        publish("w", large_theme)
+        transfers.append(pause_anns_transfer())
+    return transfers
 
 
 def cancel_and_fetch(sales):
@@ -18,7 +31,6 @@ def cancel_and_fetch(sales):
 
 
 # The store is read again while other clients are at work, and while transfers hold an edition.
-large_theme = {**theme(10_000), **video(20_000_000)}
 with fresh_server("96M") as server:
     publish("t", license_only)
     publish("w", large_theme)
@@ -32,10 +44,7 @@ with fresh_server("96M") as server:
 # It waits for transfers that hold so many editions that a second copy of each wouldn't fit.
 with fresh_server("96M") as server:
     publish("t", license_only)
-    transfers = []
-    for _ in range(12):
-        publish("w", large_theme)
-        transfers.append(pause_anns_transfer())
+    transfers = pause_transfers_of_new_editions(12)
     sales = revoke_every_second(fill(8_000))
     fill(12_000)
     assert ok(f"CANCEL {sales[0].download}") == []
@@ -44,3 +53,45 @@ with fresh_server("96M") as server:
     for transfer in transfers:
         transfer.check_finishes()
     assert len(fill(12_000)) > 100
+
+# With twenty such transfers, only counting their editions keeps it from reading the store too soon.
+with fresh_server("96M") as server:
+    publish("t", license_only)
+    transfers = pause_transfers_of_new_editions(20)
+    assert {transfer.download[1:] for transfer in transfers} == {(21_367_888, 0xE05DEFE8)}
+    revoke_every_second(fill(8_000))
+    fill(12_000)
+    assert server.peak_memory() < 96 << 20
+
+    for transfer in transfers:
+        transfer.check_finishes()
+    assert len(fill(12_000)) > 100
+
+
+def stop_when_reading_again(server):
+    for line in server.process.stderr:
+        if b"reading the store again" in line:
+            server.process.terminate()
+            server.process.communicate()
+            return server.process.returncode
+
+
+# SIGTERM arrives while the store is being read, and no sale or ending is lost.
+with fresh_server("96M", log=subprocess.PIPE) as server, ThreadPoolExecutor() as pool:
+    exit_code = pool.submit(stop_when_reading_again, server)
+    try:
+        publish("t", license_only)
+        sales = fill(8_000)
+        kept = revoke_every_second(sales)
+        later, _ = sell_until_stopped(12_000)
+        assert exit_code.result(timeout=60) == 0
+    finally:
+        server.kill()
+
+    server.log = None
+    server.start()
+    client = Client()
+    for sale in kept + later:
+        client.ok(f"STAT {sale.download}")
+    for sale in sales[1::2]:
+        assert Client().ask(f"STAT {sale.download}") == ["ERR", "missing"]

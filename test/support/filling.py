@@ -29,7 +29,14 @@ def publish(bundle, files):
 
 
 def fill(size, field_count=1, only_buyer=None, fetches=False):
-    """Pipelines sales until ERR down, and returns them. Each field has `size` random bytes.
+    """Makes sales until ERR down, and returns them."""
+    sales, last_reply = sell_until_stopped(size, field_count, only_buyer, fetches)
+    assert last_reply == ["ERR", "down"], last_reply
+    return sales
+
+
+def sell_until_stopped(size, field_count=1, only_buyer=None, fetches=False):
+    """Pipelines sales, and returns them and the last reply. Each field has `size` random bytes.
 
     With `fetches`, each sale waits until the last one's first byte has been fetched. A full server
     takes 30 s to refuse a field of over 128 KB, so several fields are quicker.
@@ -48,9 +55,14 @@ def fill(size, field_count=1, only_buyer=None, fetches=False):
                 if fetches:
                     has_fetched.acquire()
 
+    def next_reply():
+        with suppress(ConnectionResetError):
+            return shop.stream.readline().decode().split()
+        return []
+
     sender = threading.Thread(target=send, daemon=True)
     sender.start()
-    while (reply := shop.stream.readline().decode().split())[:1] == ["OK"]:
+    while (reply := next_reply())[:1] == ["OK"]:
         if len(reply) > 1:
             sales.append(Sale(buyers[len(sales)], reply[1]))
             if fetches:
@@ -62,8 +74,7 @@ def fill(size, field_count=1, only_buyer=None, fetches=False):
     has_fetched.release()
     sender.join()
     shop.close()
-    assert reply == ["ERR", "down"], reply
-    return sales
+    return sales, reply
 
 
 def fill_with_editions(bundle="other", files=theme(3_000)):
