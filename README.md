@@ -164,6 +164,7 @@ The tests in src/ cover parsing, the limits, that valid requests are accepted, r
 | short_of_memory.py | That drawn requests from several clients at once each get their reply, `ERR down` or a reply that's cut short, wherever memory runs out, and that no pack is left without its edition. slow/large_fields.py, which the gate doesn't run, repeats it with fields of 1 MiB |
 | cut_short.py | That each command cuts short a paused transfer of 200 MB without waiting for it, and spares another buyer's |
 | freed_memory_same_size.py | That a full server takes each command and then uses the memory again |
+| ending_many_downloads.py | That one command ends thousands of downloads on a small, full server, and frees their memory |
 | endings_stay_quick.py | That `CANCEL` and `REVOKE` stay quick beside 10,000 other downloads |
 | full_server_takes_endings.py, full_server_takes_endings_drawn.py | That a full server takes each ending at the first try, after restarts and however it was filled |
 | full_server_serves_downloads.py | That a full server serves editions of every shape, at the limits on files and parts |

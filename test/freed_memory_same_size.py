@@ -4,7 +4,7 @@ import os
 
 from support.bundles import license_only
 from support.filling import cancel, fill, fill_with_editions, ok, publish, revoke
-from support.harness import Client, fresh_server
+from support.harness import fresh_server
 
 # Revoking every sale makes room for new ones.
 with fresh_server("128M"):
@@ -29,20 +29,6 @@ with fresh_server("48M"):
         elif command == "WITHDRAW":
             assert ok("WITHDRAW t 1") == [str(len(sales))]
             publish("t", license_only)
-
-# Each command ends far more downloads than the store could remove in one change.
-with fresh_server("40M"):
-    publish("t", license_only)
-    counts = []
-    for command in ["REVOKE ann t", "WITHDRAW t 1", None]:
-        sales = fill(4_000, only_buyer="ann")
-        counts.append(len(sales))
-        if command:
-            assert ok(command) == [str(len(sales))]
-            assert Client().ask(f"STAT {sales[-1].download}") == ["ERR", "missing"]
-        if command == "WITHDRAW t 1":
-            publish("t", license_only)
-    assert min(counts) > 0.9 * max(counts) > 4_000, counts
 
 # Editions have filled the memory.
 with fresh_server("48M"):
