@@ -31,77 +31,125 @@ fn field(name: Str, value: Str) -> Text { "FIELD {name} {value.size}\n{value}\n"
 fn data(bytes: Str) -> Text { "DATA {bytes.size}\n{bytes}\n" }
 
 // Publishes a small bundle, which has the license in two files and an option in one.
-fn publish(edition: Str) -> Text {
+fn publish_aurora(notes: Str) -> Text {
   manage(concat([
     "PUBLISH aurora\n",
     "FILE LICENSE\nINSERT license\n",
-    "FILE notes.txt\n{data(edition)}",
+    "FILE notes.txt\n{data(notes)}",
     "FILE css/site.css\n{data("/* ")}INSERT license\n{data(" */ color: ")}INSERT color\n{data(";")}",
     "END\n",
   ]))
 }
 
 // The copy that a buyer should get of that bundle.
-fn full_copy(edition: Str, license: Str, color: Str) -> List<u8> {
+fn aurora_copy(notes: Str, license: Str, color: Str) -> List<u8> {
   plain.zip_of([
     ("LICENSE", copy license.bytes),
-    ("notes.txt", copy edition.bytes),
+    ("notes.txt", copy notes.bytes),
     ("css/site.css", concat(["/* {license} */ color: {color};"])),
   ])
 }
 
-fn set_details(buyer: Str, license: Str, color: Str, connection: Str = "shop") -> Text {
-  manage(
-    "DETAILS {buyer} aurora\n{field("license", license)}{field("color", color)}END\n",
-    connection,
-  )
+// Publishes an edition that has the license and its own number, and checks that it gets that
+// number.
+fn publish_numbered(bundle: Str, number: Int) {
+  files = "FILE LICENSE\nINSERT license\nFILE v\n{data("{number}")}"
+  expect manage("PUBLISH {bundle}\n{files}END\n") == "OK {number}"
+}
+
+// The copy that a buyer should get of such an edition.
+fn numbered_copy(number: Int, license: Str) -> List<u8> {
+  plain.zip_of([("LICENSE", copy license.bytes), ("v", concat(["{number}"]))])
+}
+
+fn set_details(
+  buyer: Str,
+  bundle: Str,
+  license: Str,
+  color: Str? = none,
+  connection: Str = "shop",
+) -> Text {
+  option = if color is some(value) { field("color", value) } else { "" }
+  manage("DETAILS {buyer} {bundle}\n{field("license", license)}{option}END\n", connection)
 }
 
 fn size_and_crc(bytes: [u8]) -> Text { "{bytes.size} {crc.crc32(0, bytes).hex(8)}" }
 
-// Begins a download, checks that it's announced as the expected copy, and returns its id.
-fn begin(buyer: Str, expected: [u8]) -> Text {
-  reply = manage("BEGIN {buyer} aurora\n")
-  id = reply.words().get(1) else panic("the reply has no id")
-  expect reply == "OK {id} {size_and_crc(expected)}"
+// A download's id, and the copy that it should give.
+data Begun { id: Text, bytes: List<u8> }
+
+// Returns the id in a reply to BEGIN, unless that was refused.
+fn id_in(reply: Str) -> Text? {
+  ["OK", id, _, _] = reply.words().list() else return none
   id
 }
 
-// Fetches a range, and checks that its checksum and its bytes are those of the expected copy.
-fn check_range(connection: Str, id: Str, expected: [u8], from: Int, to: Int) {
-  reply = write_bytes(connection, "GET {id} {from} {to - from}\n", 10s).bytes()
-  expect reply == concat(["OK {size_and_crc(expected[from..to])}\n", expected[from..to]])
-  expect send(connection, "CRC {id} {from} {to - from}\n")
-    == "OK {size_and_crc(expected[from..to])}\n"
+// Whether a reply to BEGIN has this copy's size and CRC.
+fn announces(reply: Str, bytes: [u8]) -> Bool {
+  id_in(reply) is some(id) and reply == "OK {id} {size_and_crc(bytes)}"
 }
 
-// Publishes the bundle and begins Ann's download. Returns its id, and the copy that she should get.
-fn begin_for_ann(edition: Str = "one") -> (Text, List<u8>) {
-  expect publish(edition) == "OK 1"
-  expect set_details("ann", "Licensed to Ann", "red") == "OK"
-  expected = full_copy(edition, "Licensed to Ann", "red")
-  (begin("ann", expected), expected)
+// Checks that a reply to BEGIN announces the expected copy.
+fn begun_by(reply: Str, expected: [u8]) -> Begun {
+  id = id_in(reply) else panic("the reply has no id")
+  expect reply == "OK {id} {size_and_crc(expected)}"
+  Begun { id, bytes: expected }
+}
+
+fn begin(buyer: Str, bundle: Str, expected: [u8]) -> Begun {
+  begun_by(manage("BEGIN {buyer} {bundle}\n"), expected)
+}
+
+fn Begun.check_stat(self, connection: Str) {
+  expect send(connection, "STAT {@id}\n") == "OK {size_and_crc(@bytes)}\n"
+}
+
+// Fetches a range, and checks that its checksum and its bytes are those of the expected copy.
+fn Begun.check_range(self, connection: Str, from: Int, to: Int) {
+  header = "OK {size_and_crc(@bytes[from..to])}\n"
+  reply = write_bytes(connection, "GET {@id} {from} {to - from}\n", 10s).bytes()
+  expect reply == concat([header, @bytes[from..to]])
+  expect send(connection, "CRC {@id} {from} {to - from}\n") == header
+}
+
+fn Begun.check_whole(self, connection: Str = "buyer") { @check_range(connection, 0, @bytes.size) }
+
+// Checks that the id is treated like one that never existed, even if the range is wrong too.
+fn Begun.check_ended(self) {
+  for request in ["STAT {@id}", "GET {@id} 0 1", "CRC {@id} 0 0", "GET {@id} 0 {@bytes.size + 1}"] {
+    expect send("latecomer", "{request}\n") == "ERR missing\n"
+    scenarios.close("latecomer")
+  }
+
+  expect manage("CANCEL {@id}\n") == "ERR missing"
+}
+
+// Publishes `aurora`, and begins Ann's download of it.
+fn begin_for_ann(notes: Str = "one") -> Begun {
+  expect publish_aurora(notes) == "OK 1"
+  expect set_details("ann", "aurora", "Licensed to Ann", "red") == "OK"
+  begin("ann", "aurora", aurora_copy(notes, "Licensed to Ann", "red"))
 }
 
 test "ranges of any length join into the copy that's built in full" {
   with_server(() => {
-    (id, expected) = begin_for_ann()
-    expect send("ann", "STAT {id}\n") == "OK {size_and_crc(expected)}\n"
+    ann = begin_for_ann()
+    ann.check_stat("ann")
     step = each(3, 50, 1_000)
-    for from in 0..expected.size by step {
-      check_range("ann", id, expected, from, min(from + step, expected.size))
+    for from in 0..ann.bytes.size by step {
+      ann.check_range("ann", from, min(from + step, ann.bytes.size))
     }
 
-    check_range("ann", id, expected, 0, 0)
-    check_range("ann", id, expected, expected.size, expected.size)
+    ann.check_range("ann", 0, 0)
+    ann.check_range("ann", ann.bytes.size, ann.bytes.size)
   })
 }
 
 test "a range can span several blocks and windows" {
   with_server(() => {
-    (id, expected) = begin_for_ann(List.filled_by(60_000, i => "{i}").join(""))
-    check_range("ann", id, expected, 0, expected.size)
-    check_range("ann", id, expected, 65_000, 200_001)
+    ann = begin_for_ann(List.filled_by(60_000, i => "{i}").join(""))
+    ann.check_whole("ann")
+    ann.check_range("ann", 65_000, 200_001)
   })
 }
 
@@ -116,31 +164,30 @@ test "a range can span several stretches, and a file can too" {
     }
 
     expect manage("PUBLISH aurora\n{lines}END\n") == "OK 1"
-    expect set_details("ann", "Ann", "red") == "OK"
-    expected = plain.zip_of(files)
-    id = begin("ann", expected)
-    check_range("ann", id, expected, 0, expected.size)
-    for from in 0..expected.size by 997 {
-      check_range("ann", id, expected, from, min(from + 2_000, expected.size))
+    expect set_details("ann", "aurora", "Ann", "red") == "OK"
+    ann = begin("ann", "aurora", plain.zip_of(files))
+    ann.check_whole("ann")
+    for from in 0..ann.bytes.size by 997 {
+      ann.check_range("ann", from, min(from + 2_000, ann.bytes.size))
     }
   })
 }
 
 test "a query needs a download's id, and a range inside it" {
   with_server(() => {
-    (id, expected) = begin_for_ann()
+    ann = begin_for_ann()
     for i, (request, reason) in [
       ("STAT {"0".repeat(32)}", "missing"),
-      ("GET {id[..31]} 0 1", "missing"),
-      ("GET {id} 0 {expected.size + 1}", "range"),
-      ("GET {id} {expected.size} 1", "range"),
-      ("GET {id} {expected.size + 1} 0", "range"),
-      ("GET {id} {1 << 56} {1 << 56}", "range"),
-      ("GET {id} 0 {Int.max_value()}", "bad"),
-      ("CRC {id[..31]} 0 1", "missing"),
-      ("CRC {id} 1 {expected.size}", "range"),
-      ("GET {id} -1 1", "bad"),
-      ("GET {id} 0", "bad"),
+      ("GET {ann.id[..31]} 0 1", "missing"),
+      ("GET {ann.id} 0 {ann.bytes.size + 1}", "range"),
+      ("GET {ann.id} {ann.bytes.size} 1", "range"),
+      ("GET {ann.id} {ann.bytes.size + 1} 0", "range"),
+      ("GET {ann.id} {1 << 56} {1 << 56}", "range"),
+      ("GET {ann.id} 0 {Int.max_value()}", "bad"),
+      ("CRC {ann.id[..31]} 0 1", "missing"),
+      ("CRC {ann.id} 1 {ann.bytes.size}", "range"),
+      ("GET {ann.id} -1 1", "bad"),
+      ("GET {ann.id} 0", "bad"),
     ] {
       expect send("client-{i}", "{request}\n") == "ERR {reason}\n"
     }
@@ -149,31 +196,31 @@ test "a query needs a download's id, and a range inside it" {
 
 test "a download resumes days later, after new details, a new edition and a power failure" {
   with_server(() => {
-    (id, expected) = begin_for_ann()
-    check_range("monday", id, expected, 0, 40)
-    expect set_details("ann", "Licensed to Ann's company", "green") == "OK"
-    expect publish("the second edition") == "OK 2"
-    changed = full_copy("the second edition", "Licensed to Ann's company", "green")
-    new_id = begin("ann", changed)
+    ann = begin_for_ann()
+    ann.check_range("monday", 0, 40)
+    expect set_details("ann", "aurora", "Licensed to Ann's company", "green") == "OK"
+    expect publish_aurora("the second edition") == "OK 2"
+    changed = aurora_copy("the second edition", "Licensed to Ann's company", "green")
+    newer = begin("ann", "aurora", changed)
 
     power_loss()
     scenarios.move_clock(scenarios.day * 4)
     start([])
-    check_range("friday", id, expected, 40, expected.size)
-    check_range("friday", new_id, changed, 0, changed.size)
+    ann.check_range("friday", 40, ann.bytes.size)
+    newer.check_whole("friday")
   })
 }
 
 test "parallel ranges stay consistent while the details change" {
   with_server(() => {
-    (id, expected) = begin_for_ann()
-    edges = [0, 45, 200, expected.size]
+    ann = begin_for_ann()
+    edges = [0, 45, 200, ann.bytes.size]
     simulate(only: [], () => {
       _ = tasks.map_index(4, i => {
         if i == 3 {
-          expect set_details("ann", "Another license", "blue") == "OK"
+          expect set_details("ann", "aurora", "Another license", "blue") == "OK"
         } else {
-          check_range("part-{i}", id, expected, edges[i], edges[i + 1])
+          ann.check_range("part-{i}", edges[i], edges[i + 1])
         }
       })
     })
@@ -182,39 +229,36 @@ test "parallel ranges stay consistent while the details change" {
 
 test "a download that begins while the details change has all of the old or all of the new" {
   with_server(() => {
-    (_, before) = begin_for_ann()
-    after = full_copy("one", "Another license", "blue")
+    before = begin_for_ann().bytes
+    after = aurora_copy("one", "Another license", "blue")
     (_, reply) = simulate(
       only: [],
       () => tasks.all(
-        () => set_details("ann", "Another license", "blue", connection: "editor"),
+        () => set_details("ann", "aurora", "Another license", "blue", connection: "editor"),
         () => manage("BEGIN ann aurora\n"),
       ),
     )
 
-    id = reply.words().get(1) else panic("the reply has no id")
-    expected = if reply == "OK {id} {size_and_crc(before)}" { before } else { after }
-    expect reply == "OK {id} {size_and_crc(expected)}"
-    check_range("ann", id, expected, 0, expected.size)
+    begun_by(reply, if announces(reply, before) { before } else { after }).check_whole("ann")
   })
 }
 
 test "a transfer that's under way isn't altered by new details, a new edition or other buyers" {
   with_server(() => {
-    (id, expected) = begin_for_ann(List.filled_by(60_000, i => "{i}").join(""))
+    ann = begin_for_ann(List.filled_by(60_000, i => "{i}").join(""))
 
     // She reads nothing yet, so the server has to wait partway through her copy.
-    var received = write_bytes("ann", "GET {id} 0 {expected.size}\n", 0s).bytes()
-    expect received.size < expected.size / 2
-    expect publish("two") == "OK 2"
+    var received = write_bytes("ann", "GET {ann.id} 0 {ann.bytes.size}\n", 0s).bytes()
+    expect received.size < ann.bytes.size / 2
+    expect publish_aurora("two") == "OK 2"
     for buyer in ["ann", "bob"] {
-      expect set_details(buyer, "For {buyer}", "blue") == "OK"
-      other = full_copy("two", "For {buyer}", "blue")
-      check_range("other", begin(buyer, other), other, 0, other.size)
+      expect set_details(buyer, "aurora", "For {buyer}", "blue") == "OK"
+      other = aurora_copy("two", "For {buyer}", "blue")
+      begin(buyer, "aurora", other).check_whole("other")
     }
 
     received.extend(write_bytes("ann", "", 10s).bytes())
-    expect received == concat(["OK {size_and_crc(expected)}\n", expected])
+    expect received == concat(["OK {size_and_crc(ann.bytes)}\n", ann.bytes])
   })
 }
 
@@ -222,35 +266,34 @@ test "a transfer that's under way isn't altered by new details, a new edition or
 // full disk or a failed sync, at each write and sync in turn.
 test "whatever fails, an edition is published whole or not at all, and older downloads go on" {
   with_server(() => {
-    (id, first) = begin_for_ann()
-    reply = simulate(() => publish("two"))
+    first = begin_for_ann()
+    reply = simulate(() => publish_aurora("two"))
 
-    second = full_copy("two", "Licensed to Ann", "red")
+    second = aurora_copy("two", "Licensed to Ann", "red")
     begun = manage("BEGIN ann aurora\n")
     power_loss()
     start([])
-    check_range("ann", id, first, 0, first.size)
-    if reply == "OK 2" or begun != "OK {id} {size_and_crc(first)}" {
-      check_range("ann", begin("ann", second), second, 0, second.size)
+    first.check_whole("ann")
+    if reply == "OK 2" or begun != "OK {first.id} {size_and_crc(first.bytes)}" {
+      begin("ann", "aurora", second).check_whole("ann")
     }
   })
 }
 
 test "whatever fails, details and a download that were confirmed are kept" {
   with_server(() => {
-    (_, before) = begin_for_ann()
-    after = full_copy("one", "Another license", "blue")
+    before = begin_for_ann().bytes
+    after = aurora_copy("one", "Another license", "blue")
     (saved, begun) = simulate(() => {
-      (set_details("ann", "Another license", "blue"), manage("BEGIN ann aurora\n"))
+      (set_details("ann", "aurora", "Another license", "blue"), manage("BEGIN ann aurora\n"))
     })
 
     power_loss()
     start([])
-    if saved == "OK" { _ = begin("ann", after) }
-    if begun.words().list() is ["OK", id, _, _] {
-      is_new = saved == "OK" or begun != "OK {id} {size_and_crc(before)}"
-      expected = if is_new { after } else { before }
-      check_range("ann", id, expected, 0, expected.size)
+    if saved == "OK" { _ = begin("ann", "aurora", after) }
+    if id_in(begun) is some(id) {
+      is_new = saved == "OK" or not announces(begun, before)
+      Begun { id, bytes: if is_new { after } else { before } }.check_whole("ann")
     }
   })
 }
@@ -280,52 +323,51 @@ fn swap_store(files: StoreFiles) -> StoreFiles {
 
 test "a download resumes once a mislaid store is back, even if an empty one was published to" {
   with_server(() => {
-    (id, expected) = begin_for_ann()
+    ann = begin_for_ann()
     mislaid = swap_store(Map())
-    expect publish("two") == "OK 1"
+    expect publish_aurora("two") == "OK 1"
     send_sigterm()
     start([])
 
     _ = swap_store(mislaid)
-    check_range("ann", id, expected, 0, expected.size)
+    ann.check_whole("ann")
   })
 }
 
-// A store, and the copies of the downloads that were begun in it.
-type Backup { files: StoreFiles = Map(), copies: Map<Text, List<u8>> = Map() }
+// A store, and the downloads that were begun in it.
+type Backup { files: StoreFiles = Map(), downloads: List<Begun> = [] }
 type Upkeep = publish | back_up | restore(which: u8)
 type Upkeeps = List<Upkeep> where it.size <= 6
 
 test "whichever stores were used in between, each still serves its downloads" (steps: Upkeeps) {
   with_server(() => {
-    (first_id, first) = begin_for_ann()
-    var backups: List<Backup> = [Backup {}], copies = Map.of_pairs([(first_id, first)])
+    var backups: List<Backup> = [Backup {}], downloads: List<Begun> = [begin_for_ann()]
     for i, step in steps {
       match step {
         :publish => {
-          expect publish("edition {i}").starts_with("OK ")
-          expect set_details("ann", "MIT", "red") == "OK"
-          expected = full_copy("edition {i}", "MIT", "red")
-          copies[begin("ann", expected)] = expected
+          expect publish_aurora("edition {i}").starts_with("OK ")
+          expect set_details("ann", "aurora", "MIT", "red") == "OK"
+          expected = aurora_copy("edition {i}", "MIT", "red")
+          downloads.push(begin("ann", "aurora", expected))
         }
         :back_up => {
           files = swap_store(Map())
           _ = swap_store(files)
-          backups.push(Backup { files, copies })
+          backups.push(Backup { files, downloads })
         }
         :restore(which) => {
           restored = backups[Int(which) % backups.size]
-          backups.push(Backup { files: swap_store(restored.files), copies })
-          copies = restored.copies
+          backups.push(Backup { files: swap_store(restored.files), downloads })
+          downloads = restored.downloads
         }
       }
     }
 
-    backups.push(Backup { files: swap_store(Map()), copies })
+    backups.push(Backup { files: swap_store(Map()), downloads })
     for backup in backups {
       _ = swap_store(backup.files)
-      for id, expected in backup.copies {
-        check_range("ann", id, expected, 0, expected.size)
+      for begun in backup.downloads {
+        begun.check_whole("ann")
         scenarios.close("ann")
       }
     }
@@ -352,7 +394,7 @@ test "an edition that there's no room to save gives its pack's room back" {
 
 test "a pack that can't be synced is removed, whether or not it has been renamed" {
   with_server(() => {
-    (id, expected) = begin_for_ann()
+    ann = begin_for_ann()
     before = pack_paths()
     expect send("shop", "AUTH {token}\nPUBLISH aurora\nFILE a\n{data("x")}") == "OK\n"
 
@@ -362,11 +404,11 @@ test "a pack that can't be synced is removed, whether or not it has been renamed
     expect send("shop", "END\n") == "ERR down\n"
     expect since.was_logged("can't use a pack")
     expect pack_paths() == before
-    check_range("ann", id, expected, 0, expected.size)
+    ann.check_whole("ann")
   })
 }
 
-type Ending =
+type Mishap =
   | malformed
   | too_large
   | clashing_paths
@@ -378,10 +420,10 @@ type Ending =
 
 test "however an upload comes to nothing, it leaves nothing on the disk" {
   with_server(() => {
-    (id, expected) = begin_for_ann()
+    ann = begin_for_ann()
     upload = "AUTH {token}\nPUBLISH aurora\nFILE a\n{data("x".repeat(each(0, 9, 65_536)))}"
     expect send("shop", upload) == "OK\n"
-    match each(Ending.all) {
+    match each(Mishap.all) {
       :malformed => expect send("shop", "FILE ../b\n") == "ERR bad\n"
       :too_large => expect send("shop", "DATA 4000000001\n") == "ERR large\n"
       :clashing_paths => expect send("shop", "FILE a/b\nEND\n") == "ERR duplicate\n"
@@ -403,45 +445,45 @@ test "however an upload comes to nothing, it leaves nothing on the disk" {
 
     wait(1s)
     expect pack_count() == 1
-    check_range("ann", id, expected, 0, expected.size)
+    ann.check_whole("ann")
   })
 }
 
 test "an upload that's abandoned changes nothing" {
   with_server(() => {
-    (id, expected) = begin_for_ann()
+    ann = begin_for_ann()
     expect manage("PUBLISH aurora\nFILE a\nDATA 9\nhalf") == ""
     wait(1s)
-    expect begin("ann", expected) == id
+    expect begin("ann", "aurora", ann.bytes).id == ann.id
   })
 }
 
 test "BEGIN gives the same download until the details or the bundle change" {
   with_server(() => {
-    expect publish("one") == "OK 1"
-    for buyer in ["ann", "bob"] { expect set_details(buyer, "MIT", "red") == "OK" }
-    first = begin("ann", full_copy("one", "MIT", "red"))
-    expect begin("bob", full_copy("one", "MIT", "red")) != first
-    expect set_details("ann", "MIT", "red") == "OK"
-    expect begin("ann", full_copy("one", "MIT", "red")) == first
+    expect publish_aurora("one") == "OK 1"
+    for buyer in ["ann", "bob"] { expect set_details(buyer, "aurora", "MIT", "red") == "OK" }
+    first = begin("ann", "aurora", aurora_copy("one", "MIT", "red")).id
+    expect begin("bob", "aurora", aurora_copy("one", "MIT", "red")).id != first
+    expect set_details("ann", "aurora", "MIT", "red") == "OK"
+    expect begin("ann", "aurora", aurora_copy("one", "MIT", "red")).id == first
 
-    expect set_details("ann", "MIT", "green") == "OK"
-    second = begin("ann", full_copy("one", "MIT", "green"))
-    expect publish("two") == "OK 2"
-    third = begin("ann", full_copy("two", "MIT", "green"))
+    expect set_details("ann", "aurora", "MIT", "green") == "OK"
+    second = begin("ann", "aurora", aurora_copy("one", "MIT", "green")).id
+    expect publish_aurora("two") == "OK 2"
+    third = begin("ann", "aurora", aurora_copy("two", "MIT", "green")).id
     expect Set.of([first, second, third]).size == 3
   })
 }
 
 test "BEGIN needs a bundle, a purchase and every field" {
   with_server(() => {
-    expect set_details("ann", "MIT", "red") == "OK"
+    expect set_details("ann", "aurora", "MIT", "red") == "OK"
     expect manage("BEGIN ann aurora\n") == "ERR missing"
-    expect publish("one") == "OK 1"
+    expect publish_aurora("one") == "OK 1"
     expect manage("BEGIN bob aurora\n") == "ERR missing"
 
     // DETAILS replaces all of the fields, so this drops the color.
-    expect manage("DETAILS ann aurora\n{field("license", "MIT")}END\n") == "OK"
+    expect set_details("ann", "aurora", "MIT") == "OK"
     expect manage("BEGIN ann aurora\n") == "ERR unfilled"
   })
 }
@@ -504,10 +546,9 @@ test "paths that lose no file are accepted, and go into the copy exactly as give
     paths: List<Text> = ["Css/a", "css/b", ".htaccess", "e.txt", "e\u{301}.txt", " a b"]
     expect publish_paths(paths) == "OK 1"
     expect manage("DETAILS ann t\nEND\n") == "OK"
-    reply = manage("BEGIN ann t\n")
-    id = reply.words().get(1) else panic("the reply has no id")
-    expect reply == "OK {id} 554 7d1593f7"
-    check_range("ann", id, plain.zip_of(paths.map(path => (copy path, copy "x".bytes))), 0, 554)
+    ann = begin("ann", "t", plain.zip_of(paths.map(path => (copy path, copy "x".bytes))))
+    expect size_and_crc(ann.bytes) == "554 7d1593f7"
+    ann.check_whole("ann")
   })
 }
 
@@ -579,15 +620,15 @@ fn replies_to_bob(own_id: Str, guesses: [Text]) -> List<Text> {
 
 test "no reply shows Bob that Ann has a download, or that he has nearly guessed its id" {
   with_server(() => {
-    expect publish("one") == "OK 1"
-    expect set_details("bob", "Licensed to Bob", "red") == "OK"
-    bobs = begin("bob", full_copy("one", "Licensed to Bob", "red"))
+    expect publish_aurora("one") == "OK 1"
+    expect set_details("bob", "aurora", "Licensed to Bob", "red") == "OK"
+    bobs = begin("bob", "aurora", aurora_copy("one", "Licensed to Bob", "red")).id
     before = replies_to_bob(bobs, List.filled(4, "x"))
 
-    expect set_details("ann", "Licensed to Ann", "red") == "OK"
-    expected = full_copy("one", "Licensed to Ann", "red")
-    id = begin("ann", expected)
-    check_range("ann", id, expected, 0, expected.size)
+    expect set_details("ann", "aurora", "Licensed to Ann", "red") == "OK"
+    ann = begin("ann", "aurora", aurora_copy("one", "Licensed to Ann", "red"))
+    ann.check_whole("ann")
+    id = ann.id
     last_digit = if id.ends_with("0") { "1" } else { "0" }
     guesses: List<Text> = ["{id[..31]}{last_digit}", id[..31], id[1..], "{id}0"]
     expect replies_to_bob(bobs, guesses) == before
@@ -625,53 +666,17 @@ test "a shutdown doesn't wait for an idle client" {
 
 // ## Ending downloads and removing editions
 
-// Publishes an edition that has the license and its own number, and checks that it gets that
-// number.
-fn publish_numbered(bundle: Str, number: Int) {
-  files = "FILE LICENSE\nINSERT license\nFILE v\n{data("{number}")}"
-  expect manage("PUBLISH {bundle}\n{files}END\n") == "OK {number}"
-}
-
-fn buy(buyer: Str, bundle: Str, license: Str) {
-  expect manage("DETAILS {buyer} {bundle}\n{field("license", license)}END\n") == "OK"
-}
-
-// A download's id, and the copy that it should give.
-type Begun { id: Text, bytes: List<u8> }
-
-// Begins a download, and checks that it's announced as a copy of this edition with this license.
-fn begin_numbered(buyer: Str, bundle: Str, number: Int, license: Str) -> Begun {
-  bytes = plain.zip_of([("LICENSE", copy license.bytes), ("v", concat(["{number}"]))])
-  reply = manage("BEGIN {buyer} {bundle}\n")
-  id = reply.words().get(1) else panic("the reply has no id")
-  expect reply == "OK {id} {size_and_crc(bytes)}"
-  Begun { id, bytes }
-}
-
-fn Begun.check_whole(self, connection: Str = "buyer") {
-  check_range(connection, @id, @bytes, 0, @bytes.size)
-}
-
-// Checks that the id is treated like one that never existed, even if the range is wrong too.
-fn Begun.check_ended(self) {
-  for request in ["STAT {@id}", "GET {@id} 0 1", "CRC {@id} 0 0", "GET {@id} 0 {@bytes.size + 1}"] {
-    expect send("latecomer", "{request}\n") == "ERR missing\n"
-    scenarios.close("latecomer")
-  }
-
-  expect manage("CANCEL {@id}\n") == "ERR missing"
-}
-
 // Publishes edition 1 of `t`, which Ann and Bob both buy with the license Pro.
 fn sell_first_edition() {
   publish_numbered("t", 1)
-  for buyer in ["ann", "bob"] { buy(buyer, "t", "Pro") }
+  for buyer in ["ann", "bob"] { expect set_details(buyer, "t", "Pro") == "OK" }
 }
 
 test "CANCEL ends one download, even on a connection that was using it, and the purchase stays" {
   with_server(() => {
     sell_first_edition()
-    (a, b) = (begin_numbered("ann", "t", 1, "Pro"), begin_numbered("bob", "t", 1, "Pro"))
+    (a, b) =
+      (begin("ann", "t", numbered_copy(1, "Pro")), begin("bob", "t", numbered_copy(1, "Pro")))
     expect size_and_crc(a.bytes) == "194 3e835342"
     expect send("stranger", "CANCEL {a.id}\n") == "ERR denied\n"
     a.check_whole("ann")
@@ -681,7 +686,7 @@ test "CANCEL ends one download, even on a connection that was using it, and the 
     a.check_ended()
     b.check_whole()
 
-    c = begin_numbered("ann", "t", 1, "Pro")
+    c = begin("ann", "t", numbered_copy(1, "Pro"))
     expect c.id != a.id
     c.check_whole()
     a.check_ended()
@@ -691,23 +696,24 @@ test "CANCEL ends one download, even on a connection that was using it, and the 
 test "REVOKE ends every download of one purchase, and they stay ended if it's bought again" {
   with_server(() => {
     sell_first_edition()
-    (a, b) = (begin_numbered("ann", "t", 1, "Pro"), begin_numbered("bob", "t", 1, "Pro"))
+    (a, b) =
+      (begin("ann", "t", numbered_copy(1, "Pro")), begin("bob", "t", numbered_copy(1, "Pro")))
     expect manage("CANCEL {a.id}\n") == "OK"
-    c = begin_numbered("ann", "t", 1, "Pro")
-    buy("ann", "t", "Team")
-    d = begin_numbered("ann", "t", 1, "Team")
+    c = begin("ann", "t", numbered_copy(1, "Pro"))
+    expect set_details("ann", "t", "Team") == "OK"
+    d = begin("ann", "t", numbered_copy(1, "Team"))
     expect size_and_crc(d.bytes) == "195 a17caa73"
     publish_numbered("u", 1)
-    buy("ann", "u", "Pro")
-    other = begin_numbered("ann", "u", 1, "Pro")
+    expect set_details("ann", "u", "Pro") == "OK"
+    other = begin("ann", "u", numbered_copy(1, "Pro"))
 
     expect manage("REVOKE ann t\n") == "OK 2"
     for ended in [c, d] { ended.check_ended() }
     for command in ["BEGIN", "REVOKE"] { expect manage("{command} ann t\n") == "ERR missing" }
     for kept in [b, other] { kept.check_whole() }
 
-    buy("ann", "t", "Team")
-    again = begin_numbered("ann", "t", 1, "Team")
+    expect set_details("ann", "t", "Team") == "OK"
+    again = begin("ann", "t", numbered_copy(1, "Team"))
     scenarios.kill()
     start([])
     again.check_whole("ann")
@@ -718,9 +724,9 @@ test "REVOKE ends every download of one purchase, and they stay ended if it's bo
 // Ann has begun edition 1 of `t`, and she and Bob have both begun edition 3. Returns them in order.
 fn sell_three_editions() -> (Begun, Begun, Begun) {
   sell_first_edition()
-  first = begin_numbered("ann", "t", 1, "Pro")
+  first = begin("ann", "t", numbered_copy(1, "Pro"))
   for number in [2, 3] { publish_numbered("t", number) }
-  (first, begin_numbered("ann", "t", 3, "Pro"), begin_numbered("bob", "t", 3, "Pro"))
+  (first, begin("ann", "t", numbered_copy(3, "Pro")), begin("bob", "t", numbered_copy(3, "Pro")))
 }
 
 test "WITHDRAW ends an edition's downloads and rolls the bundle back, but its number is spent" {
@@ -734,7 +740,7 @@ test "WITHDRAW ends an edition's downloads and rolls the bundle back, but its nu
     expect pack_count() == 2
     for ended in [anns, bobs] { ended.check_ended() }
     first.check_whole()
-    rolled_back = begin_numbered("bob", "t", 2, "Pro")
+    rolled_back = begin("bob", "t", numbered_copy(2, "Pro"))
     expect size_and_crc(rolled_back.bytes) == "194 e4b26f81"
 
     send_sigterm()
@@ -748,7 +754,7 @@ test "PRUNE keeps the latest edition and those in use, and numbers go on after a
   with_server(() => {
     (first, _, _) = sell_three_editions()
     expect manage("WITHDRAW t 3\n") == "OK 2"
-    bobs = begin_numbered("bob", "t", 2, "Pro")
+    bobs = begin("bob", "t", numbered_copy(2, "Pro"))
     publish_numbered("t", 4)
 
     expect manage("PRUNE t\n") == "OK 0"
@@ -767,7 +773,7 @@ test "PRUNE keeps the latest edition and those in use, and numbers go on after a
     send_sigterm()
     start([])
     publish_numbered("t", 5)
-    expect size_and_crc(begin_numbered("ann", "t", 5, "Pro").bytes) == "194 c24e0407"
+    expect size_and_crc(begin("ann", "t", numbered_copy(5, "Pro")).bytes) == "194 c24e0407"
   })
 }
 
@@ -822,7 +828,7 @@ test "a server whose memory is too full for new sales still takes all four comma
   with_server(() => {
     (first, _, bobs) = sell_three_editions()
     runtime.simulate_memory_shortage(true)
-    expect manage("DETAILS cy t\n{field("license", "Pro")}END\n") == "ERR down"
+    expect set_details("cy", "t", "Pro") == "ERR down"
 
     since = checkpoint()
     expect manage("PRUNE t\n") == "OK 1"
@@ -876,7 +882,7 @@ test "whatever fails, PRUNE removes all of the unused editions or none" {
 test "whatever fails, a download stays ended once either of two CANCELs at once has said so" {
   with_server(() => {
     sell_first_edition()
-    begun = begin_numbered("ann", "t", 1, "Pro")
+    begun = begin("ann", "t", numbered_copy(1, "Pro"))
     replies = simulate(() => tasks.map_index(2, i => manage("CANCEL {begun.id}\n", "shop-{i}")))
 
     power_loss()
@@ -895,7 +901,7 @@ test "a BEGIN that overlaps with REVOKE or WITHDRAW is either ended and counted,
       () => tasks.all(() => manage("BEGIN ann t\n"), () => manage(command, "editor")),
     )
 
-    if begun.words().list() is ["OK", id, _, _] {
+    if id_in(begun) is some(id) {
       expect ended == "OK 1" and manage("STAT {id}\n") == "ERR missing"
     } else {
       expect (begun, ended) == ("ERR missing", "OK 0")
@@ -942,8 +948,8 @@ test "a revoked buyer's details leave the data folder within a day" {
   with_server(() => {
     publish_numbered("t", 1)
     for license in ["Ann of Elm Street", "Ann of Oak Street"] {
-      buy("ann", "t", license)
-      _ = begin_numbered("ann", "t", 1, license)
+      expect set_details("ann", "t", license) == "OK"
+      _ = begin("ann", "t", numbered_copy(1, license))
     }
 
     expect is_in_data_folder("Ann of")
@@ -962,37 +968,41 @@ test "a revoked buyer's details leave the data folder within a day" {
 }
 
 // A GET of a whole copy, whose reader has paused.
-type Transfer { buyer: Text, id: Text, whole_reply: List<u8>, received: List<u8> }
+type Transfer { buyer: Text, begun: Begun, received: List<u8> }
 
 fn pause_transfer(buyer: Str, expected: [u8]) -> Transfer {
-  id = begin(buyer, expected)
-  received = write_bytes(buyer, "GET {id} 0 {expected.size}\n", 0s).bytes()
-  Transfer { buyer, id, whole_reply: concat(["OK {size_and_crc(expected)}\n", expected]), received }
+  begun = begin(buyer, "aurora", expected)
+  received = write_bytes(buyer, "GET {begun.id} 0 {expected.size}\n", 0s).bytes()
+  Transfer { buyer, begun, received }
+}
+
+fn Transfer.whole_reply(self) -> List<u8> {
+  concat(["OK {size_and_crc(@begun.bytes)}\n", @begun.bytes])
 }
 
 // Ann and Bob each start on a copy that's over a megabyte.
 fn pause_transfers() -> (Transfer, Transfer) {
   notes = List.filled_by(220_000, i => "{i}").join("")
-  expect publish(notes) == "OK 1"
-  for buyer in ["ann", "bob"] { expect set_details(buyer, "Pro", "red") == "OK" }
-  expected = full_copy(notes, "Pro", "red")
+  expect publish_aurora(notes) == "OK 1"
+  for buyer in ["ann", "bob"] { expect set_details(buyer, "aurora", "Pro", "red") == "OK" }
+  expected = aurora_copy(notes, "Pro", "red")
   (pause_transfer("ann", expected), pause_transfer("bob", expected))
 }
 
 fn Transfer.check_finishes(self) {
-  expect @received + write_bytes(@buyer, "", 10s).bytes() == @whole_reply
+  expect @received + write_bytes(@buyer, "", 10s).bytes() == @whole_reply()
 }
 
 fn Transfer.check_cut_short(self) {
   rest = write_bytes(@buyer, "", 10s)
   expect rest.is_closed() and rest.bytes().size <= 256 << 10
-  expect @whole_reply.starts_with(@received + rest.bytes())
+  expect @whole_reply().starts_with(@received + rest.bytes())
 }
 
 test "a transfer is cut short when its download ends, and the command doesn't wait for it" {
   with_server(() => {
     (ann, bob) = pause_transfers()
-    (command, reply) = each(("CANCEL {ann.id}", "OK"), ("REVOKE ann aurora", "OK 1"))
+    (command, reply) = each(("CANCEL {ann.begun.id}", "OK"), ("REVOKE ann aurora", "OK 1"))
     expect manage("{command}\n") == reply
     ann.check_cut_short()
     bob.check_finishes()
@@ -1009,16 +1019,14 @@ test "every transfer of an edition is cut short when it's withdrawn" {
 
 // ## Scripts
 
-// Begins Ann's download of `s`, and checks its size and CRC, and that it's a copy of these files.
-fn begin_with_files(files: [(Text, List<u8>)], totals: Str) -> Begun {
-  reply = manage("BEGIN ann s\n")
-  id = reply.words().get(1) else panic("the reply has no id")
-  expect reply == "OK {id} {totals}"
-  expect send("ann", "STAT {id}\n") == "OK {totals}\n"
-  begun = Begun { id, bytes: plain.zip_of(files) }
-  begun.check_whole("ann")
+// Checks that Ann's download of `s` is a copy of these files, with this size and CRC.
+fn check_anns_copy(files: [(Text, List<u8>)], totals: Str) -> Begun {
+  ann = begin("ann", "s", plain.zip_of(files))
+  expect size_and_crc(ann.bytes) == totals
+  ann.check_stat("ann")
+  ann.check_whole("ann")
   scenarios.close("ann")
-  begun
+  ann
 }
 
 fn installer_for(license: Str) -> List<(Text, List<u8>)> {
@@ -1029,20 +1037,20 @@ test "a script is executable in every range and checksum, and still is after a r
   with_server(() => {
     script = "FILE install.sh\n{data("#!/bin/sh\necho ")}INSERT license\n{data("\n")}"
     expect manage("PUBLISH s\nFILE LICENSE\nINSERT license\n{script}END\n") == "OK 1"
-    buy("ann", "s", "Pro")
-    a = begin_with_files(installer_for("Pro"), "230 f95bc907")
+    expect set_details("ann", "s", "Pro") == "OK"
+    a = check_anns_copy(installer_for("Pro"), "230 f95bc907")
 
     expect a.bytes[192] == 0xed
     for (from, size, sum) in [(0, 192, "407a7354"), (192, 1, "0cb97148"), (193, 37, "d6a43390")] {
       expect send("buyer", "CRC {a.id} {from} {size}\n") == "OK {size} {sum}\n"
-      check_range("buyer", a.id, a.bytes, from, from + size)
+      a.check_range("buyer", from, from + size)
     }
 
     scenarios.kill()
     start([])
-    expect begin_with_files(installer_for("Pro"), "230 f95bc907").id == a.id
-    buy("ann", "s", "Team")
-    expect begin_with_files(installer_for("Team"), "232 3519ae19").id != a.id
+    expect check_anns_copy(installer_for("Pro"), "230 f95bc907").id == a.id
+    expect set_details("ann", "s", "Team") == "OK"
+    expect check_anns_copy(installer_for("Team"), "232 3519ae19").id != a.id
   })
 }
 
@@ -1050,8 +1058,8 @@ test "a script is executable in every range and checksum, and still is after a r
 fn check_copy_of(paths: [Text], contents: Str, totals: Str) {
   files = paths.map(path => "FILE {path}\n{data(contents)}").join("")
   expect manage("PUBLISH s\n{files}END\n") == "OK 1"
-  buy("ann", "s", "Pro")
-  _ = begin_with_files(paths.map(path => (copy path, copy contents.bytes)), totals)
+  expect set_details("ann", "s", "Pro") == "OK"
+  _ = check_anns_copy(paths.map(path => (copy path, copy contents.bytes)), totals)
 }
 
 test "a file is a script if its name ends in .sh, or it's directly inside a folder named bin" {
@@ -1131,7 +1139,7 @@ fn Model.act(edit self, action: Action) {
     }
     :set_details(buyer, bundle, license) => {
       @licenses[(buyer, bundle)] = license
-      expect manage("DETAILS {buyer} {bundle}\n{field("license", license.name)}END\n") == "OK"
+      expect set_details(buyer.name, bundle.name, license.name) == "OK"
     }
     :begin(buyer, bundle) => @begin(buyer, bundle)
     :cancel(which) => {
@@ -1187,8 +1195,7 @@ fn Model.begin(edit self, buyer: Buyer, bundle: Bundle) {
   }
 
   expected = plain.zip_of([("a", concat(["{bundle} {number} for {license}"]))])
-  id = reply.words().get(1) else panic("the reply has no id")
-  expect reply == "OK {id} {size_and_crc(expected)}"
+  id = begun_by(reply, expected).id
   if @latest_ids.get((buyer, bundle)) is some(latest)
       and not @copies[latest].has_ended
       and @copies[latest].bytes == expected {
@@ -1223,16 +1230,16 @@ test "buyers of several bundles each get their own copy, until it's ended" (
     model.begin_all()
 
     for id, stored in model.copies {
-      expected = stored.bytes
+      begun = Begun { id, bytes: stored.bytes }
       if stored.has_ended {
-        Begun { id, bytes: expected }.check_ended()
+        begun.check_ended()
         continue
       }
 
-      at = Int(cut) % expected.size
-      expect send("buyer", "STAT {id}\n") == "OK {size_and_crc(expected)}\n"
-      check_range("buyer", id, expected, at, expected.size)
-      check_range("buyer", id, expected, 0, at)
+      at = Int(cut) % begun.bytes.size
+      begun.check_stat("buyer")
+      begun.check_range("buyer", at, begun.bytes.size)
+      begun.check_range("buyer", 0, at)
     }
   })
 }
