@@ -1,15 +1,10 @@
 import sim
 import tasks
 import ./details { Details }
-import ./editions { File }
+import ./editions { stub_edition }
 import ./modes { Modes }
 
-fn edition() -> Edition {
-  Edition {
-    pack: Frozen.of(Pack { name: "p", size: 0, running_crcs: [] }),
-    files: Frozen.of([File { path: "install.sh", parts: [:insert("license")] }]),
-  }
-}
+fn edition() -> Edition { stub_edition("install.sh", [:insert("license")]) }
 
 fn download_for(license: Str) -> Download {
   var details = Details()

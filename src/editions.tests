@@ -1,3 +1,11 @@
+// An edition of one file and no shared bytes, for the tests that never read a pack.
+pub fn stub_edition(path: FilePath, parts: [Part] = []) -> Edition {
+  Edition {
+    pack: Frozen.of(Pack { name: "p", size: 0, running_crcs: [] }),
+    files: Frozen.of([File { path, parts }]),
+  }
+}
+
 test "a draft takes 20,000 files and 100,000 parts, and no more" {
   var draft = Draft()
   for i in 0..20_000 { draft.add_file("f{i}") }

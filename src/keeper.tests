@@ -2,8 +2,7 @@ import sim
 import system { FakeDisk }
 import ./descriptions { Descriptions }
 import ./details { Details }
-import ./editions { Edition, File }
-import ./packs { Pack }
+import ./editions { stub_edition }
 import ./pins { Pins }
 import ./state { DownloadId }
 
@@ -37,11 +36,7 @@ fn sell_and_cancel(number: Size) {
 }
 
 test "whenever the store is opened again, each order is done once and gets its own reply" {
-  edition = Edition {
-    pack: Frozen.of(Pack { name: "p", size: 0, running_crcs: [] }),
-    files: Frozen.of([File { path: "a", parts: [:insert("license")] }]),
-  }
-
+  edition = stub_edition("a", [:insert("license")])
   simulate(only: [], () => with_keeper(() => {
     expect desk.submit(:publish("t", edition)) == "OK 1"
     tasks.each_index(4, i => {

@@ -1,20 +1,12 @@
 // Some of these tests break each rule in `State.rules` on purpose, which the commands never do.
-import ./editions { File }
-import ./packs { Pack }
-
-fn edition_with(path: editions.FilePath) -> Edition {
-  Edition {
-    pack: Frozen.of(Pack { name: "p", size: 0, running_crcs: [] }),
-    files: Frozen.of([File { path, parts: [] }]),
-  }
-}
+import ./editions { stub_edition }
 
 // Ann has begun this many downloads, each of a new edition. They're "first", "2", "3" and so on.
 fn with_downloads(count: Int) -> State {
   var state = State {}
   state.set_details("ann", "aurora", Details())
   for n in 1..=count {
-    _ = state.publish("aurora", edition_with("a"))
+    _ = state.publish("aurora", stub_edition("a"))
     _ = state.begin("ann", "aurora", DownloadId(if n == 1 { "first" } else { "{n}" }))
   }
 
@@ -32,18 +24,18 @@ fn is_allowed_after(before: State, make_edit: fn(edit State)) -> Bool {
 }
 
 test "an edition can be added, but not changed or dropped without a record" {
-  expect is_allowed(state => { _ = state.publish("aurora", edition_with("b")) })
-  expect not is_allowed(state => state.editions.put(("aurora", 1), edition_with("b")))
+  expect is_allowed(state => { _ = state.publish("aurora", stub_edition("b")) })
+  expect not is_allowed(state => state.editions.put(("aurora", 1), stub_edition("b")))
   expect not is_allowed(state => state.editions.remove(("aurora", 1)))
 }
 
 test "a removed edition's number can't be given again" {
   var withdrawn = with_downloads(2)
   expect withdrawn.withdraw(("aurora", 2)) == 1
-  expect is_allowed_after(withdrawn, state => { _ = state.publish("aurora", edition_with("b")) })
+  expect is_allowed_after(withdrawn, state => { _ = state.publish("aurora", stub_edition("b")) })
   expect not is_allowed_after(
     withdrawn,
-    state => state.editions.put(("aurora", 2), edition_with("b")),
+    state => state.editions.put(("aurora", 2), stub_edition("b")),
   )
   expect not is_allowed_after(withdrawn, state => state.removals.remove("aurora"))
 }
@@ -70,7 +62,7 @@ test "a download from before scripts were executable is used again only if it ha
   (path, expected) = each(("site.css", "old"), ("install.sh", "new"))
   var state = State {}
   state.set_details("ann", "aurora", Details())
-  _ = state.publish("aurora", edition_with(path))
+  _ = state.publish("aurora", stub_edition(path))
   id = state.begin("ann", "aurora", DownloadId("old"))
   _ = state.downloads.update(id, download => { download.modes = :all_plain })
 
