@@ -1,6 +1,9 @@
 // The marketplace sets buyers' details, and begins their downloads.
 import server/scenarios
-import ./steps { aurora_copy, begin, field, manage, publish_aurora, set_details, with_server }
+import ../plain
+import ./steps {
+  aurora_copy, begin, data, field, manage, publish_aurora, set_details, size_and_crc, with_server,
+}
 
 with scenarios
 
@@ -18,6 +21,22 @@ test "BEGIN gives the same download until the details or the bundle change" {
     expect publish_aurora("two") == "OK 2"
     third = begin("ann", "aurora", aurora_copy("two", "MIT", "green")).id
     expect Set.of([first, second, third]).size == 3
+  })
+}
+
+test "the order of a buyer's fields doesn't make a new download, but a spare field does" {
+  with_server(() => {
+    expect manage("PUBLISH c\nFILE a\nINSERT license\n{data("/")}INSERT color\nEND\n") == "OK 1"
+    expected = plain.zip_of([("a", copy "Pro/red".bytes)])
+    expect size_and_crc(expected) == "107 576b950f"
+    (license, color) = (field("license", "Pro"), field("color", "red"))
+
+    expect manage("DETAILS ann c\n{license}{color}END\n") == "OK"
+    first = begin("ann", "c", expected)
+    expect manage("DETAILS ann c\n{color}{license}END\n") == "OK"
+    expect begin("ann", "c", expected).id == first.id
+    expect manage("DETAILS ann c\n{color}{license}{field("spare", "x")}END\n") == "OK"
+    expect begin("ann", "c", expected).id != first.id
   })
 }
 

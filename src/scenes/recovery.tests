@@ -1,8 +1,9 @@
 // Downloads outlast crashes, failing disks and restored backups.
 import server/scenarios { power_loss, send_sigterm, start }
+import ../plain
 import ./steps {
-  StoreFiles, announces, aurora_copy, begin, begin_for_ann, Begun, id_in, manage, publish_aurora,
-  set_details, size_and_crc, swap_store, with_server,
+  announces, aurora_copy, begin, begin_for_ann, Begun, data, id_in, manage, pack_paths,
+  publish_aurora, send, set_details, size_and_crc, StoreFiles, swap_store, with_server,
 }
 
 with scenarios
@@ -53,6 +54,31 @@ test "a download resumes once a mislaid store is back, even if an empty one was 
 
     _ = swap_store(mislaid)
     ann.check_whole("ann")
+  })
+}
+
+test "while a pack is gone only its ranges are refused, and they're served once it's back" {
+  with_server(() => {
+    files = "FILE LICENSE\n{data("For ")}INSERT license\nFILE LICENSE;1\nFILE CON\n"
+    expect manage("PUBLISH n\n{files}END\n") == "OK 1"
+    expect set_details("ann", "n", "Pro") == "OK"
+    expected = plain.zip_of([("LICENSE", copy "For Pro".bytes), ("LICENSE;1", []), ("CON", [])])
+    expect size_and_crc(expected) == "295 fa8e8c16"
+    ann = begin("ann", "n", expected)
+
+    send_sigterm()
+    [path] = pack_paths() else panic("there isn't one pack")
+    pack = scenarios.read_file_bytes(path) else panic("the pack can't be read")
+    scenarios.remove_file(path)
+    start([])
+    expect begin("ann", "n", expected).id == ann.id
+    ann.check_stat("ann")
+    for query in ["GET", "CRC"] { expect send(query, "{query} {ann.id} 0 1\n") == "ERR down\n" }
+
+    send_sigterm()
+    scenarios.write_file(path, pack)
+    start([])
+    ann.check_whole()
   })
 }
 
