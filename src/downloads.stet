@@ -89,18 +89,14 @@ pub fn answer(
       download = desk.saved().download(id)
       send(edit connection, header(download.size, download.crc), edit sent)
     }
-    :get(id, range) => {
+    :get(id, range) | :crc(id, range) => {
       description = descriptions.of(id)
       _pin = pins.Pin(description)
       var reader = packs.Reader(pack_folder, description.pack)
       send(edit connection, range_header(description.outline, range, edit reader), edit sent)
-      send_range(edit connection, id, description.outline, range, edit reader, edit sent)
-    }
-    :crc(id, range) => {
-      description = descriptions.of(id)
-      _pin = pins.Pin(description)
-      var reader = packs.Reader(pack_folder, description.pack)
-      send(edit connection, range_header(description.outline, range, edit reader), edit sent)
+      if query is :get(_, _) {
+        send_range(edit connection, id, description.outline, range, edit reader, edit sent)
+      }
     }
   }
 }

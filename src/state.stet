@@ -323,24 +323,30 @@ pub fn State.download(self, id: DownloadId) -> Download {
 
 // About how much memory this change has freed so far. `before` is the state that it began with.
 pub fn State.freed_since(self, before: State) -> Size {
-  var freed: Size = 0
-  _ = @editions.all_old_rows(before.editions, edition => {
-    freed += estimates.of_edition(edition)
+  editions = sum_old_rows(@editions, before.editions, (edition, _) => estimates.of_edition(edition))
+  downloads =
+    sum_old_rows(@downloads, before.downloads, (download, _) => estimates.of_row(download.details))
+  purchases = sum_old_rows(@purchases, before.purchases, (purchase, new_row) => {
+    if new_row?.details == purchase.details { 0 } else { estimates.of_row(purchase.details) }
+  })
+
+  editions + downloads + purchases
+}
+
+// Adds up `amount` for each row that this change has edited or removed, given the old row and any
+// new one.
+fn sum_old_rows<K: store.SavedKey, V: Copy + Owned + Equal>(
+  after: store.Table<K, V>,
+  before: store.Table<K, V>,
+  amount: fn(V, V?) -> Size,
+) -> Size {
+  // A table has no loop over just a change's rows. `all_changes` is meant for testing a rule on
+  // them, so it visits each once only if the rule is always true.
+  var total: Size = 0
+  _ = after.all_changes(before, (_, old_row, new_row) => {
+    if old_row is some(row) { total += amount(row, new_row) }
     true
   })
 
-  _ = @downloads.all_old_rows(before.downloads, download => {
-    freed += estimates.of_row(download.details)
-    true
-  })
-
-  _ = @purchases.all_changes(before.purchases, (_, old_row, new_row) => {
-    if old_row is some(purchase) and new_row?.details != purchase.details {
-      freed += estimates.of_row(purchase.details)
-    }
-
-    true
-  })
-
-  freed
+  total
 }

@@ -208,6 +208,8 @@ fn totals_of(parts: [Part], values: Values) -> (Size, u32) fails Rejection {
   (size, sum)
 }
 
+// This doesn't call `span_of`, because a span holds a counted pointer. Dropping one may allocate,
+// which `totals_of` claims never to do.
 fn totals_of_part(part: Part, values: Values) -> (Size, u32) fails Rejection {
   claim if succeeds {
     every pack: [u8] {
