@@ -28,14 +28,14 @@ pub fn State.revoke(edit self, buyer: Name, bundle: Name) -> Int {
   claim succeeds == ((old self).present_details(buyer, bundle) is not none)
   claim if succeeds {
     @present_details(buyer, bundle) is none
-      and @first_download(buyer, bundle) is none
+      and @purchase_id(buyer, bundle) is none
       and @purchases.differs_only_at(old @purchases, (buyer, bundle))
       and @purchase_firsts.differs_only_at(old @purchase_firsts, (buyer, bundle))
   }
 
   claim identical(@editions, old @editions)
   claim every id: DownloadId {
-    if succeeds and (old self).first_of(id) == (old self).first_download(buyer, bundle) {
+    if succeeds and (old self).purchase_id_of(id) == (old self).purchase_id(buyer, bundle) {
       @served(id) is none
     } else {
       identical(@served(id), (old self).served(id))
@@ -43,17 +43,18 @@ pub fn State.revoke(edit self, buyer: Name, bundle: Name) -> Int {
   }
 
   if not @purchases.has((buyer, bundle)) { fail Rejection.missing }
-  first_download = @first_download(buyer, bundle)
+  purchase_id = @purchase_id(buyer, bundle)
   @purchases.remove((buyer, bundle))
   @purchase_firsts.remove((buyer, bundle))
 
-  first = first_download else return 0
-  var count = if @has_download(first) { 1 } else { 0 }
-  for row in @download_firsts.all_with_key(it => it.first, first) {
+  // The first download has the purchase's own id, and only the later ones are in the index.
+  purchase = purchase_id else return 0
+  var count = if @has_download(purchase) { 1 } else { 0 }
+  for row in @download_firsts.all_with_key(it => it.first, purchase) {
     if @has_download(row.key()) { count += 1 }
   }
 
-  @revoked.put(first, ())
+  @revoked.put(purchase, ())
   count
 }
 
@@ -208,15 +209,15 @@ pub fn State.clear_revoked(edit self, limit: Size) -> Batch {
   claim identical(@editions, old @editions) and identical(@purchases, old @purchases)
 
   var ids = List<DownloadId>()
-  for first in @revoked.all().limit(limit).keys() {
-    later = @download_firsts.all_with_key(it => it.first, first).limit(limit - ids.size).keys()
-    for id in [first] + later {
+  for purchase in @revoked.all().limit(limit).keys() {
+    later = @download_firsts.all_with_key(it => it.first, purchase).limit(limit - ids.size).keys()
+    for id in [purchase] + later {
       @clear_download(id)
       ids.push(id)
     }
 
-    if @has_rows_of(first) { break }
-    @revoked.remove(first)
+    if @has_rows_of(purchase) { break }
+    @revoked.remove(purchase)
   }
 
   Batch { ids, is_last: @revoked.size() == 0 }
@@ -244,11 +245,6 @@ pub fn State.clear_withdrawn(edit self, from: DownloadId, limit: Size) -> Batch 
 fn State.clear_download(edit self, id: DownloadId) {
   if @has_download(id) { panic("only a download that has ended is cleared away") }
   @remove_download(id)
-}
-
-// Whether any row is left of the downloads that have this as their first.
-fn State.has_rows_of(self, first: DownloadId) -> Bool {
-  @downloads.has(first) or @download_firsts.count_by(it => it.first, first) > 0
 }
 
 pub fn State.bundles_to_clear(self) -> List<Name> {

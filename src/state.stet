@@ -1,5 +1,5 @@
 // The saved data, and the rules that every change to it has to follow.
-part endings
+part endings, purchase_ids
 
 import crc { crc32_of }
 import server/saved_state
@@ -53,13 +53,12 @@ pub type State {
   // A row here may have ended and not been cleared away yet, so ask `has_download`.
   pub readonly downloads: store.Table<DownloadId, Download> = store.Table(),
 
-  // A purchase's downloads are known by the id of its first, even once that one has ended. These
-  // two give it for each purchase that has begun more than one, and for each of its later ones.
-  // They aren't fields, which would make a full server's rows too large to fit after an upgrade.
+  // In these three, the id of a purchase's first download stands for the purchase, as
+  // purchase_ids.stet explains.
   purchase_firsts: store.Table<(Name, Name), DownloadId> = store.Table(),
   download_firsts: store.Table<DownloadId, DownloadId, store.InMemory, ByFirst> = store.Table(),
-  // The first download of each revoked purchase, until all of its downloads are cleared away.
   pub readonly revoked: store.Table<DownloadId, ()> = store.Table(),
+
   removals: store.Table<Name, Removals> = store.Table(),
 }
 
@@ -104,7 +103,7 @@ pub State is saved_state.Stored {
 
     revoked_stay_ended = after.revoked.all_changes(
       before.revoked,
-      (first, _, mark) => mark is not none or not after.has_rows_of(first),
+      (purchase, _, mark) => mark is not none or not after.has_rows_of(purchase),
     )
     kept_revoked_stay_ended = tx.keeps_rule("a revoked download stays ended", revoked_stay_ended)
     proved require kept_revoked_stay_ended
@@ -116,7 +115,7 @@ pub State is saved_state.Stored {
       proved require if before.is_valid() {
         every id: DownloadId {
           if before.downloads.row(id) is not none and after.served(id) is not none {
-            before.served(id) is not none and after.first_of(id) == before.first_of(id)
+            before.served(id) is not none and after.purchase_id_of(id) == before.purchase_id_of(id)
           }
         }
       }
@@ -168,18 +167,10 @@ spec fn State.latest_download(self, buyer: Name, bundle: Name) -> DownloadId? {
   @purchases.row((buyer, bundle))?.latest_download
 }
 
-// Earlier builds didn't record this, so the last download that they began counts as the first.
-fn State.first_download(self, buyer: Name, bundle: Name) -> DownloadId? {
-  @purchase_firsts.get((buyer, bundle)) else @purchases.get((buyer, bundle))?.latest_download
-}
-
-// The first download of the purchase that began this one.
-fn State.first_of(self, id: DownloadId) -> DownloadId { @download_firsts.get(id) else id }
-
 // The download that's served under this id.
 pub spec fn State.served(self, id: DownloadId) -> Download? {
   download = try @downloads.row(id)
-  if @editions.has(download.edition) and @revoked.row(@first_of(id)) is none {
+  if @editions.has(download.edition) and @revoked.row(@purchase_id_of(id)) is none {
     download
   } else {
     none
@@ -216,7 +207,7 @@ pub fn State.pack_names(self) -> Set<Text> {
 pub fn State.set_details(edit self, buyer: Name, bundle: Name, take details: Details) {
   claim identical(@present_details(buyer, bundle), some(old details))
   claim @latest_download(buyer, bundle) == (old self).latest_download(buyer, bundle)
-  claim @first_download(buyer, bundle) == (old self).first_download(buyer, bundle)
+  claim @purchase_id(buyer, bundle) == (old self).purchase_id(buyer, bundle)
   claim @purchases.differs_only_at(old @purchases, (buyer, bundle))
   claim identical(self, State { ..old self, purchases: @purchases })
 
@@ -253,12 +244,10 @@ pub fn State.begin(edit self, buyer: Name, bundle: Name, new_id: DownloadId) -> 
   claim if succeeds
       and (old self).is_valid()
       and result != (old self).latest_download(buyer, bundle) {
-    @first_of(result) == @first_download(buyer, bundle)
+    @purchase_id_of(result) == @purchase_id(buyer, bundle)
   }
 
-  claim if (old self).first_download(buyer, bundle) is some(first) {
-    @first_download(buyer, bundle) == first
-  }
+  claim if (old self).purchase_id(buyer, bundle) is some(id) { @purchase_id(buyer, bundle) == id }
 
   claim if succeeds {
     every id: DownloadId {
@@ -296,11 +285,7 @@ pub fn State.begin(edit self, buyer: Name, bundle: Name, new_id: DownloadId) -> 
     modes,
   }
 
-  if @first_download(buyer, bundle) is some(first) {
-    @purchase_firsts.put((buyer, bundle), first)
-    @download_firsts.insert(new_id, first)
-  }
-
+  @link_to_purchase(new_id, buyer, bundle)
   @downloads.insert(new_id, download)
   @purchases.put((buyer, bundle), Purchase { ..purchase, latest_download: new_id })
   new_id
@@ -311,7 +296,7 @@ pub fn State.has_download(self, id: DownloadId) -> Bool {
   claim result == (@served(id) is not none)
 
   @downloads.read(id, download => @editions.has(download.edition)) == true
-    and not @revoked.has(@first_of(id))
+    and not @revoked.has(@purchase_id_of(id))
 }
 
 pub fn State.download(self, id: DownloadId) -> Download {
