@@ -14,7 +14,9 @@ const max_tries = 3
 pub fn save<T: Copy + Owned, E: Copy + Owned>(
   change: pure fn(edit State, edit saved_state.Tx) -> T fails E,
 ) -> T {
+  // The desk is then shown the state that followed the change.
   claim if succeeds { Desk.show called }
+  claim before saved_state.Database<State>.state(_) { saved_state.Database.change returned _ }
   claim before Desk.show(saved) {
     last saved_state.Database<State>.state returned latest and identical(latest, saved)
   }
